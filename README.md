@@ -1,0 +1,3 @@
+# turfrate
+
+A blind scoring form for turfgrass trial plots, in the terminal.

@@ -1,0 +1,88 @@
+// The field file, which says what grows where, and the route that winds through it.
+import csv
+import unicode
+
+// The number on a plot's stake.
+pub type Stake = Int where it >= 0
+
+// Rows and columns are counted from 1.
+pub type Coordinate = Int where it >= 1
+
+// A plot has no variety in it, so that the code for rating can't show one.
+pub data Plot { row: Coordinate, column: Coordinate, stake: Stake }
+
+// `route` has the planted plots in walking order, and `varieties` has what grows in each.
+pub type Field { pub readonly route: List<Plot>, varieties: List<Text> }
+  where route.size == varieties.size
+
+// These never quote the file, since any cell might hold a variety's name.
+pub table Problem | message: LogLine {
+  missing_heading | "the headings must include row, column, stake and variety"
+  bad_row         | "the row must be a whole number, from 1 up"
+  bad_column      | "the column must be a whole number, from 1 up"
+  bad_stake       | "the stake must be a whole number, from 0 up"
+  same_place      | "an earlier line has the same row and column"
+  same_stake      | "an earlier line has the same stake"
+  nothing_planted | "no plot has a variety"
+}
+
+pub data BadField { line: Size, problem: Problem }
+
+data Planting { plot: Plot, variety: Text }
+
+pub fn Field.parse(text: Str) -> Field {
+  plantings = in_walking_order(read_plantings(text))
+  Field {
+    route: plantings.map(planting => planting.plot),
+    varieties: plantings.map(planting => planting.variety),
+  }
+}
+
+fn read_plantings(text: Str) -> List<Planting> {
+  var reader = csv.named_reader(text, csv.guess_separator(text))
+  reader.rename_columns(name => name.trim().lower_ascii())
+  if not ["row", "column", "stake", "variety"].all(name => reader.names.has(name)) {
+    fail BadField { line: 1, problem: :missing_heading }
+  }
+
+  var plantings = List<Planting>(), places = Set<(Int, Int)>(), stakes = Set<Int>()
+  while reader.next() {
+    if reader.row.all(text_in_cell => text_in_cell.is_blank()) { continue }
+    line = reader.line
+    row = coordinate(cell(reader, "row")) else fail BadField { line, problem: :bad_row }
+    column = coordinate(cell(reader, "column")) else fail BadField { line, problem: :bad_column }
+    if not places.add((row, column)) { fail BadField { line, problem: :same_place } }
+
+    // An empty plot needn't have a stake, but if it has one, no other plot may share it.
+    variety = cell(reader, "variety")
+    if variety.is_empty() and cell(reader, "stake").is_empty() { continue }
+    stake = parse_stake(cell(reader, "stake")) else fail BadField { line, problem: :bad_stake }
+    if not stakes.add(stake) { fail BadField { line, problem: :same_stake } }
+    if not variety.is_empty() {
+      plantings.push(Planting { plot: Plot { row, column, stake }, variety })
+    }
+  }
+
+  if plantings.is_empty() { fail BadField { line: 1, problem: :nothing_planted } }
+  plantings
+}
+
+fn cell(reader: csv.Reader, heading: Str) -> Text {
+  unicode.trim(reader.get(heading) else panic("the headings were checked"))
+}
+
+fn coordinate(text: Str) -> Coordinate? { Coordinate.of(try text.to_int()) }
+
+pub fn parse_stake(text: Str) -> Stake? { Stake.of(try text.to_int()) }
+
+// She doesn't walk a row that has nothing planted, so it doesn't turn her around.
+fn in_walking_order(plantings: [Planting]) -> List<Planting> {
+  by_place = plantings.sorted_by(planting => (planting.plot.row, planting.plot.column))
+  var ordered = List<Planting>(), is_heading_back = false
+  for row in by_place.chunks_by(planting => planting.plot.row) {
+    if is_heading_back { ordered.append(row.reversed()) } else { ordered.extend(row) }
+    is_heading_back = not is_heading_back
+  }
+
+  ordered
+}

@@ -1,0 +1,58 @@
+const headings = "row,column,stake,variety\n"
+
+fn stakes(text: Str) -> List<Stake> { Field.parse(text).route.map(plot => plot.stake) }
+
+test "the route winds back and forth, whatever order the lines are in" {
+  field = Field.parse("{headings}2,1,21,C\n1,2,12,B\n3,1,31,E\n2,2,22,D\n1,1,11,A\n3,2,32,F\n")
+  expect field.route.map(plot => plot.stake) == [11, 12, 22, 21, 31, 32]
+  expect field.varieties == ["A", "B", "D", "C", "E", "F"]
+}
+
+test "empty plots are skipped, and an empty row doesn't turn her around" {
+  expect stakes("{headings}1,1,11,A\n1,2,12, \n1,4,14,B\n2,1,,\n3,1,31,C\n3,4,34,D\n")
+    == [11, 14, 34, 31]
+}
+
+test "a spreadsheet's export is read" {
+  expect stakes("\u{feff}Variety; Stake;Rep;Row;Column\r\n\"A; B\";007;1;1;1\r\n;;;;\r\n") == [7]
+}
+
+fn problem_in(text: Str) -> BadField? {
+  _ = Field.parse(text) catch BadField(bad) { return bad }
+  none
+}
+
+test "a mistake is reported with its line" {
+  for (lines, problem) in [
+    ("0,1,12,B", Problem.bad_row),
+    ("1,x,12,B", :bad_column),
+    ("1,2,,B", :bad_stake),
+    ("1,2,-4,B", :bad_stake),
+    ("1,2,99999999999999999999,B", :bad_stake),
+    ("1,1,12,B", :same_place),
+    ("1,2,011,B", :same_stake),
+    ("1,2,11,", :same_stake),
+  ] {
+    expect problem_in("{headings}1,1,11,A\n{lines}\n") == BadField { line: 3, problem }
+  }
+
+  expect Field.parse("row,column,variety\n1,1,A") fails BadField { problem: :missing_heading, .. }
+  expect Field.parse("{headings}1,1,11,\n") fails BadField { problem: :nothing_planted, .. }
+}
+
+type Small = Int where 1 <= it <= 5
+
+test "the route is what a walk over the grid finds" (planted: List<(Small, Small)>) {
+  if planted.is_empty() { return }
+  var text = copy headings
+  for (row, column) in Set.of(planted) { text.add("{row},{column},{row}{column},A\n") }
+
+  var walked = List<Stake>(), columns: List<Small> = [1, 2, 3, 4, 5]
+  for row in 1..=5 {
+    in_row = columns.filter(column => planted.has((row, column)))
+    for column in in_row { walked.push(row * 10 + column) }
+    if not in_row.is_empty() { columns.reverse() }
+  }
+
+  expect stakes(text) == walked
+}
