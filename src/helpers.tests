@@ -1,0 +1,10 @@
+import ./field { Plot }
+import ./scores { Score, Scores }
+
+// A row of plots whose stakes are 100, 101 and so on.
+pub fn one_row(size: Size) -> List<Plot> {
+  List.filled_by(size, at => Plot { row: 1, column: at + 1, stake: 100 + at })
+}
+
+// The same score for every trait.
+pub fn flat(score: Score) -> Scores { Scores { color: score, density: score, disease: score } }

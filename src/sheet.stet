@@ -1,0 +1,121 @@
+// The record of one walk. Its scores are private, and it gives none out until it's finished.
+//
+// A plot is named here by its position on the route.
+import ./field { Plot, Stake }
+import ./recheck { Recheck, Slip }
+import ./scores { Rating, Scores, Status }
+
+// The scores that were entered since the last matching stake.
+type Recent = unchecked(List<Scores>) | held(Recheck)
+
+// `settled` covers the start of the route, and `recent` covers the plots that follow.
+pub type Sheet {
+  pub readonly route: List<Plot>,
+  settled: List<Rating> = [],
+  recent: Recent = :unchecked([]),
+  pub readonly is_finished: Bool = false,
+} where settled.size + recent.size() <= route.size
+
+fn Recent.size(self) -> Size {
+  match self {
+    :unchecked(entered) => entered.size
+    :held(doubt) => doubt.size()
+  }
+}
+
+pub fn Sheet.new(take route: List<Plot>) -> Sheet { Sheet { route } }
+
+pub fn Sheet.settled_count(self) -> Size { @settled.size }
+
+pub fn Sheet.unchecked_count(self) -> Size {
+  if @recent is :unchecked(entered) { entered.size } else { 0 }
+}
+
+// The plot to score next, or none if there's no more to do.
+pub fn Sheet.target(self) -> Size? {
+  if @is_finished { return none }
+  plot = @settled.size + match @recent {
+    :unchecked(entered) => entered.size
+    :held(doubt) => doubt.target
+  }
+
+  if plot < @route.size { plot } else { none }
+}
+
+fn Sheet.rating(self, plot: Size) -> Rating {
+  if plot < @settled.size { return @settled[plot] }
+  at = plot - @settled.size
+  match @recent {
+    :unchecked(entered) if at < entered.size => Rating { status: :unchecked, scores: entered[at] }
+    :held(doubt) if at < doubt.size() => doubt.rating(at)
+    else => Rating { status: :unrated }
+  }
+}
+
+pub fn Sheet.status(self, plot: Size) -> Status { @rating(plot).status }
+
+// Returns a rating for each plot on the route, once she has finished.
+pub fn Sheet.reveal_ratings(self) -> List<Rating>? {
+  if not @is_finished { return none }
+  List.filled_by(@route.size, plot => @rating(plot))
+}
+
+// Gives these scores to the target.
+pub fn Sheet.record(edit self, scores: Scores) {
+  require @target() is not none
+
+  match edit @recent {
+    :unchecked(entered) => entered.push(scores)
+    :held(doubt) => if doubt.redo(scores) is some(repaired) { @settle(repaired) }
+  }
+}
+
+fn Sheet.settle(edit self, take ratings: List<Rating>) {
+  @recent = :unchecked([])
+  @settled.append(ratings)
+}
+
+// Drops the scores of the last plot, so that she can enter them again.
+pub fn Sheet.take_back(edit self) {
+  require not @is_finished and @unchecked_count() > 0
+
+  if edit @recent is :unchecked(entered) { _ = entered.pop() }
+}
+
+// A stake can vouch for the recent scores until she has begun to recheck them. So one that was
+// mistyped can be given again.
+pub fn Sheet.can_check_stake(self) -> Bool {
+  not @is_finished and match @recent {
+    :unchecked(entered) => entered.size > 0
+    :held(doubt) => not doubt.has_begun()
+  }
+}
+
+// Takes the stake of the plot that she scored last, or none if she doesn't know which that was.
+// Returns whether it's the one that the form gave those scores to.
+pub fn Sheet.check_stake(edit self, stake: Stake?) -> Bool {
+  require @can_check_stake()
+
+  entered: List<Scores> = match @recent {
+    :unchecked(unchecked) => unchecked
+    :held(doubt) => doubt.held_scores()
+  }
+
+  expected = @settled.size + entered.size - 1
+  if stake == @route[expected].stake {
+    @settle(entered.map(scores => Rating { status: :checked, scores }))
+    return true
+  }
+
+  @recent = :held(Recheck.new(slip_from(@route, expected, stake), entered))
+  false
+}
+
+fn slip_from(route: [Plot], expected: Size, stake: Stake?) -> Slip {
+  if route.get(expected + 1) is some(next) and stake == next.stake { return :skipped }
+  if route.get(expected - 1) is some(previous) and stake == previous.stake { return :repeated }
+  :unknown
+}
+
+// Nothing can be changed after this, since she may then see the varieties.
+pub fn Sheet.finish(edit self) { @is_finished = true }

@@ -1,0 +1,73 @@
+import ./helpers { flat, one_row }
+import ./scores { Score }
+
+// Five plots, of which the first is checked and the next two are scored.
+fn under_way() -> Sheet {
+  var sheet = Sheet.new(one_row(5))
+  sheet.record(flat(1))
+  expect sheet.check_stake(100)
+  sheet.record(flat(2))
+  sheet.record(flat(3))
+  sheet
+}
+
+// The status and the color of each plot, if she were to finish now.
+fn outcome(take sheet: Sheet) -> List<(Status, Score?)> {
+  sheet.finish()
+  ratings = sheet.reveal_ratings() else panic("it's finished")
+  ratings.map(rating => (rating.status, rating.scores.color))
+}
+
+test "no score comes out before the finish, and none goes in after it" {
+  var sheet = under_way()
+  expect sheet.reveal_ratings() is none and sheet.target() == 3
+  sheet.finish()
+  expect sheet.target() is none and not sheet.can_check_stake()
+  expect outcome(sheet)
+    == [(:checked, 1), (:unchecked, 2), (:unchecked, 3), (:unrated, none), (:unrated, none)]
+}
+
+test "a matching stake settles the scores before it" {
+  var sheet = under_way()
+  expect sheet.check_stake(102) and sheet.unchecked_count() == 0 and sheet.target() == 3
+  expect outcome(sheet)[..3] == [(:checked, 1), (:checked, 2), (:checked, 3)]
+}
+
+test "any other answer excludes them" {
+  var sheet = under_way()
+  expect not sheet.check_stake(each(some(100), some(101), some(103), some(104), some(7), none))
+  expect outcome(sheet)[..3] == [(:checked, 1), (:excluded, none), (:excluded, none)]
+}
+
+test "the stake tells a skip from a repeat" {
+  route = one_row(5)
+  expect slip_from(route, 2, 103) == :skipped and slip_from(route, 2, 101) == :repeated
+  expect slip_from(route, 2, 104) == :unknown and slip_from(route, 2, 100) == :unknown
+  expect slip_from(route, 0, none) == :unknown and slip_from(route, 4, none) == :unknown
+}
+
+test "a mistyped stake can be given again, until the recheck begins" {
+  var sheet = under_way()
+  expect not sheet.check_stake(120)
+  var begun = copy sheet
+  begun.record(flat(9))
+  expect not begun.can_check_stake()
+  expect sheet.check_stake(102) and outcome(sheet)[2] == (:checked, 3)
+}
+
+test "redone scores replace the excluded ones, and then the walk goes on" {
+  var sheet = under_way()
+  expect not sheet.check_stake(none) and sheet.target() == 1
+  sheet.record(flat(8))
+  expect outcome(sheet)[1..3] == [(:redone, 8), (:excluded, none)]
+  sheet.record(Scores {})
+  expect outcome(sheet)[1..3] == [(:redone, 8), (:redone, none)] and sheet.target() == 3
+}
+
+test "a plot that's taken back is scored again" {
+  var sheet = under_way()
+  sheet.take_back()
+  expect sheet.target() == 2
+  sheet.record(flat(7))
+  expect outcome(sheet)[1..4] == [(:unchecked, 2), (:unchecked, 7), (:unrated, none)]
+}
