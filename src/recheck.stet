@@ -1,7 +1,12 @@
-// The scores that a wrong stake has put in doubt, and the walk that replaces them.
+// The scores that a wrong stake has put in doubt, and the short walk that repairs them.
+//
+// If she skipped or repeated one plot, the scores before that slip are in place, and those after it
+// are shifted by one. To find it, she scores a plot in the middle again, blind. If that resembles
+// the scores entered under this plot and differs from its neighbor's, the slip came later. If it's
+// the other way around, the slip came earlier. A plot that this leaves in doubt is redone.
 //
 // Plots are numbered here from 0, which is the first one after the last matching stake.
-import ./scores { Rating, Scores }
+import ./scores { Rating, Scores, Status }
 
 // What the wrong stake says about the plots before it.
 pub type Slip =
@@ -12,7 +17,7 @@ pub type Slip =
 // `held` has the scores in the order that she entered them, and `redone` has a place for each plot
 // in doubt. `target` is the plot to score next.
 pub type Recheck {
-  pub readonly slip: Slip,
+  slip: Slip,
   held: List<Scores>,
   redone: List<Scores?>,
   pub readonly target: Size,
@@ -26,7 +31,9 @@ pub fn Recheck.new(slip: Slip, take held: List<Scores>) -> Recheck {
 
   // After a skip, her scores may reach one plot further than the form thought.
   size = held.size + (if slip is :skipped { 1 } else { 0 })
-  Recheck { slip, held, redone: List.filled(size, none), target: 0 }
+  var recheck = Recheck { slip, held, redone: List.filled(size, none), target: 0 }
+  recheck.target = recheck.choose_target() else panic("nothing is known yet")
+  recheck
 }
 
 // How many plots are in doubt.
@@ -47,10 +54,117 @@ pub fn Recheck.rating(self, plot: Size) -> Rating {
 // Scores the target again. If that ends the recheck, it returns a rating for each plot in doubt.
 pub fn Recheck.redo(edit self, scores: Scores) -> List<Rating>? {
   @redone[@target] = scores
-  if @redone.find_where(each_plot => each_plot is none) is some(next) {
-    @target = next
-    return none
+  @target = @choose_target() else return @repaired()
+  none
+}
+
+// The scores that belong to a plot if it comes before the slip.
+fn Recheck.in_place(self, plot: Size) -> Scores? { @held.get(plot) }
+
+// The scores that belong to a plot if it comes after the slip.
+fn Recheck.shifted(self, plot: Size) -> Scores? {
+  match @slip {
+    :skipped => @held.get(plot - 1)
+    :repeated => @held.get(plot + 1)
+    :unknown => none
+  }
+}
+
+// The slip is at a plot from `first` to `last`.
+data Span { first: Size, last: Size }
+
+// Returns none if no single slip explains the redone plots. Then no held score can be trusted.
+fn Recheck.locate_slip(self) -> Span? {
+  if @slip is :unknown or not @has_explanation() { return none }
+
+  // A plot that's like neither may only have been judged differently, so it narrows nothing.
+  var span = Span { first: 0, last: @size() - 1 }
+  for plot, again in @redone {
+    if again is some(scores) and @in_place(plot) is some(own) and @shifted(plot) is some(other) {
+      if scores.resemble(own) and scores.differ_from(other) { span.first = plot }
+      if scores.resemble(other) and scores.differ_from(own) { span.last = min(span.last, plot) }
+    }
   }
 
-  List.filled_by(@size(), plot => @rating(plot))
+  span
+}
+
+// Whether the slip can be put after every plot that isn't shifted, and before every plot that isn't
+// in place. A skipped plot is neither.
+fn Recheck.has_explanation(self) -> Bool {
+  var earliest = 0, latest = @size()
+  for plot, again in @redone {
+    scores = again else continue
+    if @in_place(plot) is some(own) and scores.differ_from(own) { latest = min(latest, plot) }
+    if @shifted(plot) is some(other) and scores.differ_from(other) {
+      earliest = if @slip is :skipped { plot } else { plot + 1 }
+    }
+  }
+
+  earliest <= latest
+}
+
+// What a plot would get if the slip is in `span`.
+fn Recheck.finding(self, plot: Size, span: Span?) -> Rating {
+  require plot < @size()
+
+  if @redone[plot] is none and span is some(slip) {
+    if plot < slip.first and @in_place(plot) is some(scores) {
+      return Rating { status: :confirmed, scores }
+    }
+
+    if plot > slip.last and @shifted(plot) is some(scores) {
+      return Rating { status: :moved, scores }
+    }
+  }
+
+  @rating(plot)
+}
+
+// A later plot may overturn these, so they only count once none is excluded.
+fn Recheck.repaired(self) -> List<Rating> {
+  span = @locate_slip()
+  List.filled_by(@size(), plot => @finding(plot, span))
+}
+
+fn Recheck.open_plots(self) -> List<Size> {
+  var open = List<Size>()
+  for plot, rating in @repaired() {
+    if rating.status is :excluded { open.push(plot) }
+  }
+
+  open
+}
+
+// Whether scoring a plot again could show which side of the slip it's on.
+fn Recheck.is_telling(self, plot: Size) -> Bool {
+  @in_place(plot) is some(own) and @shifted(plot) is some(other) and own.differ_from(other)
+}
+
+// Halves the span of the slip while that's possible, and then takes what's open in walking order.
+fn Recheck.choose_target(self) -> Size? {
+  open = @open_plots()
+  span = @locate_slip() else return open.first()
+  middle = (span.first + span.last) / 2
+  telling = open.filter(plot => @is_telling(plot))
+  telling.min_by(plot => (plot - middle).abs()) else open.first()
+}
+
+// What she may be shown of a recheck, which is no score. `findings` has a status for each plot in
+// doubt, and `likely_visits` includes the target.
+pub data Plan { slip: Slip, findings: List<Status>, is_searching: Bool, likely_visits: Size }
+
+pub fn Recheck.plan(self) -> Plan {
+  open = @open_plots()
+  is_searching = @locate_slip() is not none
+  can_halve = is_searching and open.any(plot => @is_telling(plot))
+
+  // Each halving takes a visit, and the plot at the slip takes one more.
+  halvings = open.size.to_radix(2, 1).size
+  Plan {
+    slip: @slip,
+    findings: @repaired().map(rating => rating.status),
+    is_searching,
+    likely_visits: if can_halve { min(halvings + 1, open.size) } else { open.size },
+  }
 }

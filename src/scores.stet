@@ -19,12 +19,34 @@ pub fn Scores.get(self, which: Trait) -> Score? {
   }
 }
 
+// Two looks at one plot may differ by this much.
+const tolerance = 1
+
+// Whether these can't be two looks at one plot. A missing score tells nothing either way.
+pub fn Scores.differ_from(self, other: Scores) -> Bool {
+  are_apart(@color, other.color)
+    or are_apart(@density, other.density)
+    or are_apart(@disease, other.disease)
+}
+
+fn are_apart(first: Score?, second: Score?) -> Bool {
+  first is some(a) and second is some(b) and (a - b).abs() > tolerance
+}
+
+// Whether these have a trait to compare, and are close in each one that they have.
+pub fn Scores.resemble(self, other: Scores) -> Bool {
+  not @differ_from(other)
+    and Trait.all.any(which => @get(which) is not none and other.get(which) is not none)
+}
+
 pub type Status =
   | unrated
   | unchecked  // No stake has been read since it was scored.
   | checked    // The next stake that was read matched.
   | excluded   // The next stake didn't match, and the recheck isn't over.
   | redone     // It was scored again in a recheck.
+  | confirmed  // A recheck showed that it was scored before the slip.
+  | moved      // A recheck showed that its scores had been entered under its neighbor.
 
 // The scores that count for a plot, and why. An unrated or excluded plot has none.
 pub data Rating { status: Status, scores: Scores = Scores {} }

@@ -2,7 +2,7 @@
 //
 // A plot is named here by its position on the route.
 import ./field { Plot, Stake }
-import ./recheck { Recheck, Slip }
+import ./recheck { Plan, Recheck, Slip }
 import ./scores { Rating, Scores, Status }
 
 // The scores that were entered since the last matching stake.
@@ -29,6 +29,11 @@ pub fn Sheet.settled_count(self) -> Size { @settled.size }
 
 pub fn Sheet.unchecked_count(self) -> Size {
   if @recent is :unchecked(entered) { entered.size } else { 0 }
+}
+
+// Its findings begin at the first plot that isn't settled.
+pub fn Sheet.recheck_plan(self) -> Plan? {
+  if @recent is :held(doubt) { doubt.plan() } else { none }
 }
 
 // The plot to score next, or none if there's no more to do.

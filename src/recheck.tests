@@ -1,0 +1,113 @@
+import ./helpers { flat }
+import ./scores { Score }
+
+// Eleven plots, of which no two neighbors look alike.
+fn varied() -> List<Scores> { [1, 5, 9, 3, 7, 2, 6, 9, 4, 8, 1].map(score => flat(score)) }
+
+data Outcome { visits: List<Size>, ratings: List<Rating> }
+
+// Walks the recheck to its end. `looks` has what she makes of each plot this time.
+fn walk(slip: Slip, held: [Scores], looks: [Scores]) -> Outcome {
+  var recheck = Recheck.new(slip, copy held), visits = List<Size>()
+  loop {
+    expect not visits.has(recheck.target)
+    visits.push(recheck.target)
+    if recheck.redo(looks[recheck.target]) is some(ratings) { return Outcome { visits, ratings } }
+  }
+}
+
+fn skipping(plots: [Scores], at: Size) -> List<Scores> { plots[..at] + plots[at + 1..] }
+fn repeating(plots: [Scores], at: Size) -> List<Scores> { plots[..at + 1] + plots[at..] }
+fn Outcome.scores(self) -> List<Scores> { @ratings.map(rating => rating.scores) }
+
+test "a skip anywhere in ten plots is repaired in five visits or fewer" {
+  outcome = walk(:skipped, skipping(varied(), each(0..11)), varied())
+  expect outcome.scores() == varied() and outcome.visits.size <= 5
+}
+
+test "so is a repeat" {
+  outcome = walk(:repeated, repeating(varied()[..9], each(0..9)), varied())
+  expect outcome.scores() == varied()[..10] and outcome.visits.size <= 5
+}
+
+test "plots before the slip are confirmed, and those after it are moved" {
+  outcome = walk(:skipped, skipping(varied(), 4), varied())
+  expect outcome.visits == [5, 2, 3, 4]
+  expect outcome.ratings.map(rating => rating.status.name).join(" ")
+    == "confirmed confirmed redone redone redone redone moved moved moved moved moved"
+}
+
+test "if she only read the next plot's stake, nothing is moved" {
+  outcome = walk(:skipped, varied()[..10], varied())
+  expect outcome.scores() == varied() and outcome.ratings.all(each => each.status is not :moved)
+}
+
+test "plots that can't be told apart are all redone, in walking order" {
+  alike = each([flat(5), flat(6), flat(5), flat(6)], [Scores {}, Scores {}, Scores {}, Scores {}])
+  expect walk(:skipped, alike[..3], alike).visits == [0, 1, 2, 3]
+}
+
+test "so are the plots before a stake that no one slip explains" {
+  expect walk(:unknown, varied()[..4], varied()).visits == [0, 1, 2, 3]
+}
+
+test "a look that fits neither side confirms nothing" {
+  var recheck = Recheck.new(:skipped, skipping(varied(), 1))
+  _ = recheck.redo(each(flat(9), Scores {}))
+  expect recheck.plan().findings.count(status => status is :excluded) == 10
+}
+
+test "looks that contradict each other take back what was found" {
+  var recheck = Recheck.new(:repeated, repeating(varied()[..9], 1))
+  _ = recheck.redo(varied()[recheck.target])
+  expect recheck.plan().findings.has(:moved)
+  _ = recheck.redo(Scores { color: 1, density: 9 })
+  expect not recheck.plan().is_searching and recheck.plan().likely_visits == 8
+  expect recheck.plan().findings.all(status => status is :excluded | :redone)
+}
+
+test "the plan estimates the visits" {
+  expect Recheck.new(:skipped, varied()[..10]).plan().likely_visits == 5
+  expect Recheck.new(:unknown, varied()[..10]).plan().likely_visits == 10
+}
+
+// How her second look at a plot differs from her first.
+type Drift = same | up | down | missing
+
+fn drifted(score: Score?, drift: Drift) -> Score? {
+  first = try score
+  match drift {
+    :same => first
+    :up => min(first + 1, 9)
+    :down => max(first - 1, 1)
+    :missing => none
+  }
+}
+
+test "no plot gets another's scores, even if she drifts by a point" (
+  plots: List<(Scores, [Drift; 3])>,
+  place: u8,
+  is_skip: Bool,
+) {
+  if plots.size < 2 { return }
+  first_looks = plots.map(plot => plot.0)
+  second_looks = plots.map(((scores, drifts)) => Scores {
+    color: drifted(scores.color, drifts[0]),
+    density: drifted(scores.density, drifts[1]),
+    disease: drifted(scores.disease, drifts[2]),
+  })
+
+  outcome = if is_skip {
+    walk(:skipped, skipping(first_looks, place % plots.size), second_looks)
+  } else {
+    reached = first_looks[..plots.size - 1]
+    walk(:repeated, repeating(reached, place % reached.size), second_looks)
+  }
+
+  expect outcome.ratings.size == plots.size
+  for plot, rating in outcome.ratings {
+    is_redone = outcome.visits.has(plot)
+    expect rating.scores == if is_redone { second_looks[plot] } else { first_looks[plot] }
+    expect if is_redone { rating.status is :redone } else { rating.status is :confirmed | :moved }
+  }
+}
