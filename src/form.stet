@@ -1,0 +1,216 @@
+// What the form is asking for, and what each answer does. There are no ports here.
+import ./field { Plot, Stake }
+import ./scores { Score, Scores, Status, Trait }
+import ./sheet { Sheet }
+
+// The most plots that she scores before the form asks for a stake.
+pub type Interval = Int where it >= 1
+
+pub type Prompt =
+  | find_plot  // Go to the target, and type its stake.
+  | score
+  | check_stake(Occasion)  // Type the stake of the plot that was scored last.
+  | retype_stake(Occasion)
+  | confirm_finish
+  | finished
+
+pub type Occasion = walking | resuming | quitting | finishing
+
+// The form's reply to the last key.
+pub type Notice = good(Text) | warning(Text)
+
+// `digits` is a stake that's being typed, and `draft` has the scores of the plot that she's at.
+pub type Form {
+  pub readonly sheet: Sheet,
+  interval: Interval,
+  pub readonly prompt: Prompt,
+  pub readonly digits: Text = "",
+  pub readonly draft: List<Score?> = [],
+  pub readonly notice: Notice? = none,
+  pub readonly has_quit: Bool = false,
+}
+
+// She's only told where to go once the scores behind her are checked. Otherwise she would step back
+// onto the route, and the next stake would match and vouch for shifted scores.
+pub fn Form.new(take sheet: Sheet, interval: Interval) -> Form {
+  prompt: Prompt = if sheet.is_finished {
+    :finished
+  } else if sheet.unchecked_count() > 0 {
+    :check_stake(:resuming)
+  } else if sheet.target() is none {
+    :confirm_finish
+  } else {
+    :find_plot
+  }
+
+  Form { sheet, interval, prompt }
+}
+
+fn Form.ask(edit self, prompt: Prompt) {
+  (@prompt, @digits, @draft, @notice) = (prompt, "", [], none)
+}
+
+// Asks for `next`, unless the route has ended.
+fn Form.walk_on(edit self, next: Prompt) {
+  @ask(if @sheet.target() is none { :confirm_finish } else { next })
+}
+
+fn Form.warn(edit self, text: Str) { @notice = :warning(text) }
+
+pub fn Form.is_asking_for_stake(self) -> Bool {
+  @prompt is :find_plot | :check_stake(_) | :retype_stake(_)
+}
+
+pub fn Form.type_digit(edit self, digit: Char) {
+  require digit.is_digit()
+
+  if @is_asking_for_stake() { return @digits.push_char(digit) }
+  score = Score.of(Int(digit) - Int('0'))
+    else return @warn("Scores run from 1 to 9. Press . if you can't give one.")
+  @type_score(score)
+}
+
+pub fn Form.type_score(edit self, score: Score?) {
+  if @draft.size == Trait.all.size { return @warn("Press Enter before you score the next plot.") }
+  @draft.push(score)
+  @notice = none
+}
+
+pub fn Form.erase(edit self) {
+  if @is_asking_for_stake() { _ = @digits.pop() } else { _ = @draft.pop() }
+}
+
+pub fn Form.enter(edit self) {
+  if @prompt is :score { return @enter_scores() }
+  if @digits.is_empty() { return }
+
+  // A number that's too large to read is as wrong as any other.
+  stake = field.parse_stake(@digits)
+  match @prompt {
+    :find_plot => @arrive_at(stake)
+    :check_stake(occasion) => if not @check(stake, occasion) { @ask(:retype_stake(occasion)) }
+    :retype_stake(occasion) => if not @check(stake, occasion) { @ask(:find_plot) }
+    :score | :confirm_finish | :finished => {}
+  }
+}
+
+fn Form.arrive_at(edit self, stake: Stake?) {
+  target = @sheet.target() else panic("she's only sent to a plot if there's one to score")
+  if stake == @sheet.route[target].stake { return @ask(:score) }
+  @digits.clear()
+  @warn(
+    if @sheet.route.first_where(plot => stake == plot.stake) is some(plot) {
+      "That's row {plot.row}, column {plot.column}. Keep looking."
+    } else {
+      "No planted plot has that stake."
+    }
+  )
+}
+
+fn Form.enter_scores(edit self) {
+  [color, density, disease] =
+    @draft else return @warn("Give every trait a score, or press . to leave it missing.")
+  was_rechecking = @sheet.recheck_plan() is not none
+  first_in_doubt = @sheet.settled_count()
+  @sheet.record(Scores { color, density, disease })
+  if not was_rechecking {
+    return @ask(if @is_check_due() { :check_stake(:walking) } else { :score })
+  }
+
+  @walk_on(:find_plot)
+  if @sheet.recheck_plan() is none { @notice = :good(repair_report(@sheet, first_in_doubt)) }
+}
+
+fn repair_report(sheet: Sheet, first: Size) -> Text {
+  statuses = List.filled_by(sheet.settled_count() - first, at => sheet.status(first + at))
+  counts = [Status.redone, :confirmed, :moved].map(wanted => {
+    "{statuses.count(status => status == wanted)} {wanted.name}"
+  })
+
+  "The record is repaired: {counts.join(", ")}."
+}
+
+fn Form.is_check_due(self) -> Bool {
+  if @sheet.unchecked_count() >= @interval or @sheet.target() is none { return true }
+  first = @sheet.settled_count()
+  for at in first..first + @sheet.unchecked_count() {
+    if follows_turn(@sheet.route, at) { return true }
+  }
+
+  false
+}
+
+// A row that's entered from the wrong end has to be caught at its first plot, because the stake in
+// its middle would match.
+fn follows_turn(route: [Plot], at: Size) -> Bool {
+  0 < at < route.size - 1
+    and route[at - 1].row != route[at].row
+    and route[at].row == route[at + 1].row
+}
+
+// Returns whether the stake matched, in which case the form has moved on.
+fn Form.check(edit self, stake: Stake?, occasion: Occasion) -> Bool {
+  if not @sheet.check_stake(stake) { return false }
+  @carry_on(occasion)
+  @notice = :good("The stake matches.")
+  true
+}
+
+fn Form.carry_on(edit self, occasion: Occasion) {
+  match occasion {
+    :walking => @walk_on(:score)
+    :resuming => @walk_on(:find_plot)
+    :quitting => @has_quit = true
+    :finishing => @ask(:confirm_finish)
+  }
+}
+
+// She doesn't know which plot she scored last.
+pub fn Form.give_up_place(edit self) {
+  _ = @sheet.check_stake(none)
+  @ask(:find_plot)
+}
+
+// Goes on without a stake, as when one is missing.
+pub fn Form.skip_stake(edit self) {
+  match @prompt {
+    :check_stake(occasion) => if occasion is not :resuming { @carry_on(occasion) }
+    :retype_stake(_) => @ask(:find_plot)
+    :find_plot | :score | :confirm_finish | :finished => {}
+  }
+}
+
+// She wants to make sure of her place.
+pub fn Form.offer_stake(edit self) {
+  @ask(if @sheet.unchecked_count() > 0 { :check_stake(:walking) } else { :find_plot })
+}
+
+pub fn Form.take_back(edit self) {
+  if @sheet.unchecked_count() == 0 { return @warn("You can't step back past the last stake.") }
+  @sheet.take_back()
+  @ask(:score)
+  @warn("The last plot's scores are erased. Score it again.")
+}
+
+pub fn Form.ask_to_finish(edit self) {
+  @ask(if @sheet.unchecked_count() > 0 { :check_stake(:finishing) } else { :confirm_finish })
+}
+
+pub fn Form.can_keep_rating(self) -> Bool {
+  @sheet.target() is not none or @sheet.unchecked_count() > 0
+}
+
+pub fn Form.keep_rating(edit self) {
+  if @can_keep_rating() { @offer_stake() }
+}
+
+pub fn Form.finish(edit self) {
+  @sheet.finish()
+  @ask(:finished)
+}
+
+// It asks for a stake first, since she won't remember the plot when she comes back.
+pub fn Form.quit(edit self) {
+  if @prompt is :score and @sheet.unchecked_count() > 0 { return @ask(:check_stake(:quitting)) }
+  @has_quit = true
+}

@@ -1,0 +1,105 @@
+import ./helpers { one_row }
+
+// Each word is typed, and followed by Enter.
+fn Form.answer(edit self, words: Str) {
+  for word in words.words() {
+    for key in word.chars {
+      if key == '.' { @type_score(none) } else { @type_digit(key) }
+    }
+
+    @enter()
+  }
+}
+
+// Six plots in a row, with a stake after every three.
+fn after(words: Str) -> Form {
+  var form = Form.new(Sheet.new(one_row(6)), 3)
+  form.answer(words)
+  form
+}
+
+fn Form.statuses(self) -> Text {
+  List.filled_by(@sheet.route.size, plot => @sheet.status(plot).name).join(" ")
+}
+
+test "rating begins once she's at the first stake" {
+  expect after("102").prompt == :find_plot
+  expect after("102").notice == :warning("That's row 1, column 3. Keep looking.")
+  expect after("99999999999999999999").notice == :warning("No planted plot has that stake.")
+  expect after("102 100").prompt == :score
+}
+
+test "a plot takes exactly three scores, and zero isn't one" {
+  expect after("100 75").draft == [7, 5] and after("100 705").draft == [7, 5]
+  var form = after("100 7.59")
+  expect form.sheet.target() == 1 and form.draft.is_empty()
+  form.finish()
+  expect form.sheet.reveal_ratings() is some(ratings)
+    and ratings[0].scores == Scores { color: 7, disease: 5 }
+}
+
+test "a stake is asked for at each interval, and at the end" {
+  expect after("100 111 222").prompt == :score
+  expect after("100 111 222 333").prompt == :check_stake(:walking)
+  var form = after("100 111")
+  form.offer_stake()
+  form.answer("100 222 333 444 103 555 666")
+  expect form.prompt == :check_stake(:walking)
+  form.answer("105")
+  expect form.prompt == :confirm_finish and not form.can_keep_rating()
+}
+
+test "and after the first plot of a new row, until one is given" {
+  route = [(1, 1), (1, 2), (2, 3), (2, 2), (2, 1)].map(((row, column)) => {
+    Plot { row, column, stake: row * 10 + column }
+  })
+
+  var form = Form.new(Sheet.new(route), 10)
+  form.answer("11 111 222 333")
+  expect form.prompt == :check_stake(:walking)
+  form.skip_stake()
+  form.answer("444")
+  expect form.prompt == :check_stake(:walking) and form.sheet.unchecked_count() == 4
+}
+
+test "a wrong stake excludes the scores at once, and can be retyped once" {
+  expect after("100 111 555 999 120").statuses()
+    == "excluded excluded excluded unrated unrated unrated"
+  expect after("100 111 555 999 120 102").statuses()
+    == "checked checked checked unrated unrated unrated"
+  expect after("100 111 555 999 120 120 102").statuses()
+    == "excluded excluded excluded unrated unrated unrated"
+}
+
+test "after a recheck she's sent to the next plot that has no scores" {
+  // The plots look like 111, 333, 555 and 999, and she skips the second.
+  var form = after("100 111 555 999 103 103 101 333 102 555 100 111")
+  expect form.notice == :good("The record is repaired: 3 redone, 0 confirmed, 1 moved.")
+  expect form.prompt == :find_plot and form.sheet.target() == 4
+}
+
+test "stepping back stops at the last stake" {
+  var form = after("100 111 222 333 102 444")
+  form.take_back()
+  form.take_back()
+  expect form.sheet.target() == 3
+  expect form.notice == :warning("You can't step back past the last stake.")
+}
+
+test "quitting and finishing ask for a stake if there are unchecked scores" {
+  var leaving = after("100 111"), finishing = after("100 111")
+  leaving.quit()
+  finishing.ask_to_finish()
+  expect not leaving.has_quit and finishing.prompt == :check_stake(:finishing)
+  leaving.answer("100")
+  finishing.answer("100")
+  expect leaving.has_quit and finishing.prompt == :confirm_finish
+}
+
+test "a resumed walk can't go on until its unchecked scores are accounted for" {
+  var form = Form.new(after("100 111 222").sheet, 3)
+  form.skip_stake()
+  expect form.prompt == :check_stake(:resuming)
+  form.give_up_place()
+  expect form.statuses() == "excluded excluded unrated unrated unrated unrated"
+}
