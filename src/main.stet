@@ -7,15 +7,18 @@ import io
 import screen_io { ScreenIo }
 import terminal
 import extra/term_ui as ui
-import ./field { BadField, Field, Plot }
+import ./field { BadField, Field }
+import ./form { Form, Interval }
+import ./sheet { Sheet }
 import ./view
 
 // Rates turf plots blind.
 data Options {
-  field: cli.File,  // a CSV file with the columns row, column, stake and variety
+  field: cli.File,          // a CSV file with the columns row, column, stake and variety
+  interval: Interval = 10,  // ask for a stake at least every N plots
 }
 
-Options is cli.Cli { field as "FIELD" }
+Options is cli.Cli { field as "FIELD", interval as "--every N" }
 
 // How long the program has to finish after a signal such as SIGTERM.
 const time_to_stop = 5s
@@ -35,12 +38,12 @@ fn read_field(path: Path) -> Field {
 }
 
 // Takes over the terminal, runs the view until it ends, and then puts the terminal back.
-fn run_on_screen(edit route: List<Plot>) -> ui.Ending {
+fn run_on_screen(edit state: Form) -> ui.Ending {
   // The mouse has no use here, and a quick key after Esc mustn't be read as Alt.
   options = ui.Options { uses_mouse: false, uses_alt: false }
   (ending, received) = terminal.full_screen(time_to_stop, screen => with ScreenIo = screen.io() {
-    ui.run(edit route, options, (edit draft, edit provider) => with ui.View = edit provider {
-      view.show(draft)
+    ui.run(edit state, options, (edit draft, edit provider) => with ui.View = edit provider {
+      view.show(edit draft)
     })
   }) catch e {
     fail Failure { message: "can't use the terminal: {e}" }
@@ -52,8 +55,9 @@ fn run_on_screen(edit route: List<Plot>) -> ui.Ending {
 }
 
 fn run(options: Options) -> ui.Ending {
-  var route = read_field(options.field.path()).route
-  run_on_screen(edit route)
+  trial = read_field(options.field.path())
+  var state = Form.new(Sheet.new(trial.route), options.interval)
+  run_on_screen(edit state)
 }
 
 fn main() -> u8 {

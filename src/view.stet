@@ -1,11 +1,272 @@
-// What the screen shows, and what each key does.
+// The rating screen and its keys. It's given no varieties, and the sheet gives it no scores.
 import extra/term_ui as ui
+import extra/tui { Color, Run, Style }
 import ./field { Plot }
 import ./field_map { Tile }
+import ./form { Form, Occasion }
+import ./recheck { Plan }
+import ./scores { Status, Trait }
 
-pub fn show(route: [Plot]) {
-  ui.label("{route.size} plots")
-  ui.canvas((edit frame) => field_map.draw(edit frame, route, 0, _ => Tile { text: " · " }))
-  if ui.is_pressed(:char('q'), help: "quit") { ui.quit() }
+const strong = Style { bold: true }
+const faint = Style { dim: true }
+
+// Each has its own mark, since colors wash out in the sun.
+table mark(status: Status) -> Tile {
+  :unrated   => Tile { text: " · " }
+  :unchecked => Tile { text: " o ", style: Style { color: :green } }
+  :checked   => Tile { text: " ● ", style: Style { color: :green } }
+  :excluded  => Tile { text: " ? ", style: Style { color: :red, bold: true } }
+  :redone    => Tile { text: " R ", style: Style { color: :cyan } }
+  :confirmed => Tile { text: " = ", style: Style { color: :cyan } }
+  :moved     => Tile { text: " ~ ", style: Style { color: :cyan } }
+}
+
+pub fn show(edit state: Form) {
+  plan = state.sheet.recheck_plan()
+  field_panel(state, plan)
+  match state.prompt {
+    :find_plot => find_panel(state, plan)
+    :score => score_panel(state, plan is not none)
+    :check_stake(occasion) => check_panel(state, occasion)
+    :retype_stake(_) => retype_panel(state)
+    :confirm_finish => finish_panel(state)
+    :finished => ui.label("Finished")
+  }
+
+  notice_line(state)
+  handle_keys(edit state)
   ui.key_help()
+  if state.has_quit { ui.quit() }
+}
+
+fn handle_keys(edit state: Form) {
+  if state.prompt is :score or state.is_asking_for_stake() {
+    for digit in "0123456789".chars {
+      if ui.is_pressed(:char(digit)) { state.type_digit(digit) }
+    }
+
+    if ui.is_pressed(:backspace) { state.erase() }
+    if ui.is_pressed(:enter) { state.enter() }
+  }
+
+  match state.prompt {
+    :find_plot => if is_typed('f', "finish") { state.ask_to_finish() }
+    :score => {
+      if is_typed('.', "missing") { state.type_score(none) }
+      if is_typed('s', "check stake") { state.offer_stake() }
+      if is_typed('b', "step back") { state.take_back() }
+      if is_typed('f', "finish") { state.ask_to_finish() }
+    }
+    :check_stake(occasion) => {
+      if is_typed('?', "I'm lost") { state.give_up_place() }
+      if occasion is not :resuming and ui.is_pressed(:escape, help: "no stake") {
+        state.skip_stake()
+      }
+
+      if occasion is :walking and is_typed('b', "step back") { state.take_back() }
+    }
+    :retype_stake(_) => if ui.is_pressed(:escape, help: "it was no typo") { state.skip_stake() }
+    :confirm_finish => {
+      if is_typed('y', "finish and reveal") { state.finish() }
+      if state.can_keep_rating() and is_typed('n', "keep rating") { state.keep_rating() }
+    }
+    :finished => {}
+  }
+
+  if is_typed('q', "quit for now") { state.quit() }
+}
+
+fn is_typed(key: Char, help: Str) -> Bool { ui.is_pressed(:char(key), help: help) }
+
+fn field_panel(state: Form, plan: Plan?) {
+  route = state.sheet.route
+  statuses = shown_statuses(state, plan)
+  scored = statuses.count(status => status is not :unrated | :excluded)
+
+  // While it asks where she is, the form doesn't point at the answer.
+  target = if state.prompt is :find_plot | :score { state.sheet.target() } else { none }
+  focus = state.sheet.target() else route.size - 1
+  ui.panel("{scored} of {route.size} plots scored", height: :fill, padding: (1, 0), () => {
+    ui.canvas((edit frame) => field_map.draw(edit frame, route, focus, at => {
+      if at != target { return mark(statuses[at]) }
+      Tile { text: if plan is none { heading(route, at) } else { "[@]" }, style: strong }
+    }))
+
+    legend(statuses)
+  })
+}
+
+// During a recheck, the map has what's been found so far.
+fn shown_statuses(state: Form, plan: Plan?) -> List<Status> {
+  var statuses = List.filled_by(state.sheet.route.size, at => state.sheet.status(at))
+  if plan is some(recheck) {
+    for at, status in recheck.findings { statuses[state.sheet.settled_count() + at] = status }
+  }
+
+  statuses
+}
+
+fn legend(statuses: [Status]) {
+  var runs = List<Run>()
+  for status in Status.all.filter(status => statuses.has(status)) {
+    runs.push(Run { text: mark(status).text.trim(), style: mark(status).style })
+    runs.push(Run { text: " {status.name}  ", style: faint })
+  }
+
+  ui.styled_text(runs)
+}
+
+// Points to the next plot on the route.
+fn heading(route: [Plot], at: Size) -> Str {
+  next = route.get(at + 1) else return "[@]"
+  if next.row != route[at].row { return "[↓]" }
+  if next.column > route[at].column { "[→]" } else { "[←]" }
+}
+
+fn target_of(state: Form) -> Size {
+  state.sheet.target() else panic("this prompt is only shown while there's a plot to score")
+}
+
+fn place(plot: Plot) -> Text { "row {plot.row}, column {plot.column}" }
+
+fn prompt_panel(title: Str, color: Color, children: fn()) {
+  ui.panel(title, padding: (1, 0), border_style: Style { color, bold: true }, () => children())
+}
+
+fn stake_input(state: Form) {
+  ui.styled_text([
+    Run { text: "Stake: " },
+    Run { text: state.digits, style: strong },
+    Run { text: " ", style: Style { reverse: true } },
+  ])
+}
+
+fn find_panel(state: Form, plan: Plan?) {
+  plot = state.sheet.route[target_of(state)]
+  title = if plan is none { "Find your place" } else { "Recheck" }
+  prompt_panel(title, :yellow, () => {
+    if plan is some(recheck) {
+      ui.text(diagnosis(state.sheet.route[state.sheet.settled_count()..], recheck))
+      ui.text(outlook(recheck))
+      ui.label("")
+    }
+
+    ui.text("Go to stake {plot.stake}, at {place(plot)}, and type it when you see it.", strong)
+    stake_input(state)
+  })
+}
+
+// Says where the scores could have shifted. `plots` begins with the first one in doubt.
+fn diagnosis(plots: [Plot], plan: Plan) -> Text {
+  first = plan.findings.find(:excluded) else panic("a recheck ends when no plot is excluded")
+  last = plan.findings.find_last_where(status => status is :excluded) else first
+  stretch = if first == last {
+    "at stake {plots[first].stake}"
+  } else {
+    "from stake {plots[first].stake} to {plots[last].stake}"
+  }
+
+  cause = match plan.slip {
+    :unknown => "The form can't tell where you left the route."
+    _ if not plan.is_searching => "No single slip explains your new scores."
+    :skipped => "You were one plot ahead of the form, so you may have skipped one."
+    :repeated => "You were one plot behind the form, so you may have scored one twice."
+  }
+
+  "{cause}\nScores may have shifted {stretch} (marked ?)."
+}
+
+fn outlook(plan: Plan) -> Text {
+  visits = plan.likely_visits.with_noun("plot", "plots")
+  if plan.is_searching {
+    "Scoring about {visits} again should settle it."
+  } else {
+    "That leaves {visits} to score again."
+  }
+}
+
+fn score_panel(state: Form, is_recheck: Bool) {
+  route = state.sheet.route
+  at = target_of(state)
+  title = "{if is_recheck { "Recheck" } else { "Score" }} {place(route[at])}"
+  prompt_panel(title, :green, () => {
+    ui.label(if is_recheck { "Score it as you see it now." } else { directions(route, at) }, strong)
+    for index, which in Trait.all {
+      entry = match state.draft.get(index) {
+        some(some(score)) => "{score}"
+        some(none) => "."
+        none => " "
+      }
+
+      ui.styled_text(
+        runs: [
+          Run { text: which.title.pad_end(9) },
+          Run {
+            text: "[{entry}]",
+            style: Style { bold: true, reverse: index == state.draft.size },
+          },
+          Run { text: "  1 {which.low_end} … 9 {which.high_end}", style: faint },
+        ],
+        wraps: false,
+      )
+    }
+
+    ui.label(if state.draft.size == Trait.all.size { "Press Enter." } else { "" })
+  })
+}
+
+// How to get to a plot from the one before it.
+fn directions(route: [Plot], at: Size) -> Text {
+  previous = route.get(at - 1) else return "This is the first plot."
+  plot = route[at]
+  if previous.row != plot.row { return "Turn into row {plot.row}, at column {plot.column}." }
+  passed = (plot.column - previous.column).abs() - 1
+  if passed == 0 { return "Go on to the next plot." }
+  "Walk past {passed.with_noun("empty plot", "empty plots")}."
+}
+
+table reason_to_check(occasion: Occasion) -> Str {
+  :walking   => "Stay at the plot that you scored last, and type its stake."
+  :resuming  => "Your last scores aren't checked. Type the stake of the plot that you scored last, or press ? if you aren't sure which it was."
+  :quitting  => "Before you go, type the stake of the plot that you scored last."
+  :finishing => "Before you finish, type the stake of the plot that you scored last."
+}
+
+fn check_panel(state: Form, occasion: Occasion) {
+  prompt_panel("Stake check", :yellow, () => {
+    ui.text(reason_to_check(occasion), strong)
+    stake_input(state)
+  })
+}
+
+fn retype_panel(state: Form) {
+  prompt_panel("Wrong stake", :red, () => {
+    ui.text("That isn't the stake that the form expected, so the scores marked ? are excluded.")
+    ui.text("In case it was a typo, stay where you are and type the same stake again.", strong)
+    stake_input(state)
+  })
+}
+
+fn finish_panel(state: Form) {
+  statuses = shown_statuses(state, none)
+  prompt_panel("Finish?", :magenta, () => {
+    for (wanted, fate) in [
+      (Status.unrated, "unrated, and will be missing"),
+      (:excluded, "excluded, and will be missing"),
+      (:unchecked, "not checked against a stake, but will count"),
+    ] {
+      count = statuses.count(status => status == wanted)
+      if count > 0 { ui.text("{count.with_noun("plot is", "plots are")} {fate}.") }
+    }
+
+    ui.text("Finishing reveals the varieties. No score can be changed after that.", strong)
+  })
+}
+
+fn notice_line(state: Form) {
+  match state.notice {
+    some(:good(text)) => ui.text(text, Style { color: :green })
+    some(:warning(text)) => ui.text(text, Style { color: :red, bold: true })
+    none => ui.label("")
+  }
 }

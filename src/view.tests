@@ -1,0 +1,82 @@
+// A Session runs the view with no terminal.
+import ./field { Field }
+import ./sheet { Sheet }
+
+// The route is 11, 12, 14, 15, 16, 26, 25.
+const field_file = """
+  row,column,stake,variety
+  1,1,11,A
+  1,2,12,B
+  1,4,14,A
+  1,5,15,B
+  1,6,16,A
+  2,5,25,B
+  2,6,26,A
+  """
+
+fn new_form() -> Form { Form.new(Sheet.new(Field.parse(field_file).route), 4) }
+
+fn render(edit session: ui.Session, edit state: Form) -> Text {
+  session.render((edit provider) => with ui.View = edit provider { show(edit state) }).text()
+}
+
+// A space stands for Enter.
+fn screen_after(keys: Str) -> Text {
+  var state = new_form(), session = ui.Session.new((80, 24))
+  session.send_keys(keys.replace(" ", "\r"), uses_alt: false)
+  render(edit session, edit state)
+}
+
+test "the form gives directions" {
+  expect screen_after("").contains("Go to stake 11, at row 1, column 1")
+  expect screen_after("11 555 ").contains("row 1  o  [→]")
+  expect screen_after("11 555 555 ").contains("Walk past 1 empty plot.")
+  expect screen_after("11 555 555 555 555 15 555 ").contains("Turn into row 2, at column 6.")
+}
+
+test "the plot's own scores are shown as they're typed, and can be corrected" {
+  screen = screen_after("11 74\x7f.")
+  expect screen.contains("Color    [7]") and screen.contains("Density  [.]")
+}
+
+test "a stake check doesn't give away its answer" {
+  screen = screen_after(each("11 555 555 555 555 ", "11 555 555 555 555 99 "))
+  expect screen.contains("Stake:") and not screen.contains("15")
+}
+
+test "a wrong stake shows where the scores could have shifted" {
+  screen = screen_after("11 111 555 999 333 16 16 ")
+  expect screen.contains("you may have skipped one")
+  expect screen.contains("Scores may have shifted from stake 11 to 16")
+  expect screen.contains("row 1  ?   ?      [@]  ?   ?")
+  expect screen_after("11 111 555 999 333 16 16 14 555 ").contains("row 1  ?  [@]      R   ~   ~")
+  expect screen_after("11 111 555 999 333 14 \x1b").contains("you may have scored one twice")
+  expect screen_after("11 111 555 999 333 ?").contains("That leaves 4 plots to score again.")
+}
+
+test "finishing early says what will be missing" {
+  screen = screen_after("11 111 555 s?f")
+  expect screen.contains("5 plots are unrated") and screen.contains("2 plots are excluded")
+}
+
+test "earlier scores make no difference to the screen" {
+  keys = each("", "7", "s", "b", "s12 ", "f\x1b", "s?")
+  expect screen_after("11 123 456 {keys}") == screen_after("11 9.9 .11 {keys}")
+}
+
+const key_groups = [
+  "11\r", "12\r", "14\r", "15\r", "16\r", "26\r", "25\r", "111\r", "555\r", "9.9\r", "0", "\x7f",
+  "\r", "\x1b", "s", "b", "?", "f", "n", "q", "11\r555\r999\r",
+]
+
+test "no keys make the form panic, on a screen of any size" (
+  choices: List<u8>,
+  columns: u8,
+  rows: u8,
+) {
+  var state = new_form(), session = ui.Session.new((Int(columns % 100), Int(rows % 30)))
+  for choice in choices {
+    session.send_keys(key_groups[choice % key_groups.size], uses_alt: false)
+    _ = render(edit session, edit state)
+  }
+}
