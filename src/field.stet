@@ -86,3 +86,10 @@ fn in_walking_order(plantings: [Planting]) -> List<Planting> {
 
   ordered
 }
+
+// package.stet lets only the results call this.
+pub fn Field.variety(self, plot: Size) -> Str {
+  require plot < @route.size
+
+  @varieties[plot]
+}

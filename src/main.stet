@@ -9,6 +9,8 @@ import terminal
 import extra/term_ui as ui
 import ./field { BadField, Field }
 import ./form { Form, Interval }
+import ./results
+import ./results_view { Browser }
 import ./sheet { Sheet }
 import ./view
 
@@ -25,6 +27,8 @@ const time_to_stop = 5s
 
 type Failure { message: LogLine }
 
+data State { form: Form, browser: Browser? = none }
+
 fn read_field(path: Path) -> Field {
   Field.parse(io.read_text(path)) catch e {
     reason: LogLine = match e {
@@ -37,13 +41,23 @@ fn read_field(path: Path) -> Field {
   }
 }
 
+fn show(edit state: State, trial: Field) {
+  if state.browser is none
+      and results.reveal_varieties(trial, state.form.sheet) is some(varieties) {
+    state.browser = Browser { varieties }
+  }
+
+  if edit state.browser is some(browser) { return results_view.show(edit browser) }
+  view.show(edit state.form)
+}
+
 // Takes over the terminal, runs the view until it ends, and then puts the terminal back.
-fn run_on_screen(edit state: Form) -> ui.Ending {
+fn run_on_screen(edit state: State, trial: Field) -> ui.Ending {
   // The mouse has no use here, and a quick key after Esc mustn't be read as Alt.
   options = ui.Options { uses_mouse: false, uses_alt: false }
   (ending, received) = terminal.full_screen(time_to_stop, screen => with ScreenIo = screen.io() {
     ui.run(edit state, options, (edit draft, edit provider) => with ui.View = edit provider {
-      view.show(edit draft)
+      show(edit draft, trial)
     })
   }) catch e {
     fail Failure { message: "can't use the terminal: {e}" }
@@ -56,8 +70,8 @@ fn run_on_screen(edit state: Form) -> ui.Ending {
 
 fn run(options: Options) -> ui.Ending {
   trial = read_field(options.field.path())
-  var state = Form.new(Sheet.new(trial.route), options.interval)
-  run_on_screen(edit state)
+  var state = State { form: Form.new(Sheet.new(trial.route), options.interval) }
+  run_on_screen(edit state, trial)
 }
 
 fn main() -> u8 {

@@ -48,3 +48,15 @@ test "it says so if there's no terminal" with scenarios {
     expect refused.exit_code == 1 and refused.stderr.contains("can't use the terminal")
   })
 }
+
+test "no variety is sent to the terminal until she finishes" with scenarios {
+  with_field(() => {
+    form = open_form()
+    press(form, "11\r123\r456\r78.\r21\r21\r", "Recheck")
+    press(form, "12\r456\r22\r78.\r21\r999\r", "Finish?")
+    expect not form.terminal_output().contains("Baron")
+    expect not form.terminal_output().contains("Award")
+    press(form, "y", "4.00  1–7 (2)")
+    expect screen(form).contains("Baron")
+  })
+}
