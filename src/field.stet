@@ -1,5 +1,6 @@
 // The field file, which says what grows where, and the route that winds through it.
 import csv
+import json { Json }
 import unicode
 
 // The number on a plot's stake.
@@ -10,6 +11,7 @@ pub type Coordinate = Int where it >= 1
 
 // A plot has no variety in it, so that the code for rating can't show one.
 pub data Plot { row: Coordinate, column: Coordinate, stake: Stake }
+Plot is Json
 
 // `route` has the planted plots in walking order, and `varieties` has what grows in each.
 pub type Field { pub readonly route: List<Plot>, varieties: List<Text> }

@@ -1,12 +1,15 @@
-// turfrate FIELD
+// turfrate FIELD FOLDER
 //
-// A blind scoring form for the turf plots that FIELD lists.
+// A blind scoring form for the turf plots that FIELD lists. The record is saved in FOLDER at each
+// change, and if it's already there, the walk carries on from it.
 import cli
 import csv
 import io
+import json
 import screen_io { ScreenIo }
 import terminal
 import extra/term_ui as ui
+import extra/tui { Style }
 import ./field { BadField, Field }
 import ./form { Form, Interval }
 import ./results
@@ -14,20 +17,25 @@ import ./results_view { Browser }
 import ./sheet { Sheet }
 import ./view
 
-// Rates turf plots blind.
+// Rates turf plots blind. Run it again with the same FOLDER to carry on.
 data Options {
   field: cli.File,          // a CSV file with the columns row, column, stake and variety
+  folder: cli.File,         // where to keep this walk's record and results
   interval: Interval = 10,  // ask for a stake at least every N plots
 }
 
-Options is cli.Cli { field as "FIELD", interval as "--every N" }
+Options is cli.Cli {
+  field as "FIELD", folder as "FOLDER", interval as "--every N"
+}
 
 // How long the program has to finish after a signal such as SIGTERM.
 const time_to_stop = 5s
+const retry_interval = 1s
 
 type Failure { message: LogLine }
 
-data State { form: Form, browser: Browser? = none }
+// `saved` is the sheet that the folder holds.
+data State { form: Form, saved: Sheet, save_error: Text? = none, browser: Browser? = none }
 
 fn read_field(path: Path) -> Field {
   Field.parse(io.read_text(path)) catch e {
@@ -41,23 +49,75 @@ fn read_field(path: Path) -> Field {
   }
 }
 
-fn show(edit state: State, trial: Field) {
-  if state.browser is none
-      and results.reveal_varieties(trial, state.form.sheet) is some(varieties) {
-    state.browser = Browser { varieties }
+// Two forms in one folder would overwrite each other's scores.
+fn lock_folder(folder: Path) -> io.Lock {
+  {
+    io.make_folders(folder)
+    io.lock("{folder}/", 0s)
+  } catch e {
+    if e.reason is :busy {
+      fail Failure { message: "another form is open in that folder" }
+    }
+
+    fail Failure { message: "can't use the folder: {e}" }
+  }
+}
+
+fn record_path(folder: Path) -> Path { "{folder}/record.json" }
+
+fn load(folder: Path, trial: Field) -> Sheet {
+  bytes = io.read(record_path(folder)) catch e {
+    if e.reason is :missing { return Sheet.new(trial.route) }
+    fail Failure { message: "can't read the record: {e}" }
   }
 
+  saved = json.decode_saved<Sheet>(bytes) catch e {
+    fail Failure { message: "record.json is damaged: {e}" }
+  }
+
+  if saved.route != trial.route {
+    fail Failure { message: "that folder's record is of a field with other plots or stakes" }
+  }
+
+  saved
+}
+
+fn save_changes(folder: Path, edit state: State) {
+  // After a failed save, the folder may hold either sheet.
+  if state.form.sheet == state.saved and state.save_error is none { return }
+  io.save(record_path(folder), json.encode(state.form.sheet))
+  (state.saved, state.save_error) = (state.form.sheet, none)
+}
+
+// She can go on rating while the disk fails, and the save is tried again.
+fn autosave(folder: Path, edit state: State) {
+  if state.save_error is none or ui.every("retry", retry_interval) {
+    save_changes(folder, edit state) catch e { state.save_error = "NOT SAVED: {e}" }
+  }
+
+  if state.save_error is some(message) {
+    ui.text(message, Style { color: :red, bold: true, reverse: true })
+  }
+}
+
+fn show(edit state: State, trial: Field, folder: Path) {
   if edit state.browser is some(browser) { return results_view.show(edit browser) }
   view.show(edit state.form)
+  autosave(folder, edit state)
+
+  // This goes by the saved sheet, or she could see the names and then resume an unfinished record.
+  if results.reveal_varieties(trial, state.saved) is some(varieties) {
+    state.browser = Browser { varieties }
+  }
 }
 
 // Takes over the terminal, runs the view until it ends, and then puts the terminal back.
-fn run_on_screen(edit state: State, trial: Field) -> ui.Ending {
+fn run_on_screen(edit state: State, trial: Field, folder: Path) -> ui.Ending {
   // The mouse has no use here, and a quick key after Esc mustn't be read as Alt.
   options = ui.Options { uses_mouse: false, uses_alt: false }
   (ending, received) = terminal.full_screen(time_to_stop, screen => with ScreenIo = screen.io() {
     ui.run(edit state, options, (edit draft, edit provider) => with ui.View = edit provider {
-      show(edit draft, trial)
+      show(edit draft, trial, folder)
     })
   }) catch e {
     fail Failure { message: "can't use the terminal: {e}" }
@@ -70,8 +130,17 @@ fn run_on_screen(edit state: State, trial: Field) -> ui.Ending {
 
 fn run(options: Options) -> ui.Ending {
   trial = read_field(options.field.path())
-  var state = State { form: Form.new(Sheet.new(trial.route), options.interval) }
-  run_on_screen(edit state, trial)
+  folder = options.folder.path()
+  _lock = lock_folder(folder)
+  saved = load(folder, trial)
+  var state = State { form: Form.new(saved, options.interval), saved }
+  ending = run_on_screen(edit state, trial, folder)
+  save_changes(folder, edit state) catch e {
+    Console.print(json.encode(state.form.sheet))
+    fail Failure { message: "can't save, so copy the text above into record.json: {e}" }
+  }
+
+  ending
 }
 
 fn main() -> u8 {

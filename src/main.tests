@@ -1,6 +1,9 @@
 // These tests run the real main on a simulated machine.
 import extra/tui
-import server/scenarios { HostProcess, becomes_true, run_command, start_command, write_file }
+import server/scenarios {
+  HostProcess, becomes_true, main_host, power_loss, read_file, run_command, start_command,
+  write_file,
+}
 
 const field_file =
   "row,column,stake,variety\n1,1,11,Baron\n1,2,12,Award\n2,1,21,Award\n2,2,22,Baron\n"
@@ -17,7 +20,7 @@ fn press(program: HostProcess, keys: Str, expected: Str) {
   expect becomes_true(5s, () => screen(program).contains(expected))
 }
 
-fn open_form() -> HostProcess { start_command("field.csv", has_terminal: true) }
+fn open_form() -> HostProcess { start_command("field.csv june", has_terminal: true) }
 
 fn with_field(scene: fn()) {
   scenarios.run(main, autostart: false, files: [("field.csv", field_file.bytes)], () => scene())
@@ -35,7 +38,7 @@ test "the field is drawn, and q quits" with scenarios {
 test "a bad field is refused without naming a variety" with scenarios {
   with_field(() => {
     write_file("field.csv", "row,column,stake,variety\n1,1,Baron,11\n")
-    refused = run_command("field.csv")
+    refused = run_command("field.csv june")
     expect refused.exit_code == 1
     expect refused.stderr
       == "turfrate: can't read the field: line 2: the stake must be a whole number, from 0 up\n"
@@ -44,7 +47,7 @@ test "a bad field is refused without naming a variety" with scenarios {
 
 test "it says so if there's no terminal" with scenarios {
   with_field(() => {
-    refused = run_command("field.csv")
+    refused = run_command("field.csv june")
     expect refused.exit_code == 1 and refused.stderr.contains("can't use the terminal")
   })
 }
@@ -58,5 +61,106 @@ test "no variety is sent to the terminal until she finishes" with scenarios {
     expect not form.terminal_output().contains("Award")
     press(form, "y", "4.00  1–7 (2)")
     expect screen(form).contains("Baron")
+  })
+}
+
+fn close(form: HostProcess, keys: Str, exit_code: Int) {
+  form.type_text(keys)
+  expect form.wait_for_exit(10s) == exit_code
+}
+
+fn set_disk_full(is_full: Bool) {
+  main_host().edit_disk(disk => disk.free_bytes = if is_full { 0 } else { 1 << 30 })
+}
+
+test "no entered plot is lost, however the program is stopped" with scenarios {
+  with_field(() => {
+    first = open_form()
+    press(first, "11\r123\r456\r7", "2 of 4 plots scored")
+    match each(0..4) {
+      0 => power_loss()
+      1 => first.signal(:kill)
+      2 => first.signal(:hup)
+      else => close(first, "\x03", 130)
+    }
+
+    expect first.wait_for_exit(10s) is not none
+    second = open_form()
+    press(second, "", "Your last scores aren't checked")
+    press(second, "12\r", "Go to stake 22")
+    press(second, "fy", "5.00  5–5 (1)")
+  })
+}
+
+test "excluded scores are still excluded after a restart" with scenarios {
+  with_field(() => {
+    first = open_form()
+    press(first, "11\r123\r456\rs22\r", "Wrong stake")
+    close(first, "q", 0)
+    second = open_form()
+    press(second, "", "Scores may have shifted from stake 11 to 22")
+    press(second, "fy", "missing")
+    expect not screen(second).contains(".00")
+  })
+}
+
+test "a finished record opens at its results" with scenarios {
+  with_field(() => {
+    close(open_form(), "11\r123\rf11\ryq", 0)
+    finished = read_file("june/record.json")
+    again = open_form()
+    press(again, "", "Baron")
+    close(again, "12\r999\rbq", 0)
+    expect read_file("june/record.json") == finished
+  })
+}
+
+test "of two forms that are opened in one folder at once, one is refused" with scenarios {
+  with_field(() => {
+    forms = [open_form(), open_form()]
+    expect becomes_true(5s, () => forms.any(form => form.exit_code() == 1))
+    running = forms.first_where(form => form.exit_code() is none) else panic("both ended")
+    press(running, "11\r123\r", "1 of 4")
+    expect run_command("field.csv june").stderr == "turfrate: another form is open in that folder\n"
+  })
+}
+
+test "the varieties stay hidden until the finish is saved" with scenarios {
+  with_field(() => {
+    form = open_form()
+    press(form, "11\r123\r", "1 of 4")
+    set_disk_full(true)
+    press(form, "f11\ry", "once the record is saved")
+    expect screen(form).contains("NOT SAVED") and not form.terminal_output().contains("Baron")
+    set_disk_full(false)
+    press(form, "", "Baron")
+  })
+}
+
+test "a record that can't be saved is printed at the end" with scenarios {
+  with_field(() => {
+    form = open_form()
+    press(form, "11\r", "Color")
+    set_disk_full(true)
+    press(form, "123\r", "NOT SAVED")
+    close(form, "qq", 1)
+    expect form.terminal_output().contains(`{"color":1,"density":2,"disease":3}`)
+  })
+}
+
+test "a damaged record, or another field's, is refused and left alone" with scenarios {
+  with_field(() => {
+    close(open_form(), "11\r123\rq11\r", 0)
+    good = read_file("june/record.json") else panic("it was saved")
+    (bad, complaint) = each(
+      (good.replace(`"color":1`, `"color":0`), "damaged"),
+      (good.replace(`"checked"`, `"excluded"`), "damaged"),
+      (good.replace(`"color"`, `"colour"`), "damaged"),
+      (good.replace(`"stake":12`, `"stake":13`), "other plots or stakes"),
+    )
+    write_file("june/record.json", bad)
+    refused = run_command("field.csv june")
+    expect refused.exit_code == 1 and refused.stderr.contains(complaint)
+    expect read_file("june/record.json") == bad
   })
 }

@@ -6,6 +6,7 @@
 // the other way around, the slip came earlier. A plot that this leaves in doubt is redone.
 //
 // Plots are numbered here from 0, which is the first one after the last matching stake.
+import json { Json }
 import ./scores { Rating, Scores, Status }
 
 // What the wrong stake says about the plots before it.
@@ -25,6 +26,8 @@ pub type Recheck {
   where held.size > 0
     and redone.size == held.size + (if slip is :skipped { 1 } else { 0 })
     and target < redone.size
+
+pub Recheck is Json
 
 pub fn Recheck.new(slip: Slip, take held: List<Scores>) -> Recheck {
   require held.size > 0

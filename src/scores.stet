@@ -1,4 +1,5 @@
 // What's recorded about one plot.
+import json { Json }
 
 // 9 is the best, for every trait. A missing score is none, and there's no zero to mistake it for.
 pub type Score = Int where 1 <= it <= 9
@@ -10,6 +11,7 @@ pub table Trait | title: Str | low_end: Str  | high_end: Str {
 }
 
 pub data Scores { color: Score? = none, density: Score? = none, disease: Score? = none }
+Scores is Json
 
 pub fn Scores.get(self, which: Trait) -> Score? {
   match which {
@@ -50,3 +52,6 @@ pub type Status =
 
 // The scores that count for a plot, and why. An unrated or excluded plot has none.
 pub data Rating { status: Status, scores: Scores = Scores {} }
+  where status is not :unrated | :excluded or scores == Scores {}
+
+Rating is Json

@@ -1,6 +1,7 @@
 // The record of one walk. Its scores are private, and it gives none out until it's finished.
 //
 // A plot is named here by its position on the route.
+import json { Json }
 import ./field { Plot, Stake }
 import ./recheck { Plan, Recheck, Slip }
 import ./scores { Rating, Scores, Status }
@@ -15,6 +16,8 @@ pub type Sheet {
   recent: Recent = :unchecked([]),
   pub readonly is_finished: Bool = false,
 } where settled.size + recent.size() <= route.size
+
+pub Sheet is Json { is_saved = true }
 
 fn Recent.size(self) -> Size {
   match self {

@@ -30,7 +30,7 @@ pub fn show(edit state: Form) {
     :check_stake(occasion) => check_panel(state, occasion)
     :retype_stake(_) => retype_panel(state)
     :confirm_finish => finish_panel(state)
-    :finished => ui.label("Finished")
+    :finished => ui.text("The varieties will be shown once the record is saved.")
   }
 
   notice_line(state)
