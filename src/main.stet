@@ -10,9 +10,10 @@ import screen_io { ScreenIo }
 import terminal
 import extra/term_ui as ui
 import extra/tui { Style }
+import ./export
 import ./field { BadField, Field }
 import ./form { Form, Interval }
-import ./results
+import ./results { Variety }
 import ./results_view { Browser }
 import ./sheet { Sheet }
 import ./view
@@ -128,6 +129,27 @@ fn run_on_screen(edit state: State, trial: Field, folder: Path) -> ui.Ending {
   ending
 }
 
+fn write_results(folder: Path, varieties: [Variety], field_path: Path) {
+  for (name, text) in [
+    ("plot-scores.csv", export.plots_csv(varieties)),
+    ("variety-summary.csv", export.varieties_csv(varieties)),
+  ] {
+    path: Path = "{folder}/{name}"
+    {
+      if io.is_same_file(path, field_path) {
+        fail Failure { message: "the results would overwrite the field file, so rename it" }
+      }
+
+      // Excel needs the byte-order mark to read accented names.
+      io.save(path, "\u{feff}{text}")
+    } catch io.Error(e) {
+      fail Failure { message: "can't write the results: {e}" }
+    }
+
+    Console.print("Wrote {path.display()}")
+  }
+}
+
 fn run(options: Options) -> ui.Ending {
   trial = read_field(options.field.path())
   folder = options.folder.path()
@@ -138,6 +160,10 @@ fn run(options: Options) -> ui.Ending {
   save_changes(folder, edit state) catch e {
     Console.print(json.encode(state.form.sheet))
     fail Failure { message: "can't save, so copy the text above into record.json: {e}" }
+  }
+
+  if results.reveal_varieties(trial, state.saved) is some(varieties) {
+    write_results(folder, varieties, options.field.path())
   }
 
   ending

@@ -164,3 +164,41 @@ test "a damaged record, or another field's, is refused and left alone" with scen
     expect read_file("june/record.json") == bad
   })
 }
+
+fn csv_lines(path: Str) -> List<Text> {
+  text = read_file(path) else panic("it wasn't written")
+  text.trim_prefix("\u{feff}").lines().map(line => copy line)
+}
+
+test "the results are written after the finish, with what's missing left empty" with scenarios {
+  with_field(() => {
+    close(open_form(), "11\r12.\r4..\r78.\r22\r999\r?q", 0)
+    expect read_file("june/plot-scores.csv") is none
+    close(open_form(), "fyq", 0)
+    expect csv_lines("june/plot-scores.csv") == [
+      "variety,stake,row,column,color,density,disease,status",
+      "Award,12,1,2,4,,,checked",
+      "Award,21,2,1,,,,excluded",
+      "Baron,11,1,1,1,2,,checked",
+      "Baron,22,2,2,7,8,,checked",
+    ]
+
+    expect csv_lines("june/variety-summary.csv") == [
+      "variety,trait,plots,scored,mean,lowest,highest",
+      "Award,color,2,1,4.00,4,4",
+      "Award,density,2,0,,,",
+      "Award,disease,2,0,,,",
+      "Baron,color,2,2,4.00,1,7",
+      "Baron,density,2,2,5.00,2,8",
+      "Baron,disease,2,0,,,",
+    ]
+  })
+}
+
+test "the results don't overwrite the field file" with scenarios {
+  with_field(() => {
+    write_file("plot-scores.csv", field_file)
+    close(start_command("plot-scores.csv .", has_terminal: true), "fyq", 1)
+    expect read_file("plot-scores.csv") == field_file
+  })
+}
