@@ -8,11 +8,14 @@ pub type Interval = Int where it >= 1
 
 pub type Prompt =
   | find_plot  // Go to the target, and type its stake.
-  | score
+  | score(Approach)
   | check_stake(Occasion)  // Type the stake of the plot that was scored last.
   | retype_stake(Occasion)
   | confirm_finish
   | finished
+
+// Where the target is, from where she stands.
+pub type Approach = ahead | here | behind
 
 pub type Occasion = walking | resuming | quitting | finishing
 
@@ -81,7 +84,7 @@ pub fn Form.erase(edit self) {
 }
 
 pub fn Form.enter(edit self) {
-  if @prompt is :score { return @enter_scores() }
+  if @prompt is :score(_) { return @enter_scores() }
   if @digits.is_empty() { return }
 
   // A number that's too large to read is as wrong as any other.
@@ -90,13 +93,13 @@ pub fn Form.enter(edit self) {
     :find_plot => @arrive_at(stake)
     :check_stake(occasion) => if not @check(stake, occasion) { @ask(:retype_stake(occasion)) }
     :retype_stake(occasion) => if not @check(stake, occasion) { @ask(:find_plot) }
-    :score | :confirm_finish | :finished => {}
+    :score(_) | :confirm_finish | :finished => {}
   }
 }
 
 fn Form.arrive_at(edit self, stake: Stake?) {
   target = @sheet.target() else panic("she's only sent to a plot if there's one to score")
-  if stake == @sheet.route[target].stake { return @ask(:score) }
+  if stake == @sheet.route[target].stake { return @ask(:score(:here)) }
   @digits.clear()
   @warn(
     if @sheet.route.first_where(plot => stake == plot.stake) is some(plot) {
@@ -114,7 +117,7 @@ fn Form.enter_scores(edit self) {
   first_in_doubt = @sheet.settled_count()
   @sheet.record(Scores { color, density, disease })
   if not was_rechecking {
-    return @ask(if @is_check_due() { :check_stake(:walking) } else { :score })
+    return @ask(if @is_check_due() { :check_stake(:walking) } else { :score(:ahead) })
   }
 
   @walk_on(:find_plot)
@@ -150,6 +153,7 @@ fn follows_turn(route: [Plot], at: Size) -> Bool {
 
 // Returns whether the stake matched, in which case the form has moved on.
 fn Form.check(edit self, stake: Stake?, occasion: Occasion) -> Bool {
+  // allow(slow-guard): it runs once for each stake that she types.
   if not @sheet.check_stake(stake) { return false }
   @carry_on(occasion)
   @notice = :good("The stake matches.")
@@ -158,7 +162,7 @@ fn Form.check(edit self, stake: Stake?, occasion: Occasion) -> Bool {
 
 fn Form.carry_on(edit self, occasion: Occasion) {
   match occasion {
-    :walking => @walk_on(:score)
+    :walking => @walk_on(:score(:ahead))
     :resuming => @walk_on(:find_plot)
     :quitting => @has_quit = true
     :finishing => @ask(:confirm_finish)
@@ -167,7 +171,7 @@ fn Form.carry_on(edit self, occasion: Occasion) {
 
 // She doesn't know which plot she scored last.
 pub fn Form.give_up_place(edit self) {
-  _ = @sheet.check_stake(none)
+  _ = @sheet.check_stake(none)  // allow(slow-guard): it runs once for each key.
   @ask(:find_plot)
 }
 
@@ -176,7 +180,7 @@ pub fn Form.skip_stake(edit self) {
   match @prompt {
     :check_stake(occasion) => if occasion is not :resuming { @carry_on(occasion) }
     :retype_stake(_) => @ask(:find_plot)
-    :find_plot | :score | :confirm_finish | :finished => {}
+    :find_plot | :score(_) | :confirm_finish | :finished => {}
   }
 }
 
@@ -188,8 +192,7 @@ pub fn Form.offer_stake(edit self) {
 pub fn Form.take_back(edit self) {
   if @sheet.unchecked_count() == 0 { return @warn("You can't step back past the last stake.") }
   @sheet.take_back()
-  @ask(:score)
-  @warn("The last plot's scores are erased. Score it again.")
+  @ask(:score(:behind))
 }
 
 pub fn Form.ask_to_finish(edit self) {
@@ -211,6 +214,6 @@ pub fn Form.finish(edit self) {
 
 // It asks for a stake first, since she won't remember the plot when she comes back.
 pub fn Form.quit(edit self) {
-  if @prompt is :score and @sheet.unchecked_count() > 0 { return @ask(:check_stake(:quitting)) }
+  if @prompt is :score(_) and @sheet.unchecked_count() > 0 { return @ask(:check_stake(:quitting)) }
   @has_quit = true
 }

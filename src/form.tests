@@ -26,7 +26,7 @@ test "rating begins once she's at the first stake" {
   expect after("102").prompt == :find_plot
   expect after("102").notice == :warning("That's row 1, column 3. Keep looking.")
   expect after("99999999999999999999").notice == :warning("No planted plot has that stake.")
-  expect after("102 100").prompt == :score
+  expect after("102 100").prompt == :score(:here)
 }
 
 test "a plot takes exactly three scores, and zero isn't one" {
@@ -39,7 +39,7 @@ test "a plot takes exactly three scores, and zero isn't one" {
 }
 
 test "a stake is asked for at each interval, and at the end" {
-  expect after("100 111 222").prompt == :score
+  expect after("100 111 222").prompt == :score(:ahead)
   expect after("100 111 222 333").prompt == :check_stake(:walking)
   var form = after("100 111")
   form.offer_stake()

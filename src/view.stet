@@ -3,7 +3,7 @@ import extra/term_ui as ui
 import extra/tui { Color, Run, Style }
 import ./field { Plot }
 import ./field_map { Tile }
-import ./form { Form, Occasion }
+import ./form { Approach, Form, Occasion }
 import ./recheck { Plan }
 import ./scores { Status, Trait }
 
@@ -26,7 +26,7 @@ pub fn show(edit state: Form) {
   field_panel(state, plan)
   match state.prompt {
     :find_plot => find_panel(state, plan)
-    :score => score_panel(state, plan is not none)
+    :score(approach) => score_panel(state, approach, plan is not none)
     :check_stake(occasion) => check_panel(state, occasion)
     :retype_stake(_) => retype_panel(state)
     :confirm_finish => finish_panel(state)
@@ -40,7 +40,7 @@ pub fn show(edit state: Form) {
 }
 
 fn handle_keys(edit state: Form) {
-  if state.prompt is :score or state.is_asking_for_stake() {
+  if state.prompt is :score(_) or state.is_asking_for_stake() {
     for digit in "0123456789".chars {
       if ui.is_pressed(:char(digit)) { state.type_digit(digit) }
     }
@@ -51,7 +51,7 @@ fn handle_keys(edit state: Form) {
 
   match state.prompt {
     :find_plot => if is_typed('f', "finish") { state.ask_to_finish() }
-    :score => {
+    :score(_) => {
       if is_typed('.', "missing") { state.type_score(none) }
       if is_typed('s', "check stake") { state.offer_stake() }
       if is_typed('b', "step back") { state.take_back() }
@@ -84,7 +84,7 @@ fn field_panel(state: Form, plan: Plan?) {
   scored = statuses.count(status => status is not :unrated | :excluded)
 
   // While it asks where she is, the form doesn't point at the answer.
-  target = if state.prompt is :find_plot | :score { state.sheet.target() } else { none }
+  target = if state.prompt is :find_plot | :score(_) { state.sheet.target() } else { none }
   focus = state.sheet.target() else route.size - 1
   ui.panel("{scored} of {route.size} plots scored", height: :fill, padding: (1, 0), () => {
     ui.canvas((edit frame) => field_map.draw(edit frame, route, focus, at => {
@@ -185,12 +185,18 @@ fn outlook(plan: Plan) -> Text {
   }
 }
 
-fn score_panel(state: Form, is_recheck: Bool) {
+fn score_panel(state: Form, approach: Approach, is_recheck: Bool) {
   route = state.sheet.route
   at = target_of(state)
   title = "{if is_recheck { "Recheck" } else { "Score" }} {place(route[at])}"
   prompt_panel(title, :green, () => {
-    ui.label(if is_recheck { "Score it as you see it now." } else { directions(route, at) }, strong)
+    instruction: Text = match approach {
+      :ahead => directions(route, at)
+      :here => "Score the plot that you're at."
+      :behind => "Those scores are erased. Score that plot again."
+    }
+
+    ui.label(instruction, strong)
     for index, which in Trait.all {
       entry = match state.draft.get(index) {
         some(some(score)) => "{score}"
@@ -217,7 +223,7 @@ fn score_panel(state: Form, is_recheck: Bool) {
 
 // How to get to a plot from the one before it.
 fn directions(route: [Plot], at: Size) -> Text {
-  previous = route.get(at - 1) else return "This is the first plot."
+  previous = route.get(at - 1) else panic("the first plot is found by its stake")
   plot = route[at]
   if previous.row != plot.row { return "Turn into row {plot.row}, at column {plot.column}." }
   passed = (plot.column - previous.column).abs() - 1

@@ -34,6 +34,11 @@ test "the form gives directions" {
   expect screen_after("11 555 555 555 555 15 555 ").contains("Turn into row 2, at column 6.")
 }
 
+test "she isn't told to walk on when she has just found a plot, or stepped back to one" {
+  expect screen_after("11 555 555 s12 s14 ").contains("Score the plot that you're at.")
+  expect screen_after("11 555 555 b").contains("Score that plot again.")
+}
+
 test "the plot's own scores are shown as they're typed, and can be corrected" {
   screen = screen_after("11 74\x7f.")
   expect screen.contains("Color    [7]") and screen.contains("Density  [.]")
