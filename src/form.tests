@@ -103,3 +103,73 @@ test "a resumed walk can't go on until its unchecked scores are accounted for" {
   form.give_up_place()
   expect form.statuses() == "excluded excluded unrated unrated unrated unrated"
 }
+
+// What she does in place of stepping to the next plot.
+type Step = onward | skip | stay | skip_two | restart
+
+fn keys_for(scores: Scores) -> Text {
+  Trait.all.map(which => if scores.get(which) is some(score) { "{score}" } else { "." }).join("")
+}
+
+// She scores the plot that she's really at, and reads its real stake. Slips that cancel out can't
+// be noticed, so she makes at most one between two stakes.
+test "a walker who loses her place ends up with every plot's own scores" (
+  plots: List<(Scores, Step)>,
+  width: u8,
+  interval: u8,
+) {
+  if plots.is_empty() { return }
+  route = List.filled_by(plots.size, at => {
+    Plot { row: at / (width % 12 + 1) + 1, column: at + 1, stake: 100 + at }
+  })
+
+  var form = Form.new(Sheet.new(route), interval % 12 + 1), steps = plots.map(plot => plot.1)
+  var at = 0, has_slipped = false, answers = 0
+  while form.prompt is not :confirm_finish {
+    answers += 1
+    expect answers <= 50 * plots.size
+    match form.prompt {
+      :find_plot => {
+        at = form.sheet.target() else panic("she was sent nowhere")
+        has_slipped = false
+        form.answer("{100 + at}")
+      }
+      :score(approach) => {
+        if approach is :ahead {
+          step = if has_slipped { Step.onward } else { steps.pop() else Step.onward }
+          next = at + match step {
+            :onward | :restart => 1
+            :skip => 2
+            :stay => 0
+            :skip_two => 3
+          }
+
+          if step is :restart {
+            form = Form.new(form.sheet, interval % 12 + 1)
+            continue
+          }
+
+          // She has run out of plots.
+          if next >= plots.size {
+            form.offer_stake()
+            continue
+          }
+
+          has_slipped = has_slipped or step is not :onward
+          at = next
+        }
+
+        form.answer(keys_for(plots[at].0))
+      }
+      else => {
+        form.answer("{100 + at}")
+        has_slipped = false
+      }
+    }
+  }
+
+  form.finish()
+  ratings = form.sheet.reveal_ratings() else panic("it's finished")
+  expect ratings.map(rating => rating.scores) == plots.map(plot => plot.0)
+  expect ratings.all(rating => rating.status is :checked | :redone | :confirmed | :moved)
+}
