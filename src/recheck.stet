@@ -7,7 +7,7 @@
 //
 // Plots are numbered here from 0, which is the first one after the last matching stake.
 import json { Json }
-import ./scores { Rating, Scores, Status }
+import ./scores { Rating, Score, Scores, Status }
 
 // What the wrong stake says about the plots before it.
 pub type Slip =
@@ -32,6 +32,9 @@ pub Recheck is Json
 pub fn Recheck.new(slip: Slip, take held: List<Scores>) -> Recheck {
   require held.size > 0
 
+  claim result.held == held and result.slip == slip
+  claim every again in result.redone { again is none }
+
   // After a skip, her scores may reach one plot further than the form thought.
   size = held.size + (if slip is :skipped { 1 } else { 0 })
   var recheck = Recheck { slip, held, redone: List.filled(size, none), target: 0 }
@@ -54,8 +57,63 @@ pub fn Recheck.rating(self, plot: Size) -> Rating {
   Rating { status: :redone, scores }
 }
 
+// The plot that she really stood at for an entry, if entry `slip_at` was the first to go astray.
+spec fn stood_at(slip: Slip, slip_at: Int, entry: Int) -> Int {
+  if entry < slip_at { entry } else if slip is :skipped { entry + 1 } else { entry - 1 }
+}
+
+spec fn Recheck.was_given_at(self, slip_at: Int, plot: Int, scores: Scores) -> Bool {
+  any entry in 0..@held.size {
+    stood_at(@slip, slip_at, entry) == plot and @held[entry] == scores
+  }
+}
+
+spec fn is_within_a_point(first: Score?, second: Score?) -> Bool {
+  if first is some(a) and second is some(b) { -1 <= a - b <= 1 } else { true }
+}
+
+// Each plot that she has redone got about the scores that she gave it the first time.
+spec fn Recheck.is_steady(self, slip_at: Int) -> Bool {
+  every entry in 0..@held.size {
+    if @redone.get(stood_at(@slip, slip_at, entry)) is some(some(again)) {
+      is_within_a_point(again.color, @held[entry].color)
+        and is_within_a_point(again.density, @held[entry].density)
+        and is_within_a_point(again.disease, @held[entry].disease)
+    }
+  }
+}
+
 // Scores the target again. If that ends the recheck, it returns a rating for each plot in doubt.
 pub fn Recheck.redo(edit self, scores: Scores) -> List<Rating>? {
+  claim @held == old @held and @slip == old @slip and @size() == (old self).size()
+  claim every plot in 0..@redone.size {
+    @redone[plot] == if plot == old @target { some(scores) } else { (old @redone)[plot] }
+  }
+
+  // She's never sent to a plot that she has redone.
+  claim if result is none { @redone[@target] is none }
+
+  // In the end each plot has its new scores if it was redone, and is confirmed or moved if not.
+  claim if result is some(ratings) {
+    ratings.size == @redone.size and every plot in 0..ratings.size {
+      match @redone[plot] {
+        some(again) => ratings[plot].status is :redone and ratings[plot].scores == again
+        none => ratings[plot].status is :confirmed | :moved and @slip is not :unknown
+      }
+    }
+  }
+
+  // Wherever the slip really was, a plot that she doesn't redo gets scores that she gave it.
+  claim if result is some(ratings) {
+    every slip_at in 0..=@held.size {
+      if @is_steady(slip_at) {
+        every plot in 0..ratings.size {
+          @redone[plot] is not none or @was_given_at(slip_at, plot, ratings[plot].scores)
+        }
+      }
+    }
+  }
+
   @redone[@target] = scores
   @target = @choose_target() else return @repaired()
   none
@@ -76,13 +134,30 @@ fn Recheck.shifted(self, plot: Size) -> Scores? {
 // The slip is at a plot from `first` to `last`.
 data Span { first: Size, last: Size }
 
+// Unless it's at the end of the plots in doubt, each end of the span rests on a redone plot.
+spec fn Recheck.has_witnesses(self, span: Span) -> Bool {
+  span.first < @redone.size
+    and span.last < @redone.size
+    and (span.first == 0 or is_unlike(@redone[span.first], @shifted(span.first)))
+    and (span.last == @redone.size - 1 or is_unlike(@redone[span.last], @in_place(span.last)))
+}
+
+spec fn is_unlike(again: Scores?, entered: Scores?) -> Bool {
+  again is some(a) and entered is some(b) and a.differ_from(b)
+}
+
 // Returns none if no single slip explains the redone plots. Then no held score can be trusted.
 fn Recheck.locate_slip(self) -> Span? {
+  claim if @slip is :unknown { result is none }
+  claim if result is some(span) { @has_witnesses(span) }
+
   if @slip is :unknown or not @has_explanation() { return none }
 
   // A plot that's like neither may only have been judged differently, so it narrows nothing.
   var span = Span { first: 0, last: @size() - 1 }
   for plot, again in @redone {
+    invariant @has_witnesses(span)
+
     if again is some(scores) and @in_place(plot) is some(own) and @shifted(plot) is some(other) {
       if scores.resemble(own) and scores.differ_from(other) { span.first = plot }
       if scores.resemble(other) and scores.differ_from(own) { span.last = min(span.last, plot) }
@@ -126,11 +201,17 @@ fn Recheck.finding(self, plot: Size, span: Span?) -> Rating {
 
 // A later plot may overturn these, so they only count once none is excluded.
 fn Recheck.repaired(self) -> List<Rating> {
+  claim result.size == @redone.size
+  claim every plot in 0..result.size { result[plot] == @finding(plot, @locate_slip()) }
+
   span = @locate_slip()
   List.filled_by(@size(), plot => @finding(plot, span))
 }
 
 fn Recheck.open_plots(self) -> List<Size> {
+  claim if result.is_empty() { @repaired().all(rating => rating.status is not :excluded) }
+  claim result.all(plot => plot < @redone.size and @redone[plot] is none)
+
   var open = List<Size>()
   for plot, rating in @repaired() {
     if rating.status is :excluded { open.push(plot) }
@@ -146,6 +227,9 @@ fn Recheck.is_telling(self, plot: Size) -> Bool {
 
 // Halves the span of the slip while that's possible, and then takes what's open in walking order.
 fn Recheck.choose_target(self) -> Size? {
+  claim (result is none) == @open_plots().is_empty()
+  claim if result is some(plot) { plot < @redone.size and @redone[plot] is none }
+
   open = @open_plots()
   span = @locate_slip() else return open.first()
   middle = (span.first + span.last) / 2

@@ -18,6 +18,8 @@ pub data Variety { name: Text, plots: List<RatedPlot> }
 pub fn reveal_varieties(trial: Field, record: Sheet) -> List<Variety>? {
   require trial.route.size == record.route.size
 
+  claim (result is none) == not record.is_finished
+
   ratings = try record.reveal_ratings()
   var by_name = Map<Text, Variety>()
   for at, plot in trial.route {
@@ -34,8 +36,32 @@ pub fn Variety.summary(self, which: Trait) -> Summary? {
   summarize(@plots.map(rated => rated.rating.scores.get(which)))
 }
 
+spec fn points(score: Score?) -> Int {
+  if score is some(known) { known } else { 0 }
+}
+
 // Returns none if every score is missing.
 fn summarize(scores: [Score?]) -> Summary? {
+  spec present = scores.count(score => score is not none)
+  spec sum = scores.sum(score => points(score))
+  claim (result is none) == (present == 0)
+
+  // The mean is that of the scores that are present, to the nearest hundredth.
+  claim if result is some(summary) {
+    summary.count == present
+      and -present < 2 * (summary.mean.units * present - 100 * sum) <= present
+  }
+
+  // Whatever is missing, the mean is never dragged outside the scores that she gave.
+  claim if result is some(summary) {
+    scores.has(summary.lowest)
+      and scores.has(summary.highest)
+      and summary.lowest * 100 <= summary.mean.units <= summary.highest * 100
+      and scores.all(
+        score => score is not some(known) or summary.lowest <= known <= summary.highest
+      )
+  }
+
   var count = 0, total = 0, lowest: Score = 9, highest: Score = 1
   for each_plot in scores {
     score = each_plot else continue

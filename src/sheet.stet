@@ -16,6 +16,14 @@ pub type Sheet {
   recent: Recent = :unchecked([]),
   pub readonly is_finished: Bool = false,
 } where settled.size + recent.size() <= route.size
+  // Scores that a stake or a recheck has vouched for never change, and nothing does after the
+  // finish.
+  claim every method {
+    @route == old @route
+      and @settled.size >= (old @settled).size
+      and @settled[..(old @settled).size] == old @settled
+      and if old @is_finished { self == old self }
+  }
 
 pub Sheet is Json { is_saved = true }
 
@@ -64,6 +72,11 @@ pub fn Sheet.status(self, plot: Size) -> Status { @rating(plot).status }
 
 // Returns a rating for each plot on the route, once she has finished.
 pub fn Sheet.reveal_ratings(self) -> List<Rating>? {
+  claim (result is none) == not @is_finished
+  claim if result is some(ratings) {
+    ratings.size == @route.size and every plot in 0..ratings.size { ratings[plot] == @rating(plot) }
+  }
+
   if not @is_finished { return none }
   List.filled_by(@route.size, plot => @rating(plot))
 }
@@ -72,6 +85,15 @@ pub fn Sheet.reveal_ratings(self) -> List<Rating>? {
 pub fn Sheet.record(edit self, scores: Scores) {
   require @target() is not none
 
+  claim (old self).target() is some(plot) and @rating(plot).scores == scores
+
+  // No other plot's scores change, unless this ends a recheck.
+  claim if old @recent is :unchecked(_) or @recent is :held(_) {
+    every plot in 0..@route.size {
+      (old self).target() == some(plot) or @rating(plot) == (old self).rating(plot)
+    }
+  }
+
   match edit @recent {
     :unchecked(entered) => entered.push(scores)
     :held(doubt) => if doubt.redo(scores) is some(repaired) { @settle(repaired) }
@@ -79,6 +101,8 @@ pub fn Sheet.record(edit self, scores: Scores) {
 }
 
 fn Sheet.settle(edit self, take ratings: List<Rating>) {
+  require not @is_finished
+
   @recent = :unchecked([])
   @settled.append(ratings)
 }
@@ -103,6 +127,25 @@ pub fn Sheet.can_check_stake(self) -> Bool {
 // Returns whether it's the one that the form gave those scores to.
 pub fn Sheet.check_stake(edit self, stake: Stake?) -> Bool {
   require @can_check_stake()
+
+  spec count = match old @recent {
+    :unchecked(entered) => entered.size
+    :held(doubt) => doubt.held_scores().size
+  }
+
+  claim result == (stake == some(@route[(old @settled).size + count - 1].stake))
+
+  // After a mismatch, no plot since the last matching stake has a score that counts.
+  claim if not result {
+    @recent is :held(_)
+      and every plot in (old @settled).size..@route.size { @rating(plot).scores == Scores {} }
+  }
+
+  // A match keeps each plot's scores.
+  claim if result and old @recent is :unchecked(_) {
+    @settled.size == (old @settled).size + count
+      and every plot in 0..@route.size { @rating(plot).scores == (old self).rating(plot).scores }
+  }
 
   entered: List<Scores> = match @recent {
     :unchecked(unchecked) => unchecked
