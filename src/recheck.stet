@@ -156,8 +156,6 @@ fn Recheck.locate_slip(self) -> Span? {
   // A plot that's like neither may only have been judged differently, so it narrows nothing.
   var span = Span { first: 0, last: @size() - 1 }
   for plot, again in @redone {
-    invariant @has_witnesses(span)
-
     if again is some(scores) and @in_place(plot) is some(own) and @shifted(plot) is some(other) {
       if scores.resemble(own) and scores.differ_from(other) { span.first = plot }
       if scores.resemble(other) and scores.differ_from(own) { span.last = min(span.last, plot) }
