@@ -1,0 +1,73 @@
+#!/usr/bin/env python3
+"""Walks the built program, $PROGRAM, through a large field on a pseudo-terminal."""
+import csv
+import fcntl
+import os
+import pty
+import select
+import struct
+import subprocess
+import termios
+
+ROWS, COLUMNS, VARIETIES = 200, 100, 5000
+
+
+class Form:
+    def __init__(self):
+        self.keyboard, terminal = pty.openpty()
+        fcntl.ioctl(terminal, termios.TIOCSWINSZ, struct.pack("4H", 24, 80, 0, 0))
+        command = [os.environ["PROGRAM"], "field.csv", "june"]
+        self.program = subprocess.Popen(command, stdin=terminal, stdout=terminal)
+        os.close(terminal)
+        self.output = b""
+
+    def read(self):
+        assert select.select([self.keyboard], [], [], 30)[0], self.output[-2000:]
+        try:
+            return os.read(self.keyboard, 65536)
+        except OSError:
+            return b""  # On Linux, this is how a read says that the program has closed the terminal.
+
+    def press(self, keys, expected):
+        """Types the keys, with Enter for each space, and waits for the text to be drawn."""
+        start = len(self.output)
+        os.write(self.keyboard, keys.replace(" ", "\r").encode())
+        while expected.encode() not in self.output[start:]:
+            chunk = self.read()
+            assert chunk, self.output[-2000:]
+            self.output += chunk
+
+
+with open("field.csv", "w") as file:
+    file.write("row,column,stake,variety\n")
+    for at in range(ROWS * COLUMNS):
+        file.write(f"{at // COLUMNS + 1},{at % COLUMNS + 1},{at + 1},Secret {at % VARIETIES}\n")
+
+# How the plots with stakes 1 to 11 look. She skips the eighth.
+looks = dict(enumerate("111 555 999 333 777 222 666 999 44. 888 111".split(), start=1))
+first = Form()
+first.press("", "Go to stake 1,")
+first.press("1 " + "".join(f"{looks[stake]} " for stake in looks if stake != 8), "Stake check")
+first.press("11 11 ", "Go to stake 6,")
+first.program.kill()
+first.program.wait()
+
+second = Form()
+second.press("", "Go to stake 6,")
+for stake, following in [(6, 8), (8, 7), (7, 9), (9, 12)]:
+    second.press(f"{stake} {looks[stake]} ", f"Go to stake {following},")
+assert b"Secret" not in first.output + second.output
+
+second.press("fy", "Secret")
+second.press("1q", "variety-summary.csv")
+assert second.program.wait(30) == 0
+
+with open("june/plot-scores.csv", encoding="utf-8-sig") as file:
+    plots = list(csv.DictReader(file))
+assert len(plots) == ROWS * COLUMNS
+scored = {
+    int(plot["stake"]): "".join(plot[name] or "." for name in ["color", "density", "disease"])
+    for plot in plots
+    if plot["status"] != "unrated"
+}
+assert scored == looks, scored
