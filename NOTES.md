@@ -17,3 +17,25 @@
 5. A missing score is never counted as zero, or as anything else.
 6. The form takes me to every planted plot once, back and forth, and never to an empty one.
 7. If the program stops, I lose no plot that I had entered.
+
+## Other rules
+- After a wrong stake she may retype it once, before the form says where she should be. If it then
+  matches, the scores count again.
+- An empty plot's stake, or one that isn't in the field, is a wrong stake.
+- Stakes are compared as numbers, so 007 is 7.
+- A wrong stake while she's looking for a plot excludes nothing, since no unchecked scores are behind her.
+- If she stopped with unchecked scores, she has to give their last stake or redo them. Esc can't skip that.
+- A check that she skips with Esc is asked for again after the next plot, if it was due.
+- Stepping back stops at the last matching stake, and isn't possible in a recheck.
+- Scores that were typed without Enter are dropped when the form asks for something else.
+- A redone plot takes all three of its new scores, even one that's missing.
+- If she finishes during a recheck, only the plots that she has redone count.
+- The varieties are shown only once the finish is saved.
+- If a save fails, the form says so and keeps trying. If it still fails when she quits, the record is
+  printed, scores and all, so that it isn't lost.
+- One form at a time may use a folder.
+- A record is refused if the field's planted plots or their stakes have changed. A variety's name may
+  be corrected, since the record holds none.
+- Names that differ only in capitals, or in spaces around them, are one variety.
+- The results screen lists a variety's first six plots, and plot-scores.csv has them all.
+- The two CSV files are written afresh whenever a finished record is opened and closed.
