@@ -22,6 +22,7 @@
 - After a wrong stake she may retype it once, before the form says where she should be. If it then
   matches, the scores count again.
 - An empty plot's stake, or one that isn't in the field, is a wrong stake.
+- Every row's first and last plots are checked, so a field that's one column wide asks for each stake.
 - Stakes are compared as numbers, so 007 is 7.
 - A wrong stake while she's looking for a plot excludes nothing, since no unchecked scores are behind her.
 - If she stopped with unchecked scores, she has to give their last stake or redo them. Esc can't skip that.

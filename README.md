@@ -37,7 +37,7 @@ and disease, and then Enter. Scores run from 1 to 9, and 9 is the best.
 | `f` | Finishes, even early, and reveals the varieties |
 
 The form asks for the stake of **the plot that you scored last**: after 10 plots (or `--every N`),
-after the first plot of a new row, and before you stop.
+on both sides of each turn, and before you stop.
 
 ## A wrong stake
 The scores since the last matching stake are excluded, and the map marks the plots in doubt with
@@ -46,7 +46,8 @@ and compares. That shows where the slip was, in about five visits for ten plots 
 Scores before it are *confirmed*, those after it are *moved* to their own plots, and the rest are
 *redone*. If you were further off, or your new scores fit no single slip, all of them are redone.
 
-Slips that cancel out between two stakes, such as a skip and a repeat, can't be noticed.
+Slips that cancel out between two stakes, such as a skip and a repeat, can't be noticed. So if you
+find that you're off the route, press `s` before you step back onto it.
 
 ## Results
 The last screen has each variety's mean, range and number of scored plots for each trait. When you

@@ -137,18 +137,17 @@ fn Form.is_check_due(self) -> Bool {
   if @sheet.unchecked_count() >= @interval or @sheet.target() is none { return true }
   first = @sheet.settled_count()
   for at in first..first + @sheet.unchecked_count() {
-    if follows_turn(@sheet.route, at) { return true }
+    if is_beside_turn(@sheet.route, at) { return true }
   }
 
   false
 }
 
-// A row that's entered from the wrong end has to be caught at its first plot, because the stake in
+// A row's last plot is checked because the direction to turn would put her back on the route, and
+// hide a slip. Its first is checked because she may enter from the wrong end, and then the stake in
 // its middle would match.
-fn follows_turn(route: [Plot], at: Size) -> Bool {
-  0 < at < route.size - 1
-    and route[at - 1].row != route[at].row
-    and route[at].row == route[at + 1].row
+fn is_beside_turn(route: [Plot], at: Size) -> Bool {
+  [at - 1, at + 1].any(neighbor => route.get(neighbor) is some(plot) and plot.row != route[at].row)
 }
 
 // Returns whether the stake matched, in which case the form has moved on.

@@ -49,17 +49,19 @@ test "a stake is asked for at each interval, and at the end" {
   expect form.prompt == :confirm_finish and not form.can_keep_rating()
 }
 
-test "and after the first plot of a new row, until one is given" {
+test "and on both sides of a turn, until one is given" {
   route = [(1, 1), (1, 2), (2, 3), (2, 2), (2, 1)].map(((row, column)) => {
     Plot { row, column, stake: row * 10 + column }
   })
 
   var form = Form.new(Sheet.new(route), 10)
-  form.answer("11 111 222 333")
+  form.answer("11 111 222")
+  expect form.prompt == :check_stake(:walking)
+  form.answer("12 333")
   expect form.prompt == :check_stake(:walking)
   form.skip_stake()
   form.answer("444")
-  expect form.prompt == :check_stake(:walking) and form.sheet.unchecked_count() == 4
+  expect form.prompt == :check_stake(:walking) and form.sheet.unchecked_count() == 2
 }
 
 test "a wrong stake excludes the scores at once, and can be retyped once" {
@@ -135,6 +137,11 @@ test "a walker who loses her place ends up with every plot's own scores" (
         form.answer("{100 + at}")
       }
       :score(approach) => {
+        target = form.sheet.target() else panic("there's nothing to score")
+        if approach is :ahead and route[target].row != route[target - 1].row {
+          at = target - 1  // Wherever she was, she turns where the form tells her to.
+        }
+
         if approach is :ahead {
           step = if has_slipped { Step.onward } else { steps.pop() else Step.onward }
           next = at + match step {

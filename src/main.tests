@@ -55,8 +55,8 @@ test "it says so if there's no terminal" with scenarios {
 test "no variety is sent to the terminal until she finishes" with scenarios {
   with_field(() => {
     form = open_form()
-    press(form, "11\r123\r456\r78.\r21\r21\r", "Recheck")
-    press(form, "12\r456\r22\r78.\r21\r999\r", "Finish?")
+    press(form, "11\r123\r456\r12\r78.\r21\r21\r", "Recheck")
+    press(form, "22\r78.\r21\r999\r", "Finish?")
     expect not form.terminal_output().contains("Baron")
     expect not form.terminal_output().contains("Award")
     press(form, "y", "4.00  1–7 (2)")
@@ -95,7 +95,7 @@ test "no entered plot is lost, however the program is stopped" with scenarios {
 test "excluded scores are still excluded after a restart" with scenarios {
   with_field(() => {
     first = open_form()
-    press(first, "11\r123\r456\rs22\r", "Wrong stake")
+    press(first, "11\r123\r456\r22\r", "Wrong stake")
     close(first, "q", 0)
     second = open_form()
     press(second, "", "Scores may have shifted from stake 11 to 22")
@@ -172,7 +172,7 @@ fn csv_lines(path: Str) -> List<Text> {
 
 test "the results are written after the finish, with what's missing left empty" with scenarios {
   with_field(() => {
-    close(open_form(), "11\r12.\r4..\r78.\r22\r999\r?q", 0)
+    close(open_form(), "11\r12.\r4..\r12\r78.\r22\r999\r?q", 0)
     expect read_file("june/plot-scores.csv") is none
     close(open_form(), "fyq", 0)
     expect csv_lines("june/plot-scores.csv") == [

@@ -228,7 +228,7 @@ fn directions(route: [Plot], at: Size) -> Text {
   if previous.row != plot.row { return "Turn into row {plot.row}, at column {plot.column}." }
   passed = (plot.column - previous.column).abs() - 1
   if passed == 0 { return "Go on to the next plot." }
-  "Walk past {passed.with_noun("empty plot", "empty plots")}."
+  "Walk past {passed.with_noun("empty plot", "empty plots")}. If that's not what you see, press s."
 }
 
 table reason_to_check(occasion: Occasion) -> Str {

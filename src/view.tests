@@ -31,7 +31,7 @@ test "the form gives directions" {
   expect screen_after("").contains("Go to stake 11, at row 1, column 1")
   expect screen_after("11 555 ").contains("row 1  o  [→]")
   expect screen_after("11 555 555 ").contains("Walk past 1 empty plot.")
-  expect screen_after("11 555 555 555 555 15 555 ").contains("Turn into row 2, at column 6.")
+  expect screen_after("11 555 555 555 555 15 555 16 ").contains("Turn into row 2, at column 6.")
 }
 
 test "she isn't told to walk on when she has just found a plot, or stepped back to one" {
