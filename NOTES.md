@@ -12,7 +12,11 @@
 ## Rules that must always hold
 1. I see no variety name and no earlier score until I finish, and after that I can't change a score.
 2. After a wrong stake, no score since the last matching stake counts until it's confirmed or redone.
-3. A repair never gives one plot's scores to another.
+3. A repair never gives one plot's scores to another. **This holds only if I slipped once, and in the
+   recheck I repeat each score to within a point.** If I'm two or more points off, the form can put
+   the slip in the wrong place, and call a plot "confirmed" or "moved" with its neighbor's scores,
+   even a plot that I never scored. It can't tell, since the same keys fit a steady rater who slipped
+   somewhere else.
 4. A plot has at most one score for each trait, and a score that a stake has vouched for stays as it is.
 5. A missing score is never counted as zero, or as anything else.
 6. The form takes me to every planted plot once, back and forth, and never to an empty one.

@@ -46,6 +46,13 @@ and compares. That shows where the slip was, in about five visits for ten plots 
 Scores before it are *confirmed*, those after it are *moved* to their own plots, and the rest are
 *redone*. If you were further off, or your new scores fit no single slip, all of them are redone.
 
+**A repair is only sure to be right if you slipped once, and repeat each score to within a point.**
+If you're two or more points off, a plot can end up confirmed or moved with its neighbor's scores,
+with no warning. Say that stakes 101 to 107 look like 777, 222, 888, 666, 866, 555 and 333. You skip
+102, and in the recheck you give 104 a color of 8, where you first gave it 6. Plot 102, which you
+never scored, ends as confirmed with 888. The form can't tell, since a steady rater who skipped a
+later plot could have pressed the same keys.
+
 Slips that cancel out between two stakes, such as a skip and a repeat, can't be noticed. So if you
 find that you're off the route, press `s` before you step back onto it.
 

@@ -1,4 +1,4 @@
-import ./helpers { one_row }
+import ./helpers { keys_for, one_row }
 
 // Each word is typed, and followed by Enter.
 fn Form.answer(edit self, words: Str) {
@@ -108,10 +108,6 @@ test "a resumed walk can't go on until its unchecked scores are accounted for" {
 
 // What she does in place of stepping to the next plot.
 type Step = onward | skip | stay | skip_two | restart
-
-fn keys_for(scores: Scores) -> Text {
-  Trait.all.map(which => if scores.get(which) is some(score) { "{score}" } else { "." }).join("")
-}
 
 // She scores the plot that she's really at, and reads its real stake. Slips that cancel out can't
 // be noticed, so she makes at most one between two stakes.

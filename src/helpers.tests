@@ -1,5 +1,5 @@
 import ./field { Plot }
-import ./scores { Score, Scores }
+import ./scores { Score, Scores, Trait }
 
 // A row of plots whose stakes are 100, 101 and so on.
 pub fn one_row(size: Size) -> List<Plot> {
@@ -8,3 +8,8 @@ pub fn one_row(size: Size) -> List<Plot> {
 
 // The same score for every trait.
 pub fn flat(score: Score) -> Scores { Scores { color: score, density: score, disease: score } }
+
+// What she types for these scores, before Enter.
+pub fn keys_for(scores: Scores) -> Text {
+  Trait.all.map(which => if scores.get(which) is some(score) { "{score}" } else { "." }).join("")
+}

@@ -1,5 +1,6 @@
 // A Session runs the view with no terminal.
 import ./field { Field }
+import ./helpers { keys_for }
 import ./sheet { Sheet }
 
 // The route is 11, 12, 14, 15, 16, 26, 25.
@@ -57,6 +58,23 @@ test "a wrong stake shows where the scores could have shifted" {
   expect screen_after("11 111 555 999 333 16 16 14 555 ").contains("row 1  ?  [@]      R   ~   ~")
   expect screen_after("11 111 555 999 333 14 \x1b").contains("you may have scored one twice")
   expect screen_after("11 111 555 999 333 ?").contains("That leaves 4 plots to score again.")
+}
+
+// This is the limit on rule 3 in NOTES.md. If the plots look like `recorded`, she was steady and
+// skipped 105. But if the first four look like 777, 222, 888 and 666, she skipped 102 and was then
+// two points off at 104, and 102 and 103 get their neighbors' scores.
+test "a second look that's two points off can pass for a later slip" {
+  route = List.filled_by(7, at => Plot { row: 1, column: at + 1, stake: 101 + at })
+  var state = Form.new(Sheet.new(route), 10), session = ui.Session.new((80, 24))
+  keys = "101 777 888 666 866 555 333 s107 107 104 866 105 866 y"
+  session.send_keys(keys.replace(" ", "\r"), uses_alt: false)
+  _ = render(edit session, edit state)
+
+  ratings = state.sheet.reveal_ratings() else panic("it's finished")
+  recorded = ratings.map(rating => keys_for(rating.scores)).join(" ")
+  expect recorded == "777 888 666 866 866 555 333"
+  expect ratings.map(rating => rating.status.name).join(" ")
+    == "confirmed confirmed confirmed redone redone moved moved"
 }
 
 test "finishing early says what will be missing" {
