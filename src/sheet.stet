@@ -1,6 +1,8 @@
 // The record of one walk. Its scores are private, and it gives none out until it's finished.
 //
 // A plot is named here by its position on the route.
+part sheet_laws
+
 import json { Json }
 import ./field { Plot, Stake }
 import ./recheck { Plan, Recheck, Slip }
@@ -111,6 +113,16 @@ fn Sheet.settle(edit self, take ratings: List<Rating>) {
 pub fn Sheet.take_back(edit self) {
   require not @is_finished and @unchecked_count() > 0
 
+  // The last plot that had scores is unrated again, and is the next to score.
+  claim @target() is some(last)
+    and (old self).rating(last).status is :unchecked
+    and every plot in last..@route.size { @rating(plot) == Rating { status: :unrated } }
+
+  // No other plot changes.
+  claim every plot in 0..@route.size {
+    @target() == some(plot) or @rating(plot) == (old self).rating(plot)
+  }
+
   if edit @recent is :unchecked(entered) { _ = entered.pop() }
 }
 
@@ -123,28 +135,44 @@ pub fn Sheet.can_check_stake(self) -> Bool {
   }
 }
 
+// The scores since the last matching stake, in the order that she first entered them.
+spec fn Sheet.entries(self) -> [Scores] {
+  match @recent {
+    :unchecked(entered) => entered
+    :held(doubt) => doubt.held_scores()
+  }
+}
+
 // Takes the stake of the plot that she scored last, or none if she doesn't know which that was.
 // Returns whether it's the one that the form gave those scores to.
 pub fn Sheet.check_stake(edit self, stake: Stake?) -> Bool {
   require @can_check_stake()
 
-  spec count = match old @recent {
-    :unchecked(entered) => entered.size
-    :held(doubt) => doubt.held_scores().size
-  }
-
-  claim result == (stake == some(@route[(old @settled).size + count - 1].stake))
+  spec first = (old @settled).size
+  spec entries = (old self).entries()
+  spec last = first + entries.size - 1
+  claim result == (stake == some(@route[last].stake))
 
   // After a mismatch, no plot since the last matching stake has a score that counts.
   claim if not result {
-    @recent is :held(_)
-      and every plot in (old @settled).size..@route.size { @rating(plot).scores == Scores {} }
+    @recent is :held(_) and every plot in first..@route.size { @rating(plot).scores == Scores {} }
+  }
+
+  // Those scores are kept aside, and the stake can be given again.
+  claim if not result {
+    @settled.size == first and @entries() == entries and @can_check_stake()
+  }
+
+  // A match, even a retyped one, gives each plot the scores that were entered for it.
+  claim if result {
+    @settled.size == last + 1 and @recent == :unchecked([]) and every plot in first..=last {
+      @rating(plot).status is :checked and @rating(plot).scores == entries[plot - first]
+    }
   }
 
   // A match keeps each plot's scores.
   claim if result and old @recent is :unchecked(_) {
-    @settled.size == (old @settled).size + count
-      and every plot in 0..@route.size { @rating(plot).scores == (old self).rating(plot).scores }
+    every plot in 0..@route.size { @rating(plot).scores == (old self).rating(plot).scores }
   }
 
   entered: List<Scores> = match @recent {
@@ -169,4 +197,9 @@ fn slip_from(route: [Plot], expected: Size, stake: Stake?) -> Slip {
 }
 
 // Nothing can be changed after this, since she may then see the varieties.
-pub fn Sheet.finish(edit self) { @is_finished = true }
+pub fn Sheet.finish(edit self) {
+  // Each plot keeps its scores and its status, so what's excluded stays excluded.
+  claim @is_finished and every plot in 0..@route.size { @rating(plot) == (old self).rating(plot) }
+
+  @is_finished = true
+}
