@@ -49,6 +49,8 @@ pub fn Recheck.has_begun(self) -> Bool { @redone.any(scores => scores is not non
 
 pub fn Recheck.held_scores(self) -> [Scores] { @held }
 
+pub spec fn Recheck.kind(self) -> Slip { @slip }
+
 // What counts for a plot while the recheck is under way.
 pub fn Recheck.rating(self, plot: Size) -> Rating {
   require plot < @size()
@@ -58,11 +60,11 @@ pub fn Recheck.rating(self, plot: Size) -> Rating {
 }
 
 // The plot that she really stood at for an entry, if entry `slip_at` was the first to go astray.
-spec fn stood_at(slip: Slip, slip_at: Int, entry: Int) -> Int {
+pub spec fn stood_at(slip: Slip, slip_at: Int, entry: Int) -> Int {
   if entry < slip_at { entry } else if slip is :skipped { entry + 1 } else { entry - 1 }
 }
 
-spec fn Recheck.was_given_at(self, slip_at: Int, plot: Int, scores: Scores) -> Bool {
+pub spec fn Recheck.was_given_at(self, slip_at: Int, plot: Int, scores: Scores) -> Bool {
   any entry in 0..@held.size {
     stood_at(@slip, slip_at, entry) == plot and @held[entry] == scores
   }
@@ -72,13 +74,24 @@ spec fn is_within_a_point(first: Score?, second: Score?) -> Bool {
   if first is some(a) and second is some(b) { -1 <= a - b <= 1 } else { true }
 }
 
+pub spec fn is_close(again: Scores, entered: Scores) -> Bool {
+  is_within_a_point(again.color, entered.color)
+    and is_within_a_point(again.density, entered.density)
+    and is_within_a_point(again.disease, entered.disease)
+}
+
+// `again` is about what she gave this plot the first time, or both times if she repeated it.
+pub spec fn Recheck.is_steady_at(self, slip_at: Int, plot: Int, again: Scores) -> Bool {
+  every entry in 0..@held.size {
+    if stood_at(@slip, slip_at, entry) == plot { is_close(again, @held[entry]) }
+  }
+}
+
 // Each plot that she has redone got about the scores that she gave it the first time.
-spec fn Recheck.is_steady(self, slip_at: Int) -> Bool {
+pub spec fn Recheck.is_steady(self, slip_at: Int) -> Bool {
   every entry in 0..@held.size {
     if @redone.get(stood_at(@slip, slip_at, entry)) is some(some(again)) {
-      is_within_a_point(again.color, @held[entry].color)
-        and is_within_a_point(again.density, @held[entry].density)
-        and is_within_a_point(again.disease, @held[entry].disease)
+      is_close(again, @held[entry])
     }
   }
 }

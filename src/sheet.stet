@@ -96,6 +96,39 @@ pub fn Sheet.record(edit self, scores: Scores) {
     }
   }
 
+  // When it ends one, the plots in doubt are settled, and no plot outside them changes.
+  spec first = (old @settled).size
+  claim if old @recent is :held(doubt) and @recent is :unchecked(entered) {
+    entered.is_empty() and @settled.size == first + doubt.size() and every plot in 0..@route.size {
+      first <= plot < @settled.size or @rating(plot) == (old self).rating(plot)
+    }
+  }
+
+  // Each that she redid keeps its new scores, and the others are confirmed or moved.
+  claim if old @recent is :held(doubt) and @recent is :unchecked(_) {
+    every plot in first..@settled.size {
+      if (old self).target() == some(plot) {
+        @rating(plot).status is :redone
+      } else if (old self).rating(plot).status is :redone {
+        @rating(plot) == (old self).rating(plot)
+      } else {
+        @rating(plot).status is :confirmed | :moved and doubt.kind() is not :unknown
+      }
+    }
+  }
+
+  // Wherever the slip was, if she has been steady, those others have scores that she gave them.
+  claim if old @recent is :held(doubt) and @recent is :unchecked(_) {
+    every slip_at in 0..=doubt.held_scores().size {
+      if doubt.is_steady(slip_at) and doubt.is_steady_at(slip_at, doubt.target, scores) {
+        every plot in first..@settled.size {
+          @rating(plot).status is :redone
+            or doubt.was_given_at(slip_at, plot - first, @rating(plot).scores)
+        }
+      }
+    }
+  }
+
   match edit @recent {
     :unchecked(entered) => entered.push(scores)
     :held(doubt) => if doubt.redo(scores) is some(repaired) { @settle(repaired) }
@@ -161,6 +194,13 @@ pub fn Sheet.check_stake(edit self, stake: Stake?) -> Bool {
   // Those scores are kept aside, and the stake can be given again.
   claim if not result {
     @settled.size == first and @entries() == entries and @can_check_stake()
+  }
+
+  // The next plot's stake means a skip, and the previous plot's a repeat. No other is guessed at.
+  spec is_ahead = (old @route).get(last + 1) is some(next) and stake == some(next.stake)
+  spec is_behind = (old @route).get(last - 1) is some(previous) and stake == some(previous.stake)
+  claim if @recent is :held(doubt) {
+    doubt.kind() == if is_ahead { Slip.skipped } else if is_behind { :repeated } else { :unknown }
   }
 
   // A match, even a retyped one, gives each plot the scores that were entered for it.
