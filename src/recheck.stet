@@ -51,6 +51,8 @@ pub fn Recheck.held_scores(self) -> [Scores] { @held }
 
 pub spec fn Recheck.kind(self) -> Slip { @slip }
 
+pub spec fn Recheck.not_redone_count(self) -> Int { @redone.count(again => again is none) }
+
 // What counts for a plot while the recheck is under way.
 pub fn Recheck.rating(self, plot: Size) -> Rating {
   require plot < @size()

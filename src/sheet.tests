@@ -71,3 +71,29 @@ test "a plot that's taken back is scored again" {
   sheet.record(flat(7))
   expect outcome(sheet)[1..4] == [(:unchecked, 2), (:unchecked, 7), (:unrated, none)]
 }
+
+// This also shows that a walk can meet all that `repair_a_detour` requires.
+test "a skip or a repeat after a checked plot is repaired in the record" {
+  (entered, detour, standing_at, expected) = each(
+    (
+      [5, 9, 3, 2, 6, 9],
+      Detour { slip_at: 3, shift: 1 },
+      7,
+      "checked confirmed confirmed redone redone redone moved moved",
+    ),
+    (
+      [5, 9, 9, 3, 7, 2],
+      Detour { slip_at: 2, shift: -1 },
+      5,
+      "checked redone redone redone moved moved redone",
+    ),
+  )
+  looks = [1, 5, 9, 3, 7, 2, 6, 9].map(score => flat(score))
+  var sheet = Sheet.new(one_row(8))
+  sheet.record(looks[0])
+  expect sheet.check_stake(100)
+  for score in entered { sheet.record(flat(score)) }
+  repair_a_detour(edit sheet, detour, standing_at, looks)
+  expect sheet.settled.map(rating => rating.status.name).join(" ") == expected
+  expect sheet.settled.map(rating => rating.scores) == looks[..sheet.settled.size]
+}
