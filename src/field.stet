@@ -16,6 +16,10 @@ Plot is Json
 // `route` has the planted plots in walking order, and `varieties` has what grows in each.
 pub type Field { pub readonly route: List<Plot>, varieties: List<Text> }
   where route.size == varieties.size
+  // No plot is on the route twice, a stake names just one, and none is empty.
+  claim @route.all_distinct(plot => (plot.row, plot.column))
+  claim @route.all_distinct(plot => plot.stake)
+  claim every name in @varieties { not name.is_empty() }
 
 // These never quote the file, since any cell might hold a variety's name.
 pub table Problem | message: LogLine {
@@ -33,6 +37,15 @@ pub data BadField { line: Size, problem: Problem }
 data Planting { plot: Plot, variety: Text }
 
 pub fn Field.parse(text: Str) -> Field {
+  // The route has each planted plot that was read, beside its own variety, and no other.
+  claim if read_plantings(text) returns listed {
+    succeeds and result.route.size == listed.size and every planting in listed {
+      any at in 0..listed.size {
+        result.route[at] == planting.plot and result.varieties[at] == planting.variety
+      }
+    }
+  }
+
   plantings = in_walking_order(read_plantings(text))
   Field {
     route: plantings.map(planting => planting.plot),
@@ -41,6 +54,12 @@ pub fn Field.parse(text: Str) -> Field {
 }
 
 fn read_plantings(text: Str) -> List<Planting> {
+  claim if succeeds {
+    result.all_distinct(planting => (planting.plot.row, planting.plot.column))
+      and result.all_distinct(planting => planting.plot.stake)
+      and result.all(planting => not planting.variety.is_empty())
+  }
+
   var reader = csv.named_reader(text, csv.guess_separator(text))
   reader.rename_columns(name => name.trim().lower_ascii())
   if not ["row", "column", "stake", "variety"].all(name => reader.names.has(name)) {
@@ -49,6 +68,14 @@ fn read_plantings(text: Str) -> List<Planting> {
 
   var plantings = List<Planting>(), places = Set<(Int, Int)>(), stakes = Set<Int>()
   while reader.next() {
+    invariant every planting in plantings {
+      places.has((planting.plot.row, planting.plot.column)) and stakes.has(planting.plot.stake)
+    }
+
+    invariant plantings.all_distinct(planting => (planting.plot.row, planting.plot.column))
+    invariant plantings.all_distinct(planting => planting.plot.stake)
+    invariant plantings.all(planting => not planting.variety.is_empty())
+
     if reader.row.all(text_in_cell => text_in_cell.is_blank()) { continue }
     line = reader.line
     row = coordinate(cell(reader, "row")) else fail BadField { line, problem: :bad_row }
@@ -79,9 +106,14 @@ pub fn parse_stake(text: Str) -> Stake? { Stake.of(try text.to_int()) }
 
 // She doesn't walk a row that has nothing planted, so it doesn't turn her around.
 fn in_walking_order(plantings: [Planting]) -> List<Planting> {
+  claim is_permutation(result, plantings)
+
   by_place = plantings.sorted_by(planting => (planting.plot.row, planting.plot.column))
   var ordered = List<Planting>(), is_heading_back = false
-  for row in by_place.chunks_by(planting => planting.plot.row) {
+  rows = by_place.chunks_by(planting => planting.plot.row)
+  for walked, row in rows {
+    invariant is_permutation(ordered, rows[..walked].flat_map(each_row => each_row))
+
     if is_heading_back { ordered.append(row.reversed()) } else { ordered.extend(row) }
     is_heading_back = not is_heading_back
   }
