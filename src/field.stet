@@ -1,4 +1,6 @@
 // The field file, which says what grows where, and the route that winds through it.
+part field_proofs
+
 import csv
 import json { Json }
 import unicode
@@ -36,6 +38,28 @@ pub data BadField { line: Size, problem: Problem }
 
 data Planting { plot: Plot, variety: Text }
 
+// Whether she walks the last row toward lower columns. Each change of row turns her around.
+spec fn ends_heading_back(route: [Plot]) -> Bool {
+  if route.size < 2 { return false }
+  last = route.size - 1
+  ends_heading_back(route[..last]) != (route[last].row != route[last - 1].row)
+}
+
+// Each step goes on along the row in the way that she's heading, or else to a later row.
+spec fn winds(route: [Plot]) -> Bool {
+  if route.size < 2 { return true }
+  last = route.size - 1
+  (from, to) = (route[last - 1], route[last])
+  winds(route[..last])
+    and if from.row != to.row {
+      from.row < to.row
+    } else if ends_heading_back(route[..last]) {
+      to.column < from.column
+    } else {
+      from.column < to.column
+    }
+}
+
 pub fn Field.parse(text: Str) -> Field {
   // The route has each planted plot that was read, beside its own variety, and no other.
   claim if read_plantings(text) returns listed {
@@ -45,6 +69,8 @@ pub fn Field.parse(text: Str) -> Field {
       }
     }
   }
+
+  claim if succeeds { winds(result.route) }
 
   plantings = in_walking_order(read_plantings(text))
   Field {
@@ -106,13 +132,30 @@ pub fn parse_stake(text: Str) -> Stake? { Stake.of(try text.to_int()) }
 
 // She doesn't walk a row that has nothing planted, so it doesn't turn her around.
 fn in_walking_order(plantings: [Planting]) -> List<Planting> {
+  proved require plantings.all_distinct(planting => (planting.plot.row, planting.plot.column))
+
   claim is_permutation(result, plantings)
+  claim winds(plots_of(result))
 
   by_place = plantings.sorted_by(planting => (planting.plot.row, planting.plot.column))
   var ordered = List<Planting>(), is_heading_back = false
   rows = by_place.chunks_by(planting => planting.plot.row)
+  prove by_place.all_distinct(planting => (planting.plot.row, planting.plot.column))
+  proof rows_are_in_order(by_place)
   for walked, row in rows {
     invariant is_permutation(ordered, rows[..walked].flat_map(each_row => each_row))
+    invariant winds(plots_of(ordered))
+    invariant (ordered.size == 0) == (walked == 0)
+    invariant is_heading_back == (walked > 0 and not ends_heading_back(plots_of(ordered)))
+    invariant walked == 0 or ordered[ordered.size - 1].plot.row == rows[walked - 1][0].plot.row
+
+    prove is_one_row(row)
+    prove walked == 0 or rows[walked - 1][0].plot.row < row[0].plot.row
+    proof add_row(
+      plots_of(ordered),
+      plots_of(if is_heading_back { row.reversed() } else { row }),
+      is_heading_back,
+    )
 
     if is_heading_back { ordered.append(row.reversed()) } else { ordered.extend(row) }
     is_heading_back = not is_heading_back
