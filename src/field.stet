@@ -65,7 +65,7 @@ pub fn Field.parse(text: Str) -> Field {
   claim if read_plantings(text) returns listed {
     succeeds and result.route.size == listed.size and every planting in listed {
       any at in 0..listed.size {
-        result.route[at] == planting.plot and result.varieties[at] == planting.variety
+        result.route[at] == planting.plot and result.variety(at) == planting.variety
       }
     }
   }

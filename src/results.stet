@@ -1,5 +1,5 @@
 // The finished sheet, joined to the varieties and summarized.
-import unicode
+import unicode { name_key }
 import ./field { Field, Plot }
 import ./scores { Rating, Score, Trait }
 import ./sheet { Sheet }
@@ -20,19 +20,93 @@ pub fn reveal_varieties(trial: Field, record: Sheet) -> List<Variety>? {
 
   claim (result is none) == not record.is_finished
 
+  // No variety is listed twice, or with no plots.
+  claim if result is some(varieties) {
+    varieties.all_distinct(variety => name_key(variety.name))
+      and varieties.all(variety => variety.plots.size > 0)
+  }
+
+  // Each plot is under its own variety, with its own rating.
+  claim if result is some(varieties) and record.reveal_ratings() is some(revealed) {
+    every at, plot in trial.route {
+      any variety in varieties {
+        name_key(variety.name) == name_key(trial.variety(at))
+          and variety.plots.has(RatedPlot { plot, rating: revealed[at] })
+      }
+    }
+  }
+
+  // A variety has no other plots, and none of them twice.
+  claim if result is some(varieties) and record.reveal_ratings() is some(revealed) {
+    every variety in varieties {
+      variety.plots.all_distinct(rated => rated.plot.stake) and every rated in variety.plots {
+        any at in 0..trial.route.size {
+          rated == RatedPlot { plot: trial.route[at], rating: revealed[at] }
+            and name_key(variety.name) == name_key(trial.variety(at))
+        }
+      }
+    }
+  }
+
   ratings = try record.reveal_ratings()
   var by_name = Map<Text, Variety>()
   for at, plot in trial.route {
+    invariant every key, group in by_name { name_key(group.name) == key and group.plots.size > 0 }
+    invariant every _, group in by_name { group.plots.all_distinct(rated => rated.plot.stake) }
+    invariant every done in 0..at {
+      by_name.get(name_key(trial.variety(done))) is some(group)
+        and group.plots.has(RatedPlot { plot: trial.route[done], rating: ratings[done] })
+    }
+
+    invariant every key, group in by_name {
+      every rated in group.plots {
+        any done in 0..at {
+          rated == RatedPlot { plot: trial.route[done], rating: ratings[done] }
+            and key == name_key(trial.variety(done))
+        }
+      }
+    }
+
     name = trial.variety(at)
-    edit variety = by_name.get_or_insert(unicode.name_key(name), Variety { name, plots: [] })
+    edit variety = by_name.get_or_insert(name_key(name), Variety { name, plots: [] })
     variety.plots.push(RatedPlot { plot, rating: ratings[at] })
   }
 
-  for _, edit variety in by_name { variety.plots.sort_by(rated => rated.plot.stake) }
-  by_name.keys().sorted().map(key => by_name[key])
+  keys = by_name.keys().sorted()
+  prove every key, _ in by_name { keys.has(key) }
+  keys.map(key => by_name[key].in_stake_order())
+}
+
+fn Variety.in_stake_order(self) -> Variety {
+  claim result.name == @name
+  claim every rated in @plots { result.plots.has(rated) }
+  claim every rated in result.plots { @plots.has(rated) }
+  claim result.plots.all_distinct(rated => rated.plot.stake)
+    == @plots.all_distinct(rated => rated.plot.stake)
+
+  Variety { name: @name, plots: @plots.sorted_by(rated => rated.plot.stake) }
+}
+
+// This reads the fields for itself, so that a claim would notice two traits that were mixed up.
+spec fn RatedPlot.score(self, which: Trait) -> Score? {
+  match which {
+    :color => @rating.scores.color
+    :density => @rating.scores.density
+    :disease => @rating.scores.disease
+  }
 }
 
 pub fn Variety.summary(self, which: Trait) -> Summary? {
+  spec present = @plots.count(rated => rated.score(which) is not none)
+  spec sum = @plots.sum(rated => points(rated.score(which)))
+
+  // Each of its plots that has a score for this trait counts once in the mean.
+  claim match result {
+    some(summary) => summary.count == present
+      and -present < 2 * (summary.mean.units * present - 100 * sum) <= present
+    none => present == 0
+  }
+
   summarize(@plots.map(rated => rated.rating.scores.get(which)))
 }
 
@@ -79,7 +153,7 @@ fn summarize(scores: [Score?]) -> Summary? {
 
 // Puts the best mean first, and a variety that has none last. Ties go by name.
 pub fn rank(edit varieties: List<Variety>, by_trait: Trait?) {
-  varieties.sort_by(variety => unicode.name_key(variety.name))
+  varieties.sort_by(variety => name_key(variety.name))
   which = by_trait else return
   varieties.sort_by(variety => match variety.summary(which) {
     some(summary) => (false, -summary.mean.units)
