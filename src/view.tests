@@ -1,7 +1,9 @@
 // A Session runs the view with no terminal.
 import ./field { Field }
 import ./helpers { keys_for }
+import ./scores { Score, Scores }
 import ./sheet { Sheet }
+import ./wanderer { Move, Tablet, two_rows, wander }
 
 // The route is 11, 12, 14, 15, 16, 26, 25.
 const field_file = """
@@ -85,6 +87,72 @@ test "finishing early says what will be missing" {
 test "earlier scores make no difference to the screen" {
   keys = each("", "7", "s", "b", "s12 ", "f\x1b", "s?")
   expect screen_after("11 123 456 {keys}") == screen_after("11 9.9 .11 {keys}")
+}
+
+// Makes the same walk with other scores, and compares the screens after each move, colors and all.
+fn expect_same_screens(moves: [Move], rescore: fn(Size, Scores) -> Scores) {
+  var first = Tablet.new(Sheet.new(two_rows())), second = Tablet.new(Sheet.new(two_rows()))
+  for at, move in moves {
+    other: Move = if move is :enter(scores) { :enter(rescore(at, scores)) } else { move }
+    expect first.play(move).runs() == second.play(other).runs()
+  }
+}
+
+test "if there's no slip to search for, any other scores give the same screens" (
+  seed: u64,
+  others: List<Scores>,
+) {
+  set_time_limit(120s)
+  expect_same_screens(wander(seed, [-2, 2, 50]), (at, _) => {
+    if others.is_empty() { Scores {} } else { others[at % others.size] }
+  })
+}
+
+fn upside_down(score: Score?) -> Score? { 10 - try score }
+
+// Where a recheck sends her has to depend on which scores are close, so this keeps just that.
+test "a search for a slip shows nothing of the scores but how they compare" (seed: u64) {
+  set_time_limit(120s)
+  expect_same_screens(wander(seed, [-1, 1]), (_, scores) => Scores {
+    color: upside_down(scores.density),
+    density: upside_down(scores.disease),
+    disease: upside_down(scores.color),
+  })
+}
+
+test "those walks reach each screen, and resume in the middle of a recheck" {
+  var seen = "", has_resumed_recheck = false
+  for seed in 0..12 {
+    var tablet = Tablet.new(Sheet.new(two_rows()))
+    for move in wander(u64(seed), [-1, 1]) {
+      screen = tablet.play(move).text()
+      seen.add(screen)
+      if move is :restart and tablet.form.sheet.recheck_plan() is some(plan) {
+        if plan.findings.has(:redone) { has_resumed_recheck = true }
+      }
+    }
+  }
+
+  expect has_resumed_recheck
+  unseen = [
+    "Recheck row",
+    "may have skipped",
+    "scored one twice",
+    "No single slip",
+    "can't tell where",
+    "= confirmed",
+    "~ moved",
+    "The record is repaired",
+    "Those scores are erased",
+    "Press Enter.",
+    "Wrong stake",
+    "Keep looking",
+    "Before you go",
+    "Before you finish",
+    "Finish?",
+    "Your last scores aren't checked",
+  ].filter(text => not seen.contains(text))
+  expect unseen == []
 }
 
 const key_groups = [

@@ -1,0 +1,96 @@
+// Long, erratic walks for the tests to replay. She mistypes, loses her place, steps back and stops
+// the program, but never finishes.
+import random
+import extra/term_ui as ui
+import extra/tui { Frame }
+import ./field { Plot }
+import ./form { Form }
+import ./helpers { keys_for }
+import ./scores { Score, Scores }
+import ./sheet { Sheet }
+import ./view
+
+pub type Move =
+  | keys(Text)     // These enter no scores.
+  | enter(Scores)  // She erases what she has typed, and enters these.
+  | restart
+
+pub fn Move.typed(self) -> Text {
+  match self {
+    :keys(keys) => keys
+    :enter(scores) => "\x7f\x7f\x7f{keys_for(scores)}\r"
+    :restart => ""
+  }
+}
+
+// The form on a screen, with no disk and no varieties behind it.
+pub type Tablet { pub readonly form: Form, session: ui.Session }
+
+pub fn Tablet.new(sheet: Sheet) -> Tablet {
+  Tablet { form: Form.new(sheet, 10), session: ui.Session.new((80, 24)) }
+}
+
+// Returns the screen after the move.
+pub fn Tablet.play(edit self, move: Move) -> Frame {
+  if move is :restart { self = Tablet.new(@form.sheet) }
+  @session.send_keys(move.typed(), uses_alt: false)
+  @session.render((edit provider) => with ui.View = edit provider { view.show(edit @form) })
+}
+
+// Two rows of twelve, with an empty plot in each.
+pub fn two_rows() -> List<Plot> {
+  columns = [1, 2, 3, 4, 5, 7, 8, 9, 10, 11, 12]
+  columns.map(column => Plot { row: 1, column, stake: 100 + column })
+    + columns.reversed().map(column => Plot { row: 2, column, stake: 200 + column })
+}
+
+const moves_in_a_walk = 80
+
+// A walk over `two_rows`. When she reads a wrong stake, she's off by one of `slips` plots.
+pub fn wander(seed: u64, slips: [Int]) -> List<Move> {
+  var rng = random.new(seed), tablet = Tablet.new(Sheet.new(two_rows())), moves = List<Move>()
+  while moves.size < moves_in_a_walk and tablet.form.can_keep_rating() {
+    move = choose_move(tablet.form, slips, edit rng)
+    _ = tablet.play(move)
+    moves.push(move)
+  }
+
+  moves.push(:restart)
+  moves
+}
+
+fn choose_move(form: Form, slips: [Int], edit rng: random.Rng) -> Move {
+  if form.has_quit or rng.below(15) == 0 { return :restart }
+  if rng.below(5) == 0 {
+    stray =
+      rng.choice(["s", "b", "f", "q", "?", "\x1b", "0", "7", "7.2"]) else panic("it's not empty")
+    return :keys(stray)
+  }
+
+  sheet = form.sheet
+  erase = "\x7f".repeat(form.digits.size)
+  at = match form.prompt {
+    :score(_) => return :enter(Scores {
+      color: Score.of(rng.below(10)),
+      density: Score.of(rng.below(10)),
+      disease: Score.of(rng.below(10)),
+    })
+    :confirm_finish | :finished => return :keys("n")
+    :find_plot => sheet.target() else panic("she was sent nowhere")
+    :check_stake(_) | :retype_stake(_) => last_entered(sheet)
+  }
+
+  is_wrong = rng.below(if form.prompt is :find_plot { 10 } else { 3 }) < 2
+  slip = if is_wrong { rng.choice(slips) else panic("there's no way to slip") } else { 0 }
+  :keys("{erase}{sheet.route.get(at + slip)?.stake else 999}\r")
+}
+
+// The plot whose stake would match.
+fn last_entered(sheet: Sheet) -> Int {
+  entered = match sheet.recheck_plan() {
+    some(plan) => plan.findings.size - (if plan.slip is :skipped { 1 } else { 0 })
+    none => sheet.unchecked_count()
+  }
+
+  sheet.settled_count() + entered - 1
+}
