@@ -1,18 +1,21 @@
 // These tests run the real main on a simulated machine.
 import extra/tui
 import server/scenarios {
-  HostProcess, becomes_true, main_host, power_loss, read_file, run_command, start_command,
+  HostProcess, becomes_true, main_host, power_loss, read_file, run_command, start_command, wait,
   write_file,
 }
+import ./wanderer { Tablet, two_rows, wander }
 
 const field_file =
   "row,column,stake,variety\n1,1,11,Baron\n1,2,12,Award\n2,1,21,Award\n2,2,22,Baron\n"
 
-fn screen(program: HostProcess) -> Text {
+fn frame(program: HostProcess) -> tui.Frame {
   var pane = tui.Pane.new(80, 24, 0)
   _ = pane.push(program.terminal_output().bytes)
-  pane.frame(0).text()
+  pane.frame(0)
 }
+
+fn screen(program: HostProcess) -> Text { frame(program).text() }
 
 // Types the keys, and waits for the screen to show the text.
 fn press(program: HostProcess, keys: Str, expected: Str) {
@@ -42,6 +45,16 @@ test "a bad field is refused without naming a variety" with scenarios {
     expect refused.exit_code == 1
     expect refused.stderr
       == "turfrate: can't read the field: line 2: the stake must be a whole number, from 0 up\n"
+  })
+}
+
+test "so is one that isn't good CSV" with scenarios {
+  with_field(() => {
+    line = each(`1,1,11,"Baron`, `1,1,11,Baron"`, "1,1,11,Baron,Baron", "Baron")
+    write_file("field.csv", "row,column,stake,variety\n{line}\n")
+    refused = run_command("field.csv june")
+    expect refused.exit_code == 1 and refused.stderr.contains("line 2")
+    expect not refused.stderr.contains("Baron")
   })
 }
 
@@ -89,6 +102,42 @@ test "no entered plot is lost, however the program is stopped" with scenarios {
     press(second, "", "Your last scores aren't checked")
     press(second, "12\r", "Go to stake 22")
     press(second, "fy", "5.00  5–5 (1)")
+  })
+}
+
+fn expect_no_secret(form: HostProcess) {
+  expect not (form.terminal_output() + form.stdout() + form.stderr()).contains("Secret")
+}
+
+// The tablet has no varieties to show, and its restarts lose nothing. So a program that looks the
+// same at each move gives away nothing about them, and has resumed with all that it had.
+test "through kills and power cuts, it looks like a form that has no varieties" (seed: u64)
+    with scenarios {
+  set_time_limit(120s)
+  with_field(() => {
+    lines = two_rows().map(plot => "{plot.row},{plot.column},{plot.stake},Secret{plot.stake % 5}\n")
+    write_file("field.csv", "row,column,stake,variety\n{lines.join("")}")
+    var form = open_form(), tablet = Tablet.new(Sheet.new(two_rows()))
+    for at, move in wander(seed, [-1, 1, 50]) {
+      if move is :restart {
+        if at % 2 == 0 { power_loss() } else { form.signal(:kill) }
+        expect form.wait_for_exit(10s) is not none
+        expect_no_secret(form)
+        form = open_form()
+      }
+
+      expected = tablet.play(move)
+      form.type_text(move.typed())
+      wait(200ms)
+      if tablet.form.has_quit {
+        expect form.exit_code() == 0
+      } else {
+        expect frame(form).runs() == expected.runs()
+      }
+    }
+
+    expect_no_secret(form)
+    expect read_file("june/record.json") == json.encode(tablet.form.sheet)
   })
 }
 
