@@ -95,14 +95,16 @@ fn autosave(folder: Path, edit state: State) {
   if state.save_error is none or ui.every("retry", retry_interval) {
     save_changes(folder, edit state) catch e { state.save_error = "NOT SAVED: {e}" }
   }
-
-  if state.save_error is some(message) {
-    ui.text(message, Style { color: :red, bold: true, reverse: true })
-  }
 }
 
 fn show(edit state: State, trial: Field, folder: Path) {
   if edit state.browser is some(browser) { return results_view.show(edit browser) }
+
+  // This is at the top because after a panic, term_ui covers the last row with its own message.
+  if state.save_error is some(message) {
+    ui.text(message, Style { color: :red, bold: true, reverse: true })
+  }
+
   view.show(edit state.form)
   autosave(folder, edit state)
 

@@ -4,6 +4,7 @@ import server/scenarios {
   HostProcess, becomes_true, main_host, power_loss, read_file, run_command, start_command, wait,
   write_file,
 }
+import ./helpers { keys_for }
 import ./wanderer { Tablet, two_rows, wander }
 
 const field_file =
@@ -138,6 +139,61 @@ test "through kills and power cuts, it looks like a form that has no varieties" 
 
     expect_no_secret(form)
     expect read_file("june/record.json") == json.encode(tablet.form.sheet)
+  })
+}
+
+// Whether the form took the keys, and showed the text with no warning about the disk.
+fn is_accepted(form: HostProcess, keys: Str, expected: Str) -> Bool {
+  form.type_text(keys)
+  becomes_true(5s, () => screen(form).contains(expected) and not screen(form).contains("NOT SAVED"))
+}
+
+// Scores two plots and finishes, with faults. Whatever the form accepted has to be in the record.
+fn rate_through_faults(replay: Str) {
+  with_field(() => {
+    steps = [("11\r123\r", "1 of 4"), ("456\r", "2 of 4"), ("12\rfy", "Varieties by name")]
+    var accepted = 0, has_seen_names = false
+    simulate(replay: replay, () => {
+      form = open_form()
+      for (keys, expected) in steps {
+        if not is_accepted(form, keys, expected) { break }
+        accepted += 1
+      }
+
+      has_seen_names = form.terminal_output().contains("Baron")
+    })
+
+    power_loss()
+    text = read_file("june/record.json") else {
+      expect accepted == 0
+      return
+    }
+
+    var record = json.decode_saved<Sheet>(text)
+    expect record.is_finished or not has_seen_names
+    record.finish()
+    ratings = record.reveal_ratings() else panic("it's finished")
+    for at, keys in ["123", "456"].first_items(accepted) {
+      expect keys_for(ratings[at].scores) == keys
+    }
+  })
+}
+
+test "a fault during a save loses no accepted plot, and can't undo the finish" with scenarios {
+  rate_through_faults("")
+}
+
+test "a panic while it tries the save again doesn't hide the warning" with scenarios {
+  rate_through_faults(
+    "error(Disk.sync_yielding, 2, failed(other)), disk_full(write, 2), task_panic(Disk.unlink, 2)"
+  )
+}
+
+test "a record that can't be read isn't taken for a new walk" with scenarios {
+  with_field(() => {
+    write_file("june/record.json/stray", "")
+    refused = run_command("field.csv june")
+    expect refused.exit_code == 1 and refused.stderr.contains("can't read the record")
   })
 }
 
