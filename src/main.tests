@@ -260,6 +260,7 @@ test "a damaged record, or another field's, is refused and left alone" with scen
     (bad, complaint) = each(
       (good.replace(`"color":1`, `"color":0`), "damaged"),
       (good.replace(`"checked"`, `"excluded"`), "damaged"),
+      (good.replace(`"checked"`, `"unchecked"`), "damaged"),
       (good.replace(`"color"`, `"colour"`), "damaged"),
       (good.replace(`"stake":12`, `"stake":13`), "other plots or stakes"),
     )

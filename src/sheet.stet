@@ -18,6 +18,9 @@ pub type Sheet {
   recent: Recent = :unchecked([]),
   pub readonly is_finished: Bool = false,
 } where settled.size + recent.size() <= route.size
+  // No plot is left behind unrated, unchecked or excluded.
+  claim every rating in @settled { rating.status is :checked | :redone | :confirmed | :moved }
+
   // Scores that a stake or a recheck has vouched for never change, and nothing does after the
   // finish.
   claim every method {
@@ -51,6 +54,13 @@ pub fn Sheet.recheck_plan(self) -> Plan? {
 
 // The plot to score next, or none if there's no more to do.
 pub fn Sheet.target(self) -> Size? {
+  // Outside a recheck, it's the first plot on the route that she hasn't rated.
+  claim if not @is_finished and @recent is :unchecked(_) {
+    every at in 0..@route.size {
+      (@rating(at).status is :unrated) == (at >= (result else @route.size))
+    }
+  }
+
   if @is_finished { return none }
   plot = @settled.size + match @recent {
     :unchecked(entered) => entered.size
@@ -137,6 +147,9 @@ pub fn Sheet.record(edit self, scores: Scores) {
 
 fn Sheet.settle(edit self, take ratings: List<Rating>) {
   require not @is_finished
+  proved require every rating in ratings {
+    rating.status is :checked | :redone | :confirmed | :moved
+  }
 
   @recent = :unchecked([])
   @settled.append(ratings)
