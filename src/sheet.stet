@@ -204,7 +204,11 @@ pub fn Sheet.check_stake(edit self, stake: Stake?) -> Bool {
     @recent is :held(_) and every plot in first..@route.size { @rating(plot).scores == Scores {} }
   }
 
-  // Those scores are kept aside, and the stake can be given again.
+  // Those scores are excluded but kept aside, and the stake can be given again.
+  claim if not result {
+    every plot in first..=last { @rating(plot).status is :excluded }
+  }
+
   claim if not result {
     @settled.size == first and @entries() == entries and @can_check_stake()
   }
