@@ -80,6 +80,18 @@ test "after a recheck she's sent to the next plot that has no scores" {
   expect form.prompt == :find_plot and form.sheet.target() == 4
 }
 
+test "in a recheck, she can't score until she's at the right plot" {
+  sent = after("100 111 555 999 103 103")
+  astray = after("100 111 555 999 103 103 {each(100, 102, 103, 999)}")
+  expect astray.prompt == :find_plot and astray.sheet == sent.sheet
+}
+
+test "stepping back drops what she had typed for the plot ahead" {
+  var form = after("100 111 75")
+  form.take_back()
+  expect form.draft.is_empty() and form.sheet.target() == 0
+}
+
 test "stepping back stops at the last stake" {
   var form = after("100 111 222 333 102 444")
   form.take_back()

@@ -1,8 +1,8 @@
 // These tests run the real main on a simulated machine.
 import extra/tui
 import server/scenarios {
-  HostProcess, becomes_true, main_host, power_loss, read_file, run_command, start_command, wait,
-  write_file,
+  HostProcess, becomes_true, main_host, power_loss, read_file, run_command, set_disk_fault,
+  start_command, wait, write_file,
 }
 import ./helpers { keys_for }
 import ./wanderer { Tablet, two_rows, wander }
@@ -36,6 +36,17 @@ test "the field is drawn, and q quits" with scenarios {
     press(form, "", "row 2")
     form.type_text("q")
     expect form.wait_for_exit(5s) == 0
+  })
+}
+
+test "--every sets how often a stake is asked for" with scenarios {
+  with_field(() => {
+    write_file("field.csv", field_file + "1,3,13,Cello\n")
+    press(
+      start_command("field.csv june --every 2", has_terminal: true),
+      "11\r123\r456\r",
+      "Stake check",
+    )
   })
 }
 
@@ -187,6 +198,20 @@ test "a panic while it tries the save again doesn't hide the warning" with scena
   rate_through_faults(
     "error(Disk.sync_yielding, 2, failed(other)), disk_full(write, 2), task_panic(Disk.unlink, 2)"
   )
+}
+
+test "a plot that she erases after a save failed partway stays erased" with scenarios {
+  with_field(() => {
+    form = open_form()
+    press(form, "11\r123\r", "1 of 4")
+    before = read_file("june/record.json")
+    set_disk_fault(:error_after(1))  // The new file is put in place, and then a sync fails.
+    press(form, "456\r", "NOT SAVED")
+    expect read_file("june/record.json") != before
+    press(form, "b", "1 of 4")
+    set_disk_fault(:ok)
+    expect is_accepted(form, "", "1 of 4") and read_file("june/record.json") == before
+  })
 }
 
 test "a record that can't be read isn't taken for a new walk" with scenarios {

@@ -37,6 +37,21 @@ test "the form gives directions" {
   expect screen_after("11 555 555 555 555 15 555 16 ").contains("Turn into row 2, at column 6.")
 }
 
+test "and on the way back" {
+  var tablet = Tablet.new(Sheet.new(two_rows()[11..]))
+  screen = tablet.play(:keys("212\r" + "555\r".repeat(6))).text()
+  expect screen.contains("Score row 2, column 5") and screen.contains("[←]")
+  expect screen.contains("Walk past 1 empty plot.")
+}
+
+test "she can step back from a stake check" {
+  expect screen_after("11 555 555 555 555 b").contains("Score row 1, column 5")
+}
+
+test "if she decides not to finish, her unchecked scores still need their stake" {
+  expect screen_after("11 555 f\x1bn").contains("Stay at the plot that you scored last")
+}
+
 test "she isn't told to walk on when she has just found a plot, or stepped back to one" {
   expect screen_after("11 555 555 s12 s14 ").contains("Score the plot that you're at.")
   expect screen_after("11 555 555 b").contains("Score that plot again.")
@@ -153,6 +168,21 @@ test "those walks reach each screen, and resume in the middle of a recheck" {
     "Your last scores aren't checked",
   ].filter(text => not seen.contains(text))
   expect unseen == []
+}
+
+// Otherwise she would step back onto the route, and the next stake would vouch for shifted scores.
+test "she's never sent to a stake with unchecked scores, or shown her place at a check" (
+  seed: u64,
+) {
+  set_time_limit(120s)
+  var tablet = Tablet.new(Sheet.new(two_rows()))
+  for move in wander(seed, [-1, 1, 50]) {
+    screen = tablet.play(move).text()
+    expect tablet.form.sheet.unchecked_count() == 0 or not screen.contains("Go to stake")
+    if tablet.form.prompt is :check_stake(_) | :retype_stake(_) {
+      expect ["[→]", "[←]", "[↓]", "[@]"].all(pointer => not screen.contains(pointer))
+    }
+  }
 }
 
 const key_groups = [
