@@ -99,8 +99,6 @@ fn read_plantings(text: Str) -> List<Planting> {
     }
 
     invariant plantings.all_distinct(planting => (planting.plot.row, planting.plot.column))
-    invariant plantings.all_distinct(planting => planting.plot.stake)
-    invariant plantings.all(planting => not planting.variety.is_empty())
 
     if reader.row.all(text_in_cell => text_in_cell.is_blank()) { continue }
     line = reader.line

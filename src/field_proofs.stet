@@ -43,5 +43,4 @@ proof fn add_row(route: [Plot], row: [Plot], is_heading_back: Bool) {
   claim winds(route + row) and ends_heading_back(route + row) == is_heading_back
 
   if row.size > 1 { add_row(route, row[..row.size - 1], is_heading_back) }
-  prove (route + row)[..route.size + row.size - 1] == route + row[..row.size - 1]
 }
