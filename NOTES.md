@@ -33,11 +33,13 @@
 - A check that she skips with Esc is asked for again after the next plot, if it was due.
 - Stepping back stops at the last matching stake, and isn't possible in a recheck.
 - Scores that were typed without Enter are dropped when the form asks for something else.
+- A recheck shows no earlier score, but where it sends her, and the marks on its map, depend on which
+  scores are missing or within a point of each other.
 - A redone plot takes all three of its new scores, even one that's missing.
 - If she finishes during a recheck, only the plots that she has redone count.
 - The varieties are shown only once the finish is saved.
-- If a save fails, the form says so and keeps trying. If it still fails when she quits, the record is
-  printed, scores and all, so that it isn't lost.
+- If a save fails, the form says so at the top of the screen and keeps trying. If it still fails when
+  she quits, the record is printed, scores and all, so that it isn't lost.
 - One form at a time may use a folder.
 - A record is refused if the field's planted plots or their stakes have changed. A variety's name may
   be corrected, since the record holds none.

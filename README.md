@@ -61,27 +61,54 @@ The last screen has each variety's mean, range and number of scored plots for ea
 quit it, the folder gets `variety-summary.csv` and `plot-scores.csv`, where missing is an empty cell.
 
 ## What's proved
-- The calls that reveal the scores and the varieties give nothing until you finish.
-- Nothing in the record changes after the finish, and a score that a matching stake or a completed
-  recheck has settled never changes at all.
-- A stake matches only if it's that of the plot that the form gave your last scores to. After any
-  other, no plot since the last match has a score that counts.
-- Entering a plot gives it exactly those scores, in place of any others. It changes no other plot,
-  unless it ends a recheck.
-- A recheck ends only with every plot in doubt confirmed, moved or redone. If you made one slip, and
-  your second scores are within a point of your first, each plot that you didn't redo gets scores
-  that you really gave that plot. Telling the kind of slip from the stake, and putting the repaired
-  scores back in the record, are only tested.
-- A mean is that of the scores that are present, to the nearest hundredth, and lies between the
-  lowest and the highest. If all are missing, there's none. Gathering a variety's plots is only
-  tested.
+The numbers are those of the rules in NOTES.md. The proofs are about the route, the record and the
+results. They stop short of the keys, the screen and the disk, which are only tested.
 
-The types give a plot one place for each trait, and don't allow a score of zero.
-That scores and stakes reach the record only when it can take them is checked at run time, and so is
-the shape of a saved record.
+1. **Blind rating.** The calls that reveal the scores and the varieties give nothing until you finish.
+   Finishing leaves each plot's scores and exclusion as they were, and nothing in the record changes
+   after it. What the screen hides is only tested.
+2. **A wrong stake.** A stake matches only if it's that of the plot that the form gave your last
+   scores to. After any other, each plot since the last match is excluded, and has no score that
+   counts. If the stake matches when you retype it, each plot gets its own scores back, and the record
+   is as if there had been no typo. That you get just one retry is only tested.
+3. **Repairs.** The next plot's stake is taken for a skip, and the previous plot's for a repeat. After
+   any other, every plot in doubt has to be redone. A recheck ends only with each plot in doubt
+   confirmed, moved or redone. A redone plot keeps its new scores, and plots that weren't in doubt
+   don't change. If you skipped or repeated one plot, read the stake where you stand, and repeat each
+   score to within a point, then the recheck ends, and in the record each of those plots has scores
+   that you gave while you stood at it. If not, a plot can get another's (see "A wrong stake").
+4. **One score for each trait.** Entering a plot gives it exactly those scores, in place of any
+   others. It changes no other plot, unless it ends a recheck. Stepping back drops the last plot's
+   scores and no others. A score that a matching stake or a completed recheck has settled never
+   changes.
+5. **Means.** Each plot is listed once, with its own scores, under its own variety. A variety's mean
+   is that of the scores that are present, to the nearest hundredth, and lies between the lowest and
+   the highest. If all are missing, there's none. Which spellings are one variety is only tested, and
+   so are the results screen and the CSV files.
+6. **The route.** It has each planted plot that was read from the field file once, and no empty one,
+   and no two share a stake. It takes the rows in order, and turns around for each. Outside a recheck,
+   the plot to score is the first unrated one. Reading the file's lines and cells is only tested, and
+   so are the directions on the screen.
+7. **Saving.** This is only tested.
 
-## What's only tested
-Reading the field, the route, when stakes are asked for, how short a recheck is, what the screens
-show and hide, saving and resuming (after a kill, a power cut or a full disk), and the CSV files. A
-simulated walker skips and repeats plots in generated fields, and has to end with each plot's own
-scores. test/walk.py runs the built program on 20,000 plots.
+The types give a plot one place for each trait, and don't allow a score of zero. The build refuses
+any code but the results' that asks the field for a variety.
+
+## What's checked at run time
+Scores and stakes reach the record only when it can take them. A saved record has to have the right
+shape, and no plot left unrated, unchecked or excluded among the settled ones. An edit by hand that
+keeps to those isn't noticed.
+
+## How the rest is tested
+- A simulated walker skips and repeats plots in generated fields, and has to end with each plot's own
+  scores.
+- Generated walks of up to 80 moves have typos, rechecks and restarts. Each is made again with other
+  scores, and every screen has to be the same. If a walk searches for a slip, the other scores are as
+  close to one another as the first were, since the search depends on that.
+- The real program makes such walks too, through kills and power cuts. It has to print no variety,
+  look the same as a form that has none, and end with the same record.
+- A short walk is run with kills, power cuts and disk faults in the middle of its saves. No plot that
+  was accepted without a warning may be lost, and once the names are seen, the record stays finished.
+- Generated field files are followed to the two CSV files, and compared with a plain model.
+- Examples cover when stakes are asked for, how short a recheck is, and files that are refused.
+- test/walk.py runs the built program on 20,000 plots.
