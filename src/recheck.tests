@@ -66,6 +66,15 @@ test "looks that contradict each other take back what was found" {
   expect recheck.plan().findings.all(status => status is :excluded | :redone)
 }
 
+// She repeats the first plot, and is then two points off at the fourth. So her entry of 7 fits
+// neither the fourth plot nor the fifth, and wherever the repeat was, it's one of theirs.
+test "after a repeat, an entry that fits neither of its plots has them all redone" {
+  held = [1, 1, 3, 5, 7, 9, 2].map(score => flat(score))
+  looks = [1, 3, 5, 5, 9, 2, 4].map(score => flat(score))
+  outcome = walk(:repeated, held, looks)
+  expect outcome.scores() == looks and outcome.ratings.all(rating => rating.status is :redone)
+}
+
 test "the plan estimates the visits" {
   expect Recheck.new(:skipped, varied()[..10]).plan().likely_visits == 5
   expect Recheck.new(:unknown, varied()[..10]).plan().likely_visits == 10
