@@ -129,6 +129,11 @@ pub fn Recheck.redo(edit self, scores: Scores) -> List<Rating>? {
     }
   }
 
+  // However unsteady she is, no old score is kept unless one slip fits all of her new ones.
+  claim if result is some(ratings) and ratings.any(rating => rating.status is not :redone) {
+    any slip_at in 0..=@held.size { @is_steady(slip_at) }
+  }
+
   @redone[@target] = scores
   @target = @choose_target() else return @repaired()
   none

@@ -120,3 +120,40 @@ test "no plot gets another's scores, even if she drifts by a point" (
     expect if is_redone { rating.status is :redone } else { rating.status is :confirmed | :moved }
   }
 }
+
+// Tries the slip at each entry, and after the last.
+fn fits_one_slip(shift: Int, held: [Score], looks: [Score], visits: [Size]) -> Bool {
+  for slip_at in 0..=held.size {
+    var fits = true
+    for entry, score in held {
+      plot = if entry < slip_at { entry } else { entry + shift }
+      if plot >= 0 and visits.has(plot) and (looks[plot] - score).abs() > 1 { fits = false }
+    }
+
+    if fits { return true }
+  }
+
+  false
+}
+
+// Each second look is like one of the entries near that plot, so it's often misleading.
+test "it keeps searching just as long as one slip fits her looks" (
+  entries: List<(Score, Bool)>,
+  is_skip: Bool,
+) {
+  if entries.is_empty() { return }
+  held = entries.map(entry => entry.0)
+  shift = if is_skip { 1 } else { -1 }
+  var recheck =
+    Recheck.new(if is_skip { :skipped } else { :repeated }, held.map(score => flat(score)))
+  looks: List<Score> = List.filled_by(recheck.size(), plot => {
+    held.get(if entries.get(plot) is some((_, true)) { plot - shift } else { plot }) else 5
+  })
+
+  var visits = List<Size>(), has_ended = false
+  while not has_ended {
+    visits.push(recheck.target)
+    has_ended = recheck.redo(flat(looks[recheck.target])) is not none
+    expect recheck.plan().is_searching == fits_one_slip(shift, held, looks, visits)
+  }
+}
