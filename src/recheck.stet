@@ -171,7 +171,7 @@ fn Recheck.locate_slip(self) -> Span? {
   claim if @slip is :unknown { result is none }
   claim if result is some(span) { @has_witnesses(span) }
 
-  if @slip is :unknown or not @has_explanation() { return none }
+  if not @has_explanation() { return none }
 
   // A plot that's like neither may only have been judged differently, so it narrows nothing.
   var span = Span { first: 0, last: @size() - 1 }
@@ -186,17 +186,25 @@ fn Recheck.locate_slip(self) -> Span? {
 }
 
 // Whether the slip can be put after every plot that isn't shifted, and before every plot that isn't
-// in place. A skipped plot is neither.
+// in place. A skipped plot is neither. A repeated plot is both, so it has to lie between those.
 fn Recheck.has_explanation(self) -> Bool {
-  var earliest = 0, latest = @size()
+  claim if result {
+    any slip_at in 0..=@held.size { @is_steady(slip_at) }
+  }
+
+  if @slip is :unknown { return false }
+
+  // These bound the first entry to go astray.
+  var earliest = 0, latest = @held.size
   for plot, again in @redone {
     scores = again else continue
     if @in_place(plot) is some(own) and scores.differ_from(own) { latest = min(latest, plot) }
     if @shifted(plot) is some(other) and scores.differ_from(other) {
-      earliest = if @slip is :skipped { plot } else { plot + 1 }
+      earliest = if @slip is :skipped { plot } else { plot + 2 }
     }
   }
 
+  prove if earliest <= latest { @is_steady(earliest) }
   earliest <= latest
 }
 
