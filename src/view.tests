@@ -44,6 +44,12 @@ test "and on the way back" {
   expect screen.contains("Walk past 1 empty plot.")
 }
 
+// She scores 11 twice, and so is at 15 when the form thinks that the row has ended.
+test "going on without a stake at a row's end doesn't let the turn hide a slip" {
+  screen = screen_after("11 111 111 555 999 \x1b333 \x1b")
+  expect not screen.contains("Turn into row 2")
+}
+
 test "she can step back from a stake check" {
   expect screen_after("11 555 555 555 555 b").contains("Score row 1, column 5")
 }
