@@ -1,0 +1,84 @@
+// A walker who knows only what the screen says, and does just that. So a direction that puts her
+// off the route, or back on it unnoticed, leaves a plot with another's scores.
+import random
+import ./field { Plot }
+import ./scores { Scores }
+import ./sheet { Sheet }
+import ./wanderer { Move, Tablet, two_rows }
+
+// No two plots look the same.
+fn looks(plot: Size) -> Scores {
+  Scores { color: plot * 4 % 9 + 1, density: plot / 9 % 9 + 1 }
+}
+
+// `at` is where she really is, and `entered` has where she was for each entry since the last stake.
+type Walker {
+  rng: random.Rng,
+  route: List<Plot>,
+  at: Size = 0,
+  entered: List<Size> = [],
+  has_slipped: Bool = false,
+}
+
+fn Walker.one_in(edit self, odds: Int) -> Bool { @rng.below(odds) == 0 }
+
+fn Walker.answer(edit self, screen: Str) -> Move {
+  if screen.contains("Go to stake") {
+    @go_to(plot => screen.contains("Go to stake {plot.stake},"))
+    return @read_stake()
+  }
+
+  if screen.contains("Color") { return @score(screen) }
+  if screen.contains("Stake check") { return @check_stake(screen) }
+  if screen.contains("Wrong stake") { return @read_stake() }
+  expect screen.contains("Finish?")
+  :keys(if screen.contains("keep rating") { "n" } else { "y" })
+}
+
+fn Walker.go_to(edit self, is_named: fn(Plot) -> Bool) {
+  @at = @route.find_where(plot => is_named(plot)) else panic("the screen names no plot")
+}
+
+fn Walker.read_stake(edit self) -> Move {
+  (@entered, @has_slipped) = ([], false)
+  :keys("{@route[@at].stake}\r")
+}
+
+fn Walker.check_stake(edit self, screen: Str) -> Move {
+  if screen.contains("no stake") and @one_in(2) { return :keys("\x1b") }
+  @read_stake()
+}
+
+fn Walker.score(edit self, screen: Str) -> Move {
+  if @one_in(10) { return @interruption() }
+  if screen.contains("Turn into") {
+    @go_to(plot => screen.contains("Turn into row {plot.row}, at column {plot.column}."))
+  } else if screen.contains("Go on to the next plot") or screen.contains("Walk past") {
+    // Slips that cancel out can't be noticed, so she makes at most one between two stakes.
+    step = if not @has_slipped and @one_in(6) { 2 * @rng.below(2) } else { 1 }
+    if @at + step >= @route.size { return :keys("s") }
+    @at += step
+    if step != 1 { @has_slipped = true }
+  }
+
+  @entered.push(@at)
+  :enter(looks(@at))
+}
+
+fn Walker.interruption(edit self) -> Move {
+  :keys(@rng.choice(["s", "f", "q"]) else panic("it's not empty"))
+}
+
+test "a walker who does what the screen says ends with each plot's own scores" (seed: u64) {
+  set_time_limit(120s)
+  var walker = Walker { rng: random.new(seed), route: two_rows() }
+  var tablet = Tablet.new(Sheet.new(walker.route)), move = Move.restart
+  for _ in 0..1000 {
+    screen = tablet.play(move).text()
+    if tablet.form.sheet.is_finished { break }
+    move = if tablet.form.has_quit or walker.one_in(40) { :restart } else { walker.answer(screen) }
+  }
+
+  ratings = tablet.form.sheet.reveal_ratings() else panic("the walk didn't end")
+  for plot, rating in ratings { expect rating.scores == looks(plot) }
+}
