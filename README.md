@@ -33,6 +33,7 @@ and disease, and then Enter. Scores run from 1 to 9, and 9 is the best.
 | `s` | Checks a stake now. Use it whenever you doubt your place |
 | `?` | At a stake check, says that you don't know which plot you scored last |
 | Esc | At a stake check, goes on without one |
+| `t` | After Esc at a row's last check, says that the row really has ended, and turns |
 | `q` | Quits for now |
 | `f` | Finishes, even early, and reveals the varieties |
 

@@ -11,6 +11,7 @@ pub type Prompt =
   | score(Approach)
   | check_stake(Occasion)  // Type the stake of the plot that was scored last.
   | retype_stake(Occasion)
+  | confirm_row_end  // She has no stake to give before a turn.
   | confirm_finish
   | finished
 
@@ -93,7 +94,7 @@ pub fn Form.enter(edit self) {
     :find_plot => @arrive_at(stake)
     :check_stake(occasion) => if not @check(stake, occasion) { @ask(:retype_stake(occasion)) }
     :retype_stake(occasion) => if not @check(stake, occasion) { @ask(:find_plot) }
-    :score(_) | :confirm_finish | :finished => {}
+    :score(_) | :confirm_row_end | :confirm_finish | :finished => {}
   }
 }
 
@@ -177,11 +178,20 @@ pub fn Form.give_up_place(edit self) {
 // Goes on without a stake, as when one is missing.
 pub fn Form.skip_stake(edit self) {
   match @prompt {
+    :check_stake(:walking) if @is_about_to_turn() => @ask(:confirm_row_end)
     :check_stake(occasion) => if occasion is not :resuming { @carry_on(occasion) }
     :retype_stake(_) => @ask(:find_plot)
-    :find_plot | :score(_) | :confirm_finish | :finished => {}
+    :find_plot | :score(_) | :confirm_row_end | :confirm_finish | :finished => {}
   }
 }
+
+fn Form.is_about_to_turn(self) -> Bool {
+  next = @sheet.target() else return false
+  @sheet.route.get(next - 1) is some(last) and last.row != @sheet.route[next].row
+}
+
+// She can see that the row has ended, which shows her place as well as its stake would.
+pub fn Form.confirm_row_end(edit self) { @ask(:score(:ahead)) }
 
 // She wants to make sure of her place.
 pub fn Form.offer_stake(edit self) {

@@ -29,6 +29,7 @@ pub fn show(edit state: Form) {
     :score(approach) => score_panel(state, approach, plan is not none)
     :check_stake(occasion) => check_panel(state, occasion)
     :retype_stake(_) => retype_panel(state)
+    :confirm_row_end => row_end_panel(state)
     :confirm_finish => finish_panel(state)
     :finished => ui.text("The varieties will be shown once the record is saved.")
   }
@@ -66,6 +67,11 @@ fn handle_keys(edit state: Form) {
       if occasion is :walking and is_typed('b', "step back") { state.take_back() }
     }
     :retype_stake(_) => if ui.is_pressed(:escape, help: "it was no typo") { state.skip_stake() }
+    :confirm_row_end => {
+      if is_typed('t', "turn") { state.confirm_row_end() }
+      if is_typed('?', "I'm lost") { state.give_up_place() }
+      if is_typed('s', "check stake") { state.offer_stake() }
+    }
     :confirm_finish => {
       if is_typed('y', "finish and reveal") { state.finish() }
       if state.can_keep_rating() and is_typed('n', "keep rating") { state.keep_rating() }
@@ -250,6 +256,14 @@ fn retype_panel(state: Form) {
     ui.text("That isn't the stake that the form expected, so the scores marked ? are excluded.")
     ui.text("In case it was a typo, stay where you are and type the same stake again.", strong)
     stake_input(state)
+  })
+}
+
+fn row_end_panel(state: Form) {
+  row = state.sheet.route[target_of(state) - 1].row
+  prompt_panel("No stake", :yellow, () => {
+    ui.text("Is the plot that you scored last the final planted one in row {row}?", strong)
+    ui.text("If it is, press t to turn. If it isn't, or you aren't sure, press ?.")
   })
 }
 

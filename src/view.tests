@@ -46,8 +46,11 @@ test "and on the way back" {
 
 // She scores 11 twice, and so is at 15 when the form thinks that the row has ended.
 test "going on without a stake at a row's end doesn't let the turn hide a slip" {
-  screen = screen_after("11 111 111 555 999 \x1b333 \x1b")
-  expect not screen.contains("Turn into row 2")
+  keys = "11 111 111 555 999 \x1b333 \x1b"
+  expect not screen_after(keys).contains("Turn into row 2")
+  expect screen_after("{keys}?").contains("That leaves 5 plots to score again.")
+  expect screen_after("{keys}s15 15 ").contains("you may have scored one twice")
+  expect screen_after("{keys}t").contains("Turn into row 2")
 }
 
 test "she can step back from a stake check" {
@@ -193,7 +196,7 @@ test "she's never sent to a stake with unchecked scores, or shown her place at a
 
 const key_groups = [
   "11\r", "12\r", "14\r", "15\r", "16\r", "26\r", "25\r", "111\r", "555\r", "9.9\r", "0", "\x7f",
-  "\r", "\x1b", "s", "b", "?", "f", "n", "q", "11\r555\r999\r",
+  "\r", "\x1b", "s", "b", "?", "f", "n", "q", "t", "11\r555\r999\r",
 ]
 
 test "no keys make the form panic, on a screen of any size" (

@@ -31,6 +31,7 @@ fn Walker.answer(edit self, screen: Str) -> Move {
   if screen.contains("Color") { return @score(screen) }
   if screen.contains("Stake check") { return @check_stake(screen) }
   if screen.contains("Wrong stake") { return @read_stake() }
+  if screen.contains("No stake") { return @look_for_row_end(screen) }
   expect screen.contains("Finish?")
   :keys(if screen.contains("keep rating") { "n" } else { "y" })
 }
@@ -47,6 +48,12 @@ fn Walker.read_stake(edit self) -> Move {
 fn Walker.check_stake(edit self, screen: Str) -> Move {
   if screen.contains("no stake") and @one_in(2) { return :keys("\x1b") }
   @read_stake()
+}
+
+fn Walker.look_for_row_end(self, screen: Str) -> Move {
+  row = @route[@at].row
+  is_at_end = @route.get(@at + 1)?.row != row
+  :keys(if is_at_end and screen.contains("final planted one in row {row}?") { "t" } else { "?" })
 }
 
 fn Walker.score(edit self, screen: Str) -> Move {

@@ -75,6 +75,7 @@ fn choose_move(form: Form, slips: [Int], edit rng: random.Rng) -> Move {
       density: Score.of(rng.below(10)),
       disease: Score.of(rng.below(10)),
     })
+    :confirm_row_end => return :keys("t")
     :confirm_finish | :finished => return :keys("n")
     :find_plot => sheet.target() else panic("she was sent nowhere")
     :check_stake(_) | :retype_stake(_) => last_entered(sheet)
