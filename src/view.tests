@@ -66,6 +66,15 @@ test "she isn't told to walk on when she has just found a plot, or stepped back 
   expect screen_after("11 555 555 b").contains("Score that plot again.")
 }
 
+// She's at 12, which has no scores now, and the stake that the form expects is 11.
+test "after she erases a plot or leaves it half scored, she isn't taken to be at the one before" {
+  keys = "11 555 {each("555 b", "55", "555")}"
+  check = screen_after(keys + each("s", "q", "f", "f\x1bn"))
+  expect not check.contains("Stay at") and check.contains("go back to the plot before it")
+  expect not screen_after("{keys}s\x1b").contains("Go on to the next plot.")
+  expect screen_after("{keys}s11 ").contains("Go on to the next plot.")
+}
+
 test "the plot's own scores are shown as they're typed, and can be corrected" {
   screen = screen_after("11 74\x7f.")
   expect screen.contains("Color    [7]") and screen.contains("Density  [.]")
