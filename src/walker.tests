@@ -2,6 +2,7 @@
 // off the route, or back on it unnoticed, leaves a plot with another's scores.
 import random
 import ./field { Plot }
+import ./helpers { keys_for }
 import ./scores { Scores }
 import ./sheet { Sheet }
 import ./wanderer { Move, Tablet, two_rows }
@@ -15,6 +16,7 @@ fn looks(plot: Size) -> Scores {
 type Walker {
   rng: random.Rng,
   route: List<Plot>,
+  can_slip: Bool,
   at: Size = 0,
   entered: List<Size> = [],
   has_slipped: Bool = false,
@@ -30,7 +32,11 @@ fn Walker.answer(edit self, screen: Str) -> Move {
 
   if screen.contains("Color") { return @score(screen) }
   if screen.contains("Stake check") { return @check_stake(screen) }
-  if screen.contains("Wrong stake") { return @read_stake() }
+  if screen.contains("Wrong stake") {
+    expect @can_slip
+    return @read_stake()
+  }
+
   if screen.contains("No stake") { return @look_for_row_end(screen) }
   expect screen.contains("Finish?")
   :keys(if screen.contains("keep rating") { "n" } else { "y" })
@@ -46,7 +52,12 @@ fn Walker.read_stake(edit self) -> Move {
 }
 
 fn Walker.check_stake(edit self, screen: Str) -> Move {
+  if screen.contains("step back") and @one_in(8) { return @step_back() }
   if screen.contains("no stake") and @one_in(2) { return :keys("\x1b") }
+  if screen.contains("go back to the plot before it") {
+    @at = @entered.last() else panic("there's nothing to check")
+  }
+
   @read_stake()
 }
 
@@ -57,28 +68,39 @@ fn Walker.look_for_row_end(self, screen: Str) -> Move {
 }
 
 fn Walker.score(edit self, screen: Str) -> Move {
-  if @one_in(10) { return @interruption() }
+  if @one_in(10) { return :keys(@interruption()) }
+  if not @entered.is_empty() and @one_in(8) { return @step_back() }
   if screen.contains("Turn into") {
     @go_to(plot => screen.contains("Turn into row {plot.row}, at column {plot.column}."))
   } else if screen.contains("Go on to the next plot") or screen.contains("Walk past") {
     // Slips that cancel out can't be noticed, so she makes at most one between two stakes.
-    step = if not @has_slipped and @one_in(6) { 2 * @rng.below(2) } else { 1 }
+    step = if @can_slip and not @has_slipped and @one_in(6) { 2 * @rng.below(2) } else { 1 }
     if @at + step >= @route.size { return :keys("s") }
     @at += step
     if step != 1 { @has_slipped = true }
   }
 
+  if @one_in(10) { return :keys(keys_for(looks(@at)) + @interruption()) }
   @entered.push(@at)
   :enter(looks(@at))
 }
 
-fn Walker.interruption(edit self) -> Move {
-  :keys(@rng.choice(["s", "f", "q"]) else panic("it's not empty"))
+fn Walker.step_back(edit self) -> Move {
+  @at = @entered.pop() else panic("there's nothing to erase")
+  :keys("b")
 }
 
-test "a walker who does what the screen says ends with each plot's own scores" (seed: u64) {
+fn Walker.interruption(edit self) -> Text {
+  @rng.choice(["s", "f", "q"]) else panic("it's not empty")
+}
+
+// If she never slips, no stake may be called wrong either.
+test "a walker who does what the screen says ends with each plot's own scores" (
+  seed: u64,
+  can_slip: Bool,
+) {
   set_time_limit(120s)
-  var walker = Walker { rng: random.new(seed), route: two_rows() }
+  var walker = Walker { rng: random.new(seed), route: two_rows(), can_slip }
   var tablet = Tablet.new(Sheet.new(walker.route)), move = Move.restart
   for _ in 0..1000 {
     screen = tablet.play(move).text()
