@@ -38,7 +38,8 @@ and disease, and then Enter. Scores run from 1 to 9, and 9 is the best.
 | `f` | Finishes, even early, and reveals the varieties |
 
 The form asks for the stake of **the plot that you scored last**: after 10 plots (or `--every N`),
-on both sides of each turn, and before you stop.
+on both sides of each turn, and before you stop. A plot that you erased, or left without Enter,
+doesn't count as scored.
 
 ## A wrong stake
 The scores since the last matching stake are excluded, and the map marks the plots in doubt with

@@ -15,8 +15,8 @@ pub type Prompt =
   | confirm_finish
   | finished
 
-// Where the target is, from where she stands.
-pub type Approach = ahead | here | behind
+// Where the target is, from where she stands. If it's `abandoned`, she may be at it or before it.
+pub type Approach = ahead | here | behind | abandoned
 
 pub type Occasion = walking | resuming | quitting | finishing
 
@@ -30,6 +30,8 @@ pub type Form {
   pub readonly prompt: Prompt,
   pub readonly digits: Text = "",
   pub readonly draft: List<Score?> = [],
+  // She has erased the target's scores, or begun them, so she has moved past the last entered plot.
+  pub readonly has_reached_target: Bool = false,
   pub readonly notice: Notice? = none,
   pub readonly has_quit: Bool = false,
 }
@@ -77,6 +79,7 @@ pub fn Form.type_digit(edit self, digit: Char) {
 pub fn Form.type_score(edit self, score: Score?) {
   if @draft.size == Trait.all.size { return @warn("Press Enter before you score the next plot.") }
   @draft.push(score)
+  @has_reached_target = true
   @notice = none
 }
 
@@ -117,6 +120,7 @@ fn Form.enter_scores(edit self) {
   was_rechecking = @sheet.recheck_plan() is not none
   first_in_doubt = @sheet.settled_count()
   @sheet.record(Scores { color, density, disease })
+  @has_reached_target = false
   if not was_rechecking {
     return @ask(if @is_check_due() { :check_stake(:walking) } else { :score(:ahead) })
   }
@@ -155,6 +159,7 @@ fn is_beside_turn(route: [Plot], at: Size) -> Bool {
 fn Form.check(edit self, stake: Stake?, occasion: Occasion) -> Bool {
   // allow(slow-guard): it runs once for each stake that she types.
   if not @sheet.check_stake(stake) { return false }
+  @has_reached_target = false
   @carry_on(occasion)
   @notice = :good("The stake matches.")
   true
@@ -178,6 +183,7 @@ pub fn Form.give_up_place(edit self) {
 // Goes on without a stake, as when one is missing.
 pub fn Form.skip_stake(edit self) {
   match @prompt {
+    :check_stake(:walking) if @has_reached_target => @ask(:score(:abandoned))
     :check_stake(:walking) if @is_about_to_turn() => @ask(:confirm_row_end)
     :check_stake(occasion) => if occasion is not :resuming { @carry_on(occasion) }
     :retype_stake(_) => @ask(:find_plot)
@@ -201,6 +207,7 @@ pub fn Form.offer_stake(edit self) {
 pub fn Form.take_back(edit self) {
   if @sheet.unchecked_count() == 0 { return @warn("You can't step back past the last stake.") }
   @sheet.take_back()
+  @has_reached_target = true
   @ask(:score(:behind))
 }
 

@@ -200,6 +200,7 @@ fn score_panel(state: Form, approach: Approach, is_recheck: Bool) {
       :ahead => directions(route, at)
       :here => "Score the plot that you're at."
       :behind => "Those scores are erased. Score that plot again."
+      :abandoned => "Score the plot that you erased, or left without Enter."
     }
 
     ui.label(instruction, strong)
@@ -237,16 +238,24 @@ fn directions(route: [Plot], at: Size) -> Text {
   "Walk past {passed.with_noun("empty plot", "empty plots")}. If that's not what you see, press s."
 }
 
-table reason_to_check(occasion: Occasion) -> Str {
-  :walking   => "Stay at the plot that you scored last, and type its stake."
-  :resuming  => "Your last scores aren't checked. Type the stake of the plot that you scored last, or press ? if you aren't sure which it was."
-  :quitting  => "Before you go, type the stake of the plot that you scored last."
-  :finishing => "Before you finish, type the stake of the plot that you scored last."
+table reason_to_check(occasion: Occasion, has_moved_on: Bool) -> Str {
+  :walking   | false => "Stay at the plot that you scored last, and type its stake."
+  :walking   | true  => "Type the stake of the plot that you scored last."
+  :resuming  | _     => "Your last scores aren't checked. Type the stake of the plot that you scored last, or press ? if you aren't sure which it was."
+  :quitting  | _     => "Before you go, type the stake of the plot that you scored last."
+  :finishing | _     => "Before you finish, type the stake of the plot that you scored last."
 }
 
 fn check_panel(state: Form, occasion: Occasion) {
   prompt_panel("Stake check", :yellow, () => {
-    ui.text(reason_to_check(occasion), strong)
+    ui.text(reason_to_check(occasion, state.has_reached_target), strong)
+
+    // The record doesn't say what she was doing when the program stopped.
+    if state.has_reached_target or occasion is :resuming {
+      ui.text("If you just erased a plot, or left one without Enter, it doesn't count.", strong)
+      ui.text("In that case, go back to the plot before it.", strong)
+    }
+
     stake_input(state)
   })
 }
