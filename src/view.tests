@@ -117,6 +117,12 @@ test "finishing early says what will be missing" {
   expect screen.contains("5 plots are unrated") and screen.contains("2 plots are excluded")
 }
 
+test "finishing during a recheck doesn't show a plot as confirmed if it will be missing" {
+  screen = screen_after("11 111 555 999 333 16 16 14 999 f")
+  expect screen.contains("4 plots are excluded") and screen.contains("1 of 7 plots scored")
+  expect screen.contains("row 1  ?   ?       R   ?   ?")
+}
+
 test "earlier scores make no difference to the screen" {
   keys = each("", "7", "s", "b", "s12 ", "f\x1b", "s?")
   expect screen_after("11 123 456 {keys}") == screen_after("11 9.9 .11 {keys}")
