@@ -209,6 +209,26 @@ test "she's never sent to a stake with unchecked scores, or shown her place at a
   }
 }
 
+// These are the walks that are shown above to reach each screen. A few drawn ones often don't.
+test "when it asks whether to finish, the map shows what the results will have" {
+  set_time_limit(120s)
+  var tablet = Tablet.new(Sheet.new(two_rows()))
+  for move in wander(u64(each(0..12)), [-1, 1]) {
+    _ = tablet.play(move)
+    var finishing = copy tablet.form, session = ui.Session.new((80, 24))
+    finishing.ask_to_finish()
+    finishing.skip_stake()
+    screen = render(edit session, edit finishing)
+    expect screen.contains("Finish?")
+    finishing.finish()
+    ratings = finishing.sheet.reveal_ratings() else panic("it's finished")
+    map = screen.lines().filter(line => line.starts_with("│ row ")).join("")
+    for status in Status.all {
+      expect map.count(mark(status).text) == ratings.count(rating => rating.status == status)
+    }
+  }
+}
+
 const key_groups = [
   "11\r", "12\r", "14\r", "15\r", "16\r", "26\r", "25\r", "111\r", "555\r", "9.9\r", "0", "\x7f",
   "\r", "\x1b", "s", "b", "?", "f", "n", "q", "t", "11\r555\r999\r",
