@@ -22,7 +22,8 @@ table mark(status: Status) -> Tile {
 }
 
 pub fn show(edit state: Form) {
-  plan = state.sheet.recheck_plan()
+  // Finishing drops what a recheck has found so far, so the map mustn't promise it.
+  plan = if state.prompt is :confirm_finish | :finished { none } else { state.sheet.recheck_plan() }
   field_panel(state, plan)
   match state.prompt {
     :find_plot => find_panel(state, plan)
