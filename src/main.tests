@@ -4,7 +4,8 @@ import server/scenarios {
   HostProcess, becomes_true, main_host, power_loss, read_file, run_command, set_disk_fault,
   start_command, wait, write_file,
 }
-import ./helpers { keys_for }
+import ./helpers { flat, keys_for }
+import ./scores { Scores }
 import ./wanderer { Tablet, two_rows, wander }
 
 const field_file =
@@ -293,6 +294,31 @@ test "a damaged record, or another field's, is refused and left alone" with scen
     refused = run_command("field.csv june")
     expect refused.exit_code == 1 and refused.stderr.contains(complaint)
     expect read_file("june/record.json") == bad
+  })
+}
+
+// Writes a record in which 111 and 999 are held, as if it had been edited by hand.
+fn write_recheck(slip: Str, redone: List<Scores?>, target: Size) {
+  held: List<Scores> = [flat(1), flat(9)]
+  fields = [
+    `"slip":"` + slip + `"`,
+    `"held":` + json.encode(held),
+    `"redone":` + json.encode(redone),
+    `"target":` + "{target}",
+  ]
+
+  record = json.encode(Sheet.new(Field.parse(field_file).route))
+  write_file(
+    "june/record.json",
+    record.replace(`"unchecked":[]`, `"held":{` + fields.join(",") + `}`),
+  )
+}
+
+test "so is a record whose recheck has nothing left to redo" with scenarios {
+  with_field(() => {
+    write_recheck("unknown", [flat(1), flat(9)], 0)
+    refused = run_command("field.csv june")
+    expect refused.exit_code == 1 and refused.stderr.contains("damaged")
   })
 }
 
