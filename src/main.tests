@@ -322,6 +322,25 @@ test "so is a record whose recheck has nothing left to redo" with scenarios {
   })
 }
 
+test "any small recheck is refused, or resumes at a plot that she hasn't redone" with scenarios {
+  set_time_limit(120s)
+  with_field(() => {
+    (slip, size) = each(("skipped", 3), ("repeated", 2), ("unknown", 2))
+    var redone = List<Scores?>()
+    for _ in 0..size { redone.push(each(none, some(flat(1)), some(flat(9)))) }
+    target = each(0..size)
+    write_recheck(slip, redone, target)
+    form = open_form()
+    wait(200ms)
+    if form.exit_code() is some(code) {
+      expect code == 1 and (form.terminal_output() + form.stderr()).contains("damaged")
+      expect redone.any(again => again is not none)
+    } else {
+      expect redone[target] is none and screen(form).contains("Go to stake {[11, 12, 22][target]},")
+    }
+  })
+}
+
 fn csv_lines(path: Str) -> List<Text> {
   text = read_file(path) else panic("it wasn't written")
   text.trim_prefix("\u{feff}").lines().map(line => copy line)
