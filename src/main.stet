@@ -76,6 +76,10 @@ fn load(folder: Path, trial: Field) -> Sheet {
     fail Failure { message: "record.json is damaged: {e}" }
   }
 
+  if saved.has_damaged_recheck() {
+    fail Failure { message: "record.json is damaged: its recheck's next plot isn't in doubt" }
+  }
+
   if saved.route != trial.route {
     fail Failure { message: "that folder's record is of a field with other plots or stakes" }
   }

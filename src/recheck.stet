@@ -34,6 +34,7 @@ pub fn Recheck.new(slip: Slip, take held: List<Scores>) -> Recheck {
 
   claim result.held == held and result.slip == slip
   claim every again in result.redone { again is none }
+  tested claim result.is_target_open()
 
   // After a skip, her scores may reach one plot further than the form thought.
   size = held.size + (if slip is :skipped { 1 } else { 0 })
@@ -46,6 +47,9 @@ pub fn Recheck.new(slip: Slip, take held: List<Scores>) -> Recheck {
 pub fn Recheck.size(self) -> Size { @redone.size }
 
 pub fn Recheck.has_begun(self) -> Bool { @redone.any(scores => scores is not none) }
+
+// Whether the target still has to be scored. In a saved recheck, only damage makes this false.
+pub fn Recheck.is_target_open(self) -> Bool { @open_plots().has(@target) }
 
 pub fn Recheck.held_scores(self) -> [Scores] { @held }
 
@@ -107,6 +111,7 @@ pub fn Recheck.redo(edit self, scores: Scores) -> List<Rating>? {
 
   // She's never sent to a plot that she has redone.
   claim if result is none { @redone[@target] is none }
+  tested claim if result is none { @is_target_open() }
 
   // In the end each plot has its new scores if it was redone, and is confirmed or moved if not.
   claim if result is some(ratings) {

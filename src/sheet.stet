@@ -52,6 +52,10 @@ pub fn Sheet.recheck_plan(self) -> Plan? {
   if @recent is :held(doubt) { doubt.plan() } else { none }
 }
 
+pub fn Sheet.has_damaged_recheck(self) -> Bool {
+  @recent is :held(doubt) and not doubt.is_target_open()
+}
+
 // The plot to score next, or none if there's no more to do.
 pub fn Sheet.target(self) -> Size? {
   // Outside a recheck, it's the first plot on the route that she hasn't rated.
