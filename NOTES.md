@@ -5,9 +5,18 @@
   is usual in turf trials, so a disease score of 9 means no disease.
 - **What confirms a score that she may not see?** She scores a few of the plots again, blind, and
   the form compares. This assumes that there was one slip, and that she repeats a score to within
-  one point. Would the owner rather have every plot redone?
+  one point. In a simulation where one second look in twenty was two points off, about one repair of
+  a skip in a hundred went wrong unnoticed (rule 3). Would the owner rather have every plot redone?
 - **Do scores count if no stake was read after them?** They do, since the spec excludes scores only
-  after a mismatch. The results mark them as unchecked.
+  after a mismatch. The list of plots marks them as unchecked, but the means don't.
+- **May a record that can't be saved be shown?** It's printed when she quits, so she sees her scores,
+  though no variety. That's an exception to rule 1. The alternative is to lose the unsaved plots.
+- **Should a record be tied to its varieties?** It isn't, so that a name can be corrected. But another
+  trial's file with the same plots and stakes then opens it too, and puts its names on these scores.
+- **Are the CSV files for a spreadsheet, or for a statistics program?** A name such as 007 or 4-17 is
+  written as it is, and a spreadsheet may turn it into a number or a date. A ' in front would stop
+  that, but other programs would read it as part of the name. Only a name that could run as a
+  formula, such as =A1, gets one.
 
 ## Rules that must always hold
 1. I see no variety name and no earlier score until I finish, and after that I can't change a score.

@@ -11,7 +11,8 @@ The second name is a folder for this walk. Each plot is saved there as you enter
 command carries on from where you stopped. The form is laid out for 80 columns and 24 rows.
 
 ## The field file
-It's a CSV file with a line for each plot, in any order. Other columns are ignored.
+It's a CSV file with a line for each plot, in any order. Other columns are ignored, but no two may
+have the same heading, and each line needs a cell for every column.
 
     row,column,stake,variety
     1,1,101,Midnight
@@ -56,7 +57,8 @@ never scored, ends as confirmed with 888. The form can't tell, since a steady ra
 later plot could have pressed the same keys.
 
 Slips that cancel out between two stakes, such as a skip and a repeat, can't be noticed. So if you
-find that you're off the route, press `s` before you step back onto it.
+find that you're off the route, press `s` before you step back onto it. Several slips that
+leave you one plot off can be taken for one, and repaired wrongly.
 
 ## Results
 The last screen has each variety's mean, range and number of scored plots for each trait. When you
@@ -79,6 +81,8 @@ results. They stop short of the keys, the screen and the disk, which are only te
    don't change. If you skipped or repeated one plot, read the stake where you stand, and repeat each
    score to within a point, then the recheck ends, and in the record each of those plots has scores
    that you gave while you stood at it. If not, a plot can get another's (see "A wrong stake").
+   However unsteady you are, no plot ends as confirmed or moved unless one slip, or a stake that was
+   read one plot off, fits all your new scores to within a point.
 4. **One score for each trait.** Entering a plot gives it exactly those scores, in place of any
    others. It changes no other plot, unless it ends a recheck. Stepping back drops the last plot's
    scores and no others. A score that a matching stake or a completed recheck has settled never
@@ -98,12 +102,14 @@ any code but the results' that asks the field for a variety.
 
 ## What's checked at run time
 Scores and stakes reach the record only when it can take them. A saved record has to have the right
-shape, and no plot left unrated, unchecked or excluded among the settled ones. An edit by hand that
-keeps to those isn't noticed.
+shape, and no plot left unrated, unchecked or excluded among the settled ones. If it has a recheck,
+the next plot to score has to be one that's still in doubt. That the form saves no other kind of
+recheck is only tested. An edit by hand that keeps to those rules isn't noticed.
 
 ## How the rest is tested
 - A simulated walker skips and repeats plots in generated fields, and has to end with each plot's own
-  scores.
+  scores. So does another, who knows only what the screen says, and also steps back, leaves plots half
+  scored and goes without stakes.
 - Generated walks of up to 80 moves have typos, rechecks and restarts. Each is made again with other
   scores, and every screen has to be the same. If a walk searches for a slip, the other scores are as
   close to one another as the first were, since the search depends on that.
