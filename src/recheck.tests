@@ -152,6 +152,7 @@ test "it keeps searching just as long as one slip fits her looks" (
 
   var visits = List<Size>(), has_ended = false
   while not has_ended {
+    expect recheck.is_target_open()
     visits.push(recheck.target)
     has_ended = recheck.redo(flat(looks[recheck.target])) is not none
     expect recheck.plan().is_searching == fits_one_slip(shift, held, looks, visits)
