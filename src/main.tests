@@ -378,3 +378,59 @@ test "the results don't overwrite the field file" with scenarios {
     expect read_file("plot-scores.csv") == field_file
   })
 }
+
+// A field of one row, with stakes from 101.
+fn row_of(varieties: [Str]) -> Text {
+  var file = "row,column,stake,variety\n"
+  for at, variety in varieties { file.add("1,{at + 1},{101 + at},{variety}\n") }
+  file
+}
+
+const bluegrass = row_of(["Midnight", "Baron", "Midnight", "Baron"])
+const fescue = row_of(["Rebel", "Rebel", "Falcon", "Falcon"])
+const whole_walk = "101\r888\r444\r666\r222\r104\ryq"
+const half_walk = "101\r888\r444\rq102\r"
+
+fn open_with(file: Str) -> HostProcess {
+  write_file("field.csv", file)
+  open_form()
+}
+
+fn folder_contents() -> List<Text?> {
+  ["record.json", "plot-scores.csv", "variety-summary.csv"].map(name => read_file("june/{name}"))
+}
+
+fn expect_other_varieties(file: Str) {
+  before = folder_contents()
+  form = open_with(file)
+  expect form.wait_for_exit(5s) == 1
+  expect (form.terminal_output() + form.stderr()).trim()
+    == "turfrate: the field's varieties differ from those of that folder's record. If you have corrected a name, add --new-names"
+  expect folder_contents() == before
+}
+
+test "a finished record is refused with another trial's file" with scenarios {
+  with_field(() => {
+    close(open_with(bluegrass), whole_walk, 0)
+    summary = csv_lines("june/variety-summary.csv")
+    expect summary.has("Midnight,color,2,2,7.00,6,8") and summary.has("Baron,color,2,2,3.00,2,4")
+    expect_other_varieties(fescue)
+  })
+}
+
+test "so is an unfinished one, but not with its own file in another form" with scenarios {
+  with_field(() => {
+    close(open_with(bluegrass), half_walk, 0)
+    expect_other_varieties(fescue)
+    expect_other_varieties(row_of(["Midnight", "Baron", "Baron", "Midnight"]))
+    rewritten = """
+      row,column,stake,variety,rep
+      1,4,104,Baron,2
+      1,3,103, MIDNIGHT ,2
+      1,2,102,Baron,1
+      1,1,101, MIDNIGHT ,1
+      """
+    write_file("copy.csv", rewritten)
+    press(start_command("copy.csv june", has_terminal: true), "", "Go to stake 103")
+  })
+}
