@@ -1,4 +1,5 @@
 // These tests run the real main on a simulated machine.
+import unicode
 import extra/tui
 import server/scenarios {
   HostProcess, becomes_true, main_host, power_loss, read_file, run_command, set_disk_fault,
@@ -432,5 +433,60 @@ test "so is an unfinished one, but not with its own file in another form" with s
       """
     write_file("copy.csv", rewritten)
     press(start_command("copy.csv june", has_terminal: true), "", "Go to stake 103")
+  })
+}
+
+// What's in a variety cell, and the variety that it means. Some would be alike if run together.
+table Spelling | cell: Str   | variety: Str {
+  plain        | "zé"        | "zé"
+  shouted      | " ZÉ\u{a0}" | "zé"
+  unaccented   | "ze"        | "ze"
+  doubled      | "zézé"      | "zézé"
+  two_words    | "Zé zé"     | "zé zé"
+}
+
+type Position = Int where 0 <= it < 4
+type FileChange = respell(Position, Spelling) | swap(Position, Position)
+
+fn changed(take cells: [Spelling; 4], change: FileChange) -> [Spelling; 4] {
+  match change {
+    :respell(at, spelling) => cells[at] = spelling
+    :swap(at, other) => cells.swap(at, other)
+  }
+
+  cells
+}
+
+fn file_of(cells: [Spelling]) -> Text { row_of(cells.map(spelling => spelling.cell)) }
+
+fn expect_whole_walk_under(cells: [Spelling]) {
+  lines = csv_lines("june/plot-scores.csv").map(line => unicode.lower(line))
+  expect lines.size == 5
+  for at, score in [8, 4, 6, 2] {
+    expect lines.has("{cells[at].variety},{101 + at},1,{at + 1},{score},{score},{score},checked")
+  }
+}
+
+test "a record opens only with files that give each plot its own variety" (
+  own: [Spelling; 4],
+  changes: [FileChange; 4],
+  is_finished: Bool,
+) with scenarios {
+  set_time_limit(120s)
+  with_field(() => {
+    close(open_with(file_of(own)), if is_finished { whole_walk } else { half_walk }, 0)
+    for change in changes {
+      cells = changed(own, change)
+      if cells.map(spelling => spelling.variety) == own.map(spelling => spelling.variety) {
+        close(open_with(file_of(cells)), "q", 0)
+      } else {
+        expect_other_varieties(file_of(cells))
+      }
+
+      if is_finished { expect_whole_walk_under(own) }
+    }
+
+    if not is_finished { close(open_with(file_of(own)), "103\r666\r222\r104\ryq", 0) }
+    expect_whole_walk_under(own)
   })
 }
