@@ -11,8 +11,6 @@
   after a mismatch. The list of plots marks them as unchecked, but the means don't.
 - **May a record that can't be saved be shown?** It's printed when she quits, so she sees her scores,
   though no variety. That's an exception to rule 1. The alternative is to lose the unsaved plots.
-- **Should a record be tied to its varieties?** It isn't, so that a name can be corrected. But another
-  trial's file with the same plots and stakes then opens it too, and puts its names on these scores.
 - **Are the CSV files for a spreadsheet, or for a statistics program?** A name such as 007 or 4-17 is
   written as it is, and a spreadsheet may turn it into a number or a date. A ' in front would stop
   that, but other programs would read it as part of the name. Only a name that could run as a
@@ -30,6 +28,8 @@
 5. A missing score is never counted as zero, or as anything else.
 6. The form takes me to every planted plot once, back and forth, and never to an empty one.
 7. If the program stops, I lose no plot that I had entered.
+8. My scores never appear under other varieties than their record's, unless I ask for that. I can't
+   read a variety in record.json, or see there which plots share one.
 
 ## Other rules
 - After a wrong stake she may retype it once, before the form says where she should be. If it then
@@ -51,8 +51,10 @@
 - If a save fails, the form says so at the top of the screen and keeps trying. If it still fails when
   she quits, the record is printed, scores and all, so that it isn't lost.
 - One form at a time may use a folder.
-- A record is refused if the field's planted plots or their stakes have changed. A variety's name may
-  be corrected, since the record holds none.
+- A record is refused if the field's planted plots or their stakes have changed.
+- A record is refused if the field gives any plot another variety. One from before records kept their
+  varieties takes those of the first file that opens it, and that's saved before any key is pressed.
+- A walk begins when its record is first saved. Until then, any field may use the folder.
 - Names that differ only in capitals, or in spaces around them, are one variety.
 - The results screen lists a variety's first six plots, and plot-scores.csv has them all.
 - The two CSV files are written afresh whenever a finished record is opened and closed.

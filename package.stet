@@ -5,3 +5,4 @@ limits src/main.stet
   may read $1
   may edit $2
   only src/results may use src/field.Field.variety
+  only src/main may use src/sheet.Sheet.with_varieties_of

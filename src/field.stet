@@ -3,6 +3,7 @@ part field_proofs
 
 import csv
 import json { Json }
+import sha256 { Sha256 }
 import unicode
 
 // The number on a plot's stake.
@@ -167,4 +168,19 @@ pub fn Field.variety(self, plot: Size) -> Str {
   require plot < @route.size
 
   @varieties[plot]
+}
+
+// Stands for what grows along a route. It's one hash of all the names, since a hash for each plot
+// would show which plots share a variety.
+pub type Fingerprint = [u8; 32]
+
+// Records hold this, so a change to how it's worked out would have them all refused.
+pub fn Field.fingerprint(self) -> Fingerprint {
+  var hash = Sha256.new()
+  for name in @varieties {
+    key = unicode.name_key(name)
+    hash.add("{key.size}:{key}")
+  }
+
+  hash.digest()
 }

@@ -1,3 +1,5 @@
+import codec
+
 const headings = "row,column,stake,variety\n"
 
 fn stakes(text: Str) -> List<Stake> { Field.parse(text).route.map(plot => plot.stake) }
@@ -55,4 +57,18 @@ test "the route is what a walk over the grid finds" (planted: List<(Small, Small
   }
 
   expect stakes(text) == walked
+}
+
+fn fingerprint_of(first: Str, second: Str) -> Fingerprint {
+  Field.parse("{headings}1,1,11,{first}\n1,2,12,{second}\n").fingerprint()
+}
+
+test "a fingerprint keeps each name apart from the next" {
+  joint = each("", " ", ":", "1:")
+  expect fingerprint_of("a{joint}b", "c") != fingerprint_of("a", "b{joint}c")
+}
+
+test "a fingerprint is still what saved records hold" {
+  expect codec.hex(fingerprint_of("Midnight", "ZÉ"))
+    == "369c867293cf307523bfd31e455b0703c520eb2eb1af94fe81a0dc56f60d4dd1"
 }

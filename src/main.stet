@@ -68,7 +68,7 @@ fn record_path(folder: Path) -> Path { "{folder}/record.json" }
 
 fn load(folder: Path, trial: Field) -> Sheet {
   bytes = io.read(record_path(folder)) catch e {
-    if e.reason is :missing { return Sheet.new(trial.route) }
+    if e.reason is :missing { return Sheet.new(trial.route).with_varieties_of(trial) }
     fail Failure { message: "can't read the record: {e}" }
   }
 
@@ -82,6 +82,12 @@ fn load(folder: Path, trial: Field) -> Sheet {
 
   if saved.route != trial.route {
     fail Failure { message: "that folder's record is of a field with other plots or stakes" }
+  }
+
+  if not saved.fits(trial) {
+    fail Failure {
+      message: "the field's varieties differ from those of that folder's record. If you have corrected a name, add --new-names",
+    }
   }
 
   saved
@@ -102,18 +108,20 @@ fn autosave(folder: Path, edit state: State) {
 }
 
 fn show(edit state: State, trial: Field, folder: Path) {
-  if edit state.browser is some(browser) { return results_view.show(edit browser) }
-
   // This is at the top because after a panic, term_ui covers the last row with its own message.
   if state.save_error is some(message) {
     ui.text(message, Style { color: :red, bold: true, reverse: true })
   }
 
-  view.show(edit state.form)
+  match edit state.browser {
+    some(browser) => results_view.show(edit browser)
+    none => view.show(edit state.form)
+  }
+
   autosave(folder, edit state)
 
   // This goes by the saved sheet, or she could see the names and then resume an unfinished record.
-  if results.reveal_varieties(trial, state.saved) is some(varieties) {
+  if state.browser is none and results.reveal_varieties(trial, state.saved) is some(varieties) {
     state.browser = Browser { varieties }
   }
 }
@@ -161,7 +169,9 @@ fn run(options: Options) -> ui.Ending {
   folder = options.folder.path()
   _lock = lock_folder(folder)
   saved = load(folder, trial)
-  var state = State { form: Form.new(saved, options.interval), saved }
+
+  // If this changes the record's varieties, the form saves that as it opens.
+  var state = State { form: Form.new(saved.with_varieties_of(trial), options.interval), saved }
   ending = run_on_screen(edit state, trial, folder)
   save_changes(folder, edit state) catch e {
     Console.print(json.encode(state.form.sheet))

@@ -130,7 +130,8 @@ test "through kills and power cuts, it looks like a form that has no varieties" 
   set_time_limit(120s)
   with_field(() => {
     lines = two_rows().map(plot => "{plot.row},{plot.column},{plot.stake},Secret{plot.stake % 5}\n")
-    write_file("field.csv", "row,column,stake,variety\n{lines.join("")}")
+    file = "row,column,stake,variety\n{lines.join("")}"
+    write_file("field.csv", file)
     var form = open_form(), tablet = Tablet.new(Sheet.new(two_rows()))
     for at, move in wander(seed, [-1, 1, 50]) {
       if move is :restart {
@@ -151,7 +152,8 @@ test "through kills and power cuts, it looks like a form that has no varieties" 
     }
 
     expect_no_secret(form)
-    expect read_file("june/record.json") == json.encode(tablet.form.sheet)
+    expect read_file("june/record.json")
+      == json.encode(tablet.form.sheet.with_varieties_of(Field.parse(file)))
   })
 }
 
@@ -405,7 +407,7 @@ fn expect_other_varieties(file: Str) {
   before = folder_contents()
   form = open_with(file)
   expect form.wait_for_exit(5s) == 1
-  expect (form.terminal_output() + form.stderr()).trim()
+  expect form.terminal_output().trim()
     == "turfrate: the field's varieties differ from those of that folder's record. If you have corrected a name, add --new-names"
   expect folder_contents() == before
 }
@@ -488,5 +490,54 @@ test "a record opens only with files that give each plot its own variety" (
 
     if not is_finished { close(open_with(file_of(own)), "103\r666\r222\r104\ryq", 0) }
     expect_whole_walk_under(own)
+  })
+}
+
+test "record.json has no variety, and doesn't show which plots share one" with scenarios {
+  with_field(() => {
+    file = each(bluegrass, fescue, row_of(["Rebel", "Rebel", "Rebel", "Rebel"]))
+    close(open_with(file), half_walk, 0)
+    hash = json.encode(Field.parse(file).fingerprint())
+    expect read_file("june/record.json")
+      == old_record.replace(`"settled"`, `"varieties":` + hash + `,"settled"`)
+  })
+}
+
+// What `half_walk` left before records kept their varieties.
+const old_record = `{"route":[{"row":1,"column":1,"stake":101},{"row":1,"column":2,"stake":102},`
+  + `{"row":1,"column":3,"stake":103},{"row":1,"column":4,"stake":104}],`
+  + `"settled":[{"status":"checked","scores":{"color":8,"density":8,"disease":8}},`
+  + `{"status":"checked","scores":{"color":4,"density":4,"disease":4}}],`
+  + `"recent":{"unchecked":[]},"is_finished":false}`
+
+fn finished_old_record() -> Text {
+  old_record.replace(`"is_finished":false`, `"is_finished":true`)
+}
+
+test "an old record belongs to the first file that opens it, with no key pressed" with scenarios {
+  with_field(() => {
+    (record, shown) = each((copy old_record, "Go to stake 103"), (finished_old_record(), "8.00"))
+    write_file("june/record.json", record)
+    form = open_with(bluegrass)
+    press(form, "", shown)
+    if each(true, false) { form.type_text("q") } else { power_loss() }
+    expect form.wait_for_exit(10s) is not none
+    expect_other_varieties(fescue)
+    press(open_with(bluegrass), "", shown)
+  })
+}
+
+test "if that can't be saved, its results still open, with a warning until it is" with scenarios {
+  with_field(() => {
+    write_file("june/record.json", finished_old_record())
+    write_file("field.csv", bluegrass)
+    set_disk_full(true)
+    form = open_form()
+    press(form, "1", "Varieties by color")
+    expect screen(form).contains("NOT SAVED")
+    set_disk_full(false)
+    expect is_accepted(form, "", "Varieties by color")
+    power_loss()
+    expect_other_varieties(fescue)
   })
 }

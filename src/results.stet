@@ -14,11 +14,15 @@ pub data RatedPlot { plot: Plot, rating: Rating }
 // Its plots are in the order of their stakes.
 pub data Variety { name: Text, plots: List<RatedPlot> }
 
-// Returns the varieties in the order of their names, or none if she hasn't finished.
+// Returns the varieties in the order of their names, or none if she hasn't finished or the record
+// is another trial's.
 pub fn reveal_varieties(trial: Field, record: Sheet) -> List<Variety>? {
-  require trial.route.size == record.route.size
+  claim (result is not none) == (record.is_finished and record.fits(trial))
 
-  claim (result is none) == not record.is_finished
+  // Her scores never come out under other varieties than their record's.
+  claim if result is not none {
+    record.route == trial.route and if record.varieties is some(own) { own == trial.fingerprint() }
+  }
 
   // No variety is listed twice, or with no plots.
   claim if result is some(varieties) {
@@ -49,6 +53,7 @@ pub fn reveal_varieties(trial: Field, record: Sheet) -> List<Variety>? {
   }
 
   ratings = try record.reveal_ratings()
+  if not record.fits(trial) { return none }
   var by_name = Map<Text, Variety>()
   for at, plot in trial.route {
     invariant every key, group in by_name { name_key(group.name) == key and group.plots.size > 0 }

@@ -1,11 +1,10 @@
 import ./helpers { flat }
 import ./scores { Scores }
 
-fn trial() -> Field {
-  Field.parse(
-    "row,column,stake,variety\n1,1,11,baron\n1,2,12,Cello\n2,1,21,Award\n2,2,2,Baron \n3,1,31,Award\n"
-  )
-}
+const field_file =
+  "row,column,stake,variety\n1,1,11,baron\n1,2,12,Cello\n2,1,21,Award\n2,2,2,Baron \n3,1,31,Award\n"
+
+fn trial() -> Field { Field.parse(field_file) }
 
 // The last two plots, which are Award's, are excluded and unrated.
 fn walked() -> Sheet {
@@ -27,6 +26,14 @@ fn revealed() -> List<Variety> {
 }
 
 test "nothing is revealed before the finish" { expect reveal_varieties(trial(), walked()) is none }
+
+test "nor with another trial's field" {
+  var record = walked().with_varieties_of(trial())
+  record.finish()
+  other = each(field_file.replace("Cello", "Award"), field_file.replace(",31,", ",32,"))
+  expect reveal_varieties(Field.parse(other), record) is none
+  expect reveal_varieties(trial(), record) is not none
+}
 
 test "a variety's plots are gathered, however its name is capitalized" {
   expect revealed().map(variety => (variety.name, variety.plots.map(rated => rated.plot.stake)))

@@ -4,16 +4,18 @@
 part sheet_laws
 
 import json { Json }
-import ./field { Plot, Stake }
+import ./field { Field, Fingerprint, Plot, Stake }
 import ./recheck { Plan, Recheck, Slip }
 import ./scores { Rating, Scores, Status }
 
 // The scores that were entered since the last matching stake.
 type Recent = unchecked(List<Scores>) | held(Recheck)
 
-// `settled` covers the start of the route, and `recent` covers the plots that follow.
+// `settled` covers the start of the route, and `recent` covers the plots that follow. `varieties`
+// says whose scores these are. A record from before it was kept has none until it's opened.
 pub type Sheet {
   pub readonly route: List<Plot>,
+  pub readonly varieties: Fingerprint? = none,
   settled: List<Rating> = [],
   recent: Recent = :unchecked([]),
   pub readonly is_finished: Bool = false,
@@ -25,6 +27,7 @@ pub type Sheet {
   // finish.
   claim every method {
     @route == old @route
+      and @varieties == old @varieties
       and @settled.size >= (old @settled).size
       and @settled[..(old @settled).size] == old @settled
       and if old @is_finished { self == old self }
@@ -40,6 +43,21 @@ fn Recent.size(self) -> Size {
 }
 
 pub fn Sheet.new(take route: List<Plot>) -> Sheet { Sheet { route } }
+
+// Whether this field's names may be put on these scores.
+pub fn Sheet.fits(self, trial: Field) -> Bool {
+  @route == trial.route and (@varieties is none or @varieties == trial.fingerprint())
+}
+
+// The same record, as one of this field's varieties. package.stet lets only main call this.
+pub fn Sheet.with_varieties_of(self, trial: Field) -> Sheet {
+  claim result.varieties == trial.fingerprint()
+
+  // Every score and status is kept, and so are a recheck and the finish.
+  claim Sheet { ..result, varieties: @varieties } == self
+
+  Sheet { ..self, varieties: trial.fingerprint() }
+}
 
 pub fn Sheet.settled_count(self) -> Size { @settled.size }
 
