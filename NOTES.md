@@ -54,6 +54,7 @@
 - A record is refused if the field's planted plots or their stakes have changed.
 - A record is refused if the field gives any plot another variety. One from before records kept their
   varieties takes those of the first file that opens it, and that's saved before any key is pressed.
+- With `--new-names`, the results are shown only once the record has saved those varieties.
 - A walk begins when its record is first saved. Until then, any field may use the folder.
 - Names that differ only in capitals, or in spaces around them, are one variety.
 - The results screen lists a variety's first six plots, and plot-scores.csv has them all.

@@ -22,6 +22,17 @@ have the same heading, and each line needs a cell for every column.
 A plot that has no variety, or no line, is empty. The route starts at the lowest planted row and
 column, and turns around for each row that has something planted.
 
+A folder's record belongs to the plots, stakes and varieties that its walk began with. A file that has
+others is refused, and the folder is left as it is. The file's name, the order of its lines, its other
+columns, and a variety's capitals or surrounding spaces make no difference. A record from an earlier
+version belongs to the first file that you open it with.
+
+To correct a name, edit the file and open the folder once with `--new-names`. The record takes that
+file's varieties, finished or not, and keeps every score and status.
+
+record.json has one hash of all the plots' varieties, so it shows no name, nor which plots share one.
+Someone who guessed every plot's variety could check the guess against it.
+
 ## Rating
 Go to the stake that the form names, and type it. At each plot, type a digit each for color, density
 and disease, and then Enter. Scores run from 1 to 9, and 9 is the best.
@@ -70,7 +81,7 @@ results. They stop short of the keys, the screen and the disk, which are only te
 
 1. **Blind rating.** The calls that reveal the scores and the varieties give nothing until you finish.
    Finishing leaves each plot's scores and exclusion as they were, and nothing in the record changes
-   after it. What the screen hides is only tested.
+   after it, except its varieties (see 8). What the screen hides is only tested.
 2. **A wrong stake.** A stake matches only if it's that of the plot that the form gave your last
    scores to. After any other, each plot since the last match is excluded, and has no score that
    counts. If the stake matches when you retype it, each plot gets its own scores back, and the record
@@ -96,9 +107,15 @@ results. They stop short of the keys, the screen and the disk, which are only te
    the plot to score is the first unrated one. Reading the file's lines and cells is only tested, and
    so are the directions on the screen.
 7. **Saving.** This is only tested.
+8. **Your own varieties.** A record opens only with its own plots and stakes. If it has a hash of its
+   varieties, it opens with a field that has another hash only when new names are allowed, and gives
+   no results for that field until it has taken its hash. Taking one changes nothing else in the
+   record. Which files have the same hash is only tested. So are the `--new-names` option, that the
+   hash is saved at once, and that record.json shows nothing more of the varieties.
 
 The types give a plot one place for each trait, and don't allow a score of zero. The build refuses
-any code but the results' that asks the field for a variety.
+any code but the results' that asks the field for a variety, and any but main's that asks a record to
+take a field's varieties.
 
 ## What's checked at run time
 Scores and stakes reach the record only when it can take them. A saved record has to have the right
@@ -118,5 +135,7 @@ recheck is only tested. An edit by hand that keeps to those rules isn't noticed.
 - A short walk is run with kills, power cuts and disk faults in the middle of its saves. No plot that
   was accepted without a warning may be lost, and once the names are seen, the record stays finished.
 - Generated field files are followed to the two CSV files, and compared with a plain model.
+- Generated fields are reopened with a plot respelled or two swapped, and have to be refused just when
+  a plot's variety has changed.
 - Examples cover when stakes are asked for, how short a recheck is, and files that are refused.
 - test/walk.py runs the built program on 20,000 plots.

@@ -23,6 +23,7 @@ data Options {
   field: cli.File,          // a CSV file with the columns row, column, stake and variety
   folder: cli.File,         // where to keep this walk's record and results
   interval: Interval = 10,  // ask for a stake at least every N plots
+  new_names: Bool,          // give the record FIELD's varieties, after you correct a name
 }
 
 Options is cli.Cli {
@@ -66,7 +67,13 @@ fn lock_folder(folder: Path) -> io.Lock {
 
 fn record_path(folder: Path) -> Path { "{folder}/record.json" }
 
-fn load(folder: Path, trial: Field) -> Sheet {
+fn load(folder: Path, trial: Field, allows_new_names: Bool) -> Sheet {
+  // A record never opens with other plots or stakes, nor with other varieties unless she asks.
+  claim if succeeds { result.route == trial.route }
+  claim if succeeds and result.varieties is some(own) {
+    own == trial.fingerprint() or allows_new_names
+  }
+
   bytes = io.read(record_path(folder)) catch e {
     if e.reason is :missing { return Sheet.new(trial.route).with_varieties_of(trial) }
     fail Failure { message: "can't read the record: {e}" }
@@ -84,7 +91,7 @@ fn load(folder: Path, trial: Field) -> Sheet {
     fail Failure { message: "that folder's record is of a field with other plots or stakes" }
   }
 
-  if not saved.fits(trial) {
+  if not allows_new_names and not saved.fits(trial) {
     fail Failure {
       message: "the field's varieties differ from those of that folder's record. If you have corrected a name, add --new-names",
     }
@@ -168,7 +175,7 @@ fn run(options: Options) -> ui.Ending {
   trial = read_field(options.field.path())
   folder = options.folder.path()
   _lock = lock_folder(folder)
-  saved = load(folder, trial)
+  saved = load(folder, trial, options.new_names)
 
   // If this changes the record's varieties, the form saves that as it opens.
   var state = State { form: Form.new(saved.with_varieties_of(trial), options.interval), saved }

@@ -394,9 +394,9 @@ const fescue = row_of(["Rebel", "Rebel", "Falcon", "Falcon"])
 const whole_walk = "101\r888\r444\r666\r222\r104\ryq"
 const half_walk = "101\r888\r444\rq102\r"
 
-fn open_with(file: Str) -> HostProcess {
+fn open_with(file: Str, options: Str = "") -> HostProcess {
   write_file("field.csv", file)
-  open_form()
+  start_command("field.csv june {options}", has_terminal: true)
 }
 
 fn folder_contents() -> List<Text?> {
@@ -539,5 +539,57 @@ test "if that can't be saved, its results still open, with a warning until it is
     expect is_accepted(form, "", "Varieties by color")
     power_loss()
     expect_other_varieties(fescue)
+  })
+}
+
+test "--new-names corrects a name, but allows no other stakes" with scenarios {
+  with_field(() => {
+    close(open_with(bluegrass), whole_walk, 0)
+    corrected = bluegrass.replace("Baron", "Barron")
+    form = open_with(corrected, "--new-names")
+    press(form, "", "Barron")
+    close(form, "q", 0)
+    summary = csv_lines("june/variety-summary.csv")
+    expect summary.has("Midnight,color,2,2,7.00,6,8") and summary.has("Barron,color,2,2,3.00,2,4")
+    expect csv_lines("june/plot-scores.csv").count(line => line.ends_with(",checked")) == 4
+
+    close(open_with(corrected), "q", 0)
+    expect_other_varieties(bluegrass)
+    before = folder_contents()
+    refused = open_with(corrected.replace("104", "105"), "--new-names")
+    expect refused.wait_for_exit(5s) == 1 and refused.stderr().contains("other plots or stakes")
+    expect folder_contents() == before
+  })
+}
+
+fn saved_record() -> Sheet {
+  json.decode_saved<Sheet>(read_file("june/record.json") else panic("it wasn't saved"))
+}
+
+test "new names are saved at once, change nothing else, and stay hidden" with scenarios {
+  with_field(() => {
+    keys = each("101\r888\r444\rq102\r", "101\r888\rqq", "101\r888\r444\rs103\r103\r102\r111\rq")
+    close(open_with(bluegrass), keys, 0)
+    before = saved_record()
+    secrets = row_of(["Secret", "Secret", "Secret 2", "Secret 2"])
+    form = open_with(secrets, "--new-names")
+    press(form, "", "Stake:")
+    power_loss()
+    expect_no_secret(form)
+    expect saved_record() == before.with_varieties_of(Field.parse(secrets))
+    expect_other_varieties(bluegrass)
+  })
+}
+
+test "the results have no new names until the record does" with scenarios {
+  with_field(() => {
+    close(open_with(bluegrass), whole_walk, 0)
+    write_file("field.csv", fescue)
+    set_disk_full(true)
+    form = start_command("field.csv june --new-names", has_terminal: true)
+    press(form, "", "NOT SAVED")
+    expect not form.terminal_output().contains("Falcon")
+    set_disk_full(false)
+    press(form, "", "Falcon")
   })
 }
