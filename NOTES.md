@@ -1,23 +1,16 @@
 # Notes
 
 ## Open questions about the spec
-- **What is the scale?** The spec gives none. Every trait is scored from 1 to 9 with 9 the best, as
-  is usual in turf trials, so a disease score of 9 means no disease.
-- **What confirms a score that she may not see?** She scores a few of the plots again, blind, and
-  the form compares. This assumes that there was one slip, and that she repeats a score to within
-  one point. In a simulation where one second look in twenty was two points off, about one repair of
-  a skip in a hundred went wrong unnoticed (rule 3). Would the owner rather have every plot redone?
-- **Do scores count if no stake was read after them?** They do, since the spec excludes scores only
-  after a mismatch. The list of plots marks them as unchecked, but the means don't.
-- **May a record that can't be saved be shown?** It's printed when she quits, so she sees her scores,
-  though no variety. That's an exception to rule 1. The alternative is to lose the unsaved plots.
-- **Are the CSV files for a spreadsheet, or for a statistics program?** A name such as 007 or 4-17 is
-  written as it is, and a spreadsheet may turn it into a number or a date. A ' in front would stop
-  that, but other programs would read it as part of the name. Only a name that could run as a
-  formula, such as =A1, gets one.
+None. The owner has settled these:
+- The scale of 1 to 9, with 9 the best, is right.
+- The short recheck is the usual way, despite its limit (rule 3), and she may choose to redo all.
+- Scores with no stake after them count. Their mark in the list of plots is enough.
+- A record that can't be saved is still printed when she quits (rule 1).
+- The CSV files are for a statistics program, so 007 and 4-17 are written as they are.
 
 ## Rules that must always hold
 1. I see no variety name and no earlier score until I finish, and after that I can't change a score.
+   The one exception is a record that can't be saved, which is printed with its scores when I quit.
 2. After a wrong stake, no score since the last matching stake counts until it's confirmed or redone.
 3. A repair never gives one plot's scores to another. **This holds only if I slipped once, and in the
    recheck I repeat each score to within a point.** If I'm two or more points off, the form can put
@@ -30,6 +23,7 @@
 7. If the program stops, I lose no plot that I had entered.
 8. My scores never appear under other varieties than their record's, unless I ask for that. I can't
    read a variety in record.json, or see there which plots share one.
+9. Once I choose to redo all, no score that the wrong stake put in doubt ever counts.
 
 ## Other rules
 - After a wrong stake she may retype it once, before the form says where she should be. If it then
@@ -57,5 +51,6 @@
 - With `--new-names`, the results are shown only once the record has saved those varieties.
 - A walk begins when its record is first saved. Until then, any field may use the folder.
 - Names that differ only in capitals, or in spaces around them, are one variety.
+- In the CSV files, a name that could run as a formula, such as =A1, gets a ' in front.
 - The results screen lists a variety's first six plots, and plot-scores.csv has them all.
 - The two CSV files are written afresh whenever a finished record is opened and closed.

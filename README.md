@@ -74,6 +74,8 @@ leave you one plot off can be taken for one, and repaired wrongly.
 ## Results
 The last screen has each variety's mean, range and number of scored plots for each trait. When you
 quit it, the folder gets `variety-summary.csv` and `plot-scores.csv`, where missing is an empty cell.
+They're meant for a statistics program. In a spreadsheet, import the variety column as text, or a
+name such as 007 or 4-17 may turn into a number or a date.
 
 ## What's proved
 The numbers are those of the rules in NOTES.md. The proofs are about the route, the record and the
