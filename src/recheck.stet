@@ -22,6 +22,7 @@ pub type Recheck {
   held: List<Scores>,
   redone: List<Scores?>,
   pub readonly target: Size,
+  pub readonly is_redoing_all: Bool = false,  // She has chosen to keep none of the held scores.
 }
   where held.size > 0
     and redone.size == held.size + (if slip is :skipped { 1 } else { 0 })
@@ -32,7 +33,7 @@ pub Recheck is Json
 pub fn Recheck.new(slip: Slip, take held: List<Scores>) -> Recheck {
   require held.size > 0
 
-  claim result.held == held and result.slip == slip
+  claim result.held == held and result.slip == slip and not result.is_redoing_all
   claim every again in result.redone { again is none }
   tested claim result.is_target_open()
 
@@ -46,7 +47,9 @@ pub fn Recheck.new(slip: Slip, take held: List<Scores>) -> Recheck {
 // How many plots are in doubt.
 pub fn Recheck.size(self) -> Size { @redone.size }
 
-pub fn Recheck.has_begun(self) -> Bool { @redone.any(scores => scores is not none) }
+pub fn Recheck.has_begun(self) -> Bool {
+  @is_redoing_all or @redone.any(scores => scores is not none)
+}
 
 // Whether the target still has to be scored. In a saved recheck, only damage makes this false.
 pub fn Recheck.is_target_open(self) -> Bool { @open_plots().has(@target) }
@@ -105,6 +108,7 @@ pub spec fn Recheck.is_steady(self, slip_at: Int) -> Bool {
 // Scores the target again. If that ends the recheck, it returns a rating for each plot in doubt.
 pub fn Recheck.redo(edit self, scores: Scores) -> List<Rating>? {
   claim @held == old @held and @slip == old @slip and @size() == (old self).size()
+  claim @is_redoing_all == old @is_redoing_all
   claim every plot in 0..@redone.size {
     @redone[plot] == if plot == old @target { some(scores) } else { (old @redone)[plot] }
   }
@@ -139,9 +143,23 @@ pub fn Recheck.redo(edit self, scores: Scores) -> List<Rating>? {
     any slip_at in 0..=@held.size { @is_steady(slip_at) }
   }
 
+  // If she's redoing all, she's sent on in walking order until none is left.
+  claim if @is_redoing_all {
+    every plot in 0..(if result is none { @target } else { @size() }) { @redone[plot] is not none }
+  }
+
   @redone[@target] = scores
   @target = @choose_target() else return @repaired()
   none
+}
+
+// Gives up the search, and sends her to the first plot that she hasn't redone.
+pub fn Recheck.redo_all(edit self) {
+  claim self == Recheck { ..old self, is_redoing_all: true, target: @target }
+  claim @redone[@target] is none and every plot in 0..@target { @redone[plot] is not none }
+
+  @is_redoing_all = true
+  @target = @redone.find(none) else panic("a recheck ends when every plot is redone")
 }
 
 // The scores that belong to a plot if it comes before the slip.
@@ -171,12 +189,13 @@ spec fn is_unlike(again: Scores?, entered: Scores?) -> Bool {
   again is some(a) and entered is some(b) and a.differ_from(b)
 }
 
-// Returns none if no single slip explains the redone plots. Then no held score can be trusted.
+// Returns none if she's redoing all, or no single slip explains the redone plots. Then no held
+// score is kept.
 fn Recheck.locate_slip(self) -> Span? {
-  claim if @slip is :unknown { result is none }
+  claim if @slip is :unknown or @is_redoing_all { result is none }
   claim if result is some(span) { @has_witnesses(span) }
 
-  if not @has_explanation() { return none }
+  if @is_redoing_all or not @has_explanation() { return none }
 
   // A plot that's like neither may only have been judged differently, so it narrows nothing.
   var span = Span { first: 0, last: @size() - 1 }

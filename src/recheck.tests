@@ -75,6 +75,31 @@ test "after a repeat, an entry that fits neither of its plots has them all redon
   expect outcome.scores() == looks and outcome.ratings.all(rating => rating.status is :redone)
 }
 
+test "if she redoes all, at any point, the rest are taken in order and no old score is kept" {
+  (slip, held) = each(
+    (Slip.skipped, skipping(varied(), each(0..11))),
+    (Slip.repeated, repeating(varied()[..10], each(0..10))),
+  )
+  var recheck = Recheck.new(slip, held), expected = List.filled(11, Scores { color: 5 })
+  var left: List<Size> = List.filled_by(11, plot => plot)
+  for _ in 0..each(0..4) {
+    plot = recheck.target
+    if recheck.redo(varied()[plot]) is not none { return }
+    expected[plot] = varied()[plot]
+    left.retain(other => other != plot)
+  }
+
+  recheck.redo_all()
+  var ratings: List<Rating>? = none
+  for done, plot in left {
+    expect ratings is none and recheck.target == plot and recheck.is_target_open()
+    expect recheck.plan().likely_visits == left.size - done
+    ratings = recheck.redo(expected[plot])
+  }
+
+  expect ratings == expected.map(scores => Rating { status: :redone, scores })
+}
+
 test "the plan estimates the visits" {
   expect Recheck.new(:skipped, varied()[..10]).plan().likely_visits == 5
   expect Recheck.new(:unknown, varied()[..10]).plan().likely_visits == 10

@@ -161,6 +161,16 @@ pub fn Sheet.record(edit self, scores: Scores) {
     }
   }
 
+  // If she's redoing all, no old score comes back, even at the end. Until then the choice stands.
+  claim if (old self).is_redoing_all() {
+    every plot in 0..@route.size {
+      (old self).target() == some(plot) or @rating(plot) == (old self).rating(plot)
+    }
+  }
+
+  claim @is_redoing_all() == ((old self).is_redoing_all() and @recent is :held(_))
+  claim if @is_redoing_all() { @targets_first_excluded() }
+
   match edit @recent {
     :unchecked(entered) => entered.push(scores)
     :held(doubt) => if doubt.redo(scores) is some(repaired) { @settle(repaired) }
@@ -175,6 +185,26 @@ fn Sheet.settle(edit self, take ratings: List<Rating>) {
 
   @recent = :unchecked([])
   @settled.append(ratings)
+}
+
+spec fn Sheet.is_redoing_all(self) -> Bool { @recent is :held(doubt) and doubt.is_redoing_all }
+
+spec fn Sheet.targets_first_excluded(self) -> Bool {
+  @target() is some(next)
+    and @rating(next).status is :excluded
+    and every plot in 0..next { @rating(plot).status is not :excluded }
+}
+
+// She would rather redo every plot in doubt than have this recheck keep any old score.
+pub fn Sheet.redo_all(edit self) {
+  require not @is_finished and @recheck_plan() is not none
+
+  // What she has redone stays, and the rest stay excluded. No stake can bring their scores back.
+  claim every plot in 0..@route.size { @rating(plot) == (old self).rating(plot) }
+  claim @is_redoing_all() and not @can_check_stake()
+  claim @targets_first_excluded()
+
+  if edit @recent is :held(doubt) { doubt.redo_all() }
 }
 
 // Drops the scores of the last plot, so that she can enter them again.
@@ -234,6 +264,9 @@ pub fn Sheet.check_stake(edit self, stake: Stake?) -> Bool {
   claim if not result {
     @settled.size == first and @entries() == entries and @can_check_stake()
   }
+
+  // No stake is taken while she's redoing all, and each recheck begins as a short one.
+  claim not (old self).is_redoing_all() and not @is_redoing_all()
 
   // The next plot's stake means a skip, and the previous plot's a repeat. No other is guessed at.
   spec is_ahead = (old @route).get(last + 1) is some(next) and stake == some(next.stake)

@@ -55,6 +55,13 @@ test "a mistyped stake can be given again, until the recheck begins" {
   expect sheet.check_stake(102) and outcome(sheet)[2] == (:checked, 3)
 }
 
+test "or until she chooses to redo all" {
+  var sheet = under_way()
+  expect not sheet.check_stake(103)
+  sheet.redo_all()
+  expect not sheet.can_check_stake()
+}
+
 test "redone scores replace the excluded ones, and then the walk goes on" {
   var sheet = under_way()
   expect not sheet.check_stake(none) and sheet.target() == 1
