@@ -39,6 +39,8 @@ None. The owner has settled these:
 - Scores that were typed without Enter are dropped when the form asks for something else.
 - A recheck shows no earlier score, but where it sends her, and the marks on its map, depend on which
   scores are missing or within a point of each other.
+- `r` works only while it's listed, which also depends on which earlier scores are the same. It's
+  listed whenever an old score could still be kept, and in rare cases when none could.
 - A redone plot takes all three of its new scores, even one that's missing.
 - If she finishes during a recheck, only the plots that she has redone count.
 - The varieties are shown only once the finish is saved.

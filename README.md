@@ -46,6 +46,7 @@ and disease, and then Enter. Scores run from 1 to 9, and 9 is the best.
 | `?` | At a stake check, says that you don't know which plot you scored last |
 | Esc | At a stake check, goes on without one |
 | `t` | After Esc at a row's last check, says that the row really has ended, and turns |
+| `r` | At a recheck's "Go to stake", has you redo every plot in doubt |
 | `q` | Quits for now |
 | `f` | Finishes, even early, and reveals the varieties |
 
@@ -60,12 +61,17 @@ and compares. That shows where the slip was, in about five visits for ten plots 
 Scores before it are *confirmed*, those after it are *moved* to their own plots, and the rest are
 *redone*. If you were further off, or your new scores fit no single slip, all of them are redone.
 
-**A repair is only sure to be right if you slipped once, and repeat each score to within a point.**
+**This short recheck is only sure to be right if you slipped once, and repeat each score to within a point.**
 If you're two or more points off, a plot can end up confirmed or moved with its neighbor's scores,
 with no warning. Say that stakes 101 to 107 look like 777, 222, 888, 666, 866, 555 and 333. You skip
 102, and in the recheck you give 104 a color of 8, where you first gave it 6. Plot 102, which you
 never scored, ends as confirmed with 888. The form can't tell, since a steady rater who skipped a
 later plot could have pressed the same keys.
+
+If you don't trust yourself to within a point, press `r` on a recheck's "Go to stake" screen. It's
+listed while an old score could still be kept. Plots that you've already redone keep their new scores.
+Every other plot in doubt is excluded until you redo it, in walking order, even if the map had it as
+confirmed or moved. The choice is saved at once, can't be taken back, and covers only that recheck.
 
 Slips that cancel out between two stakes, such as a skip and a repeat, can't be noticed. So if you
 find that you're off the route, press `s` before you step back onto it. Several slips that
@@ -114,6 +120,10 @@ results. They stop short of the keys, the screen and the disk, which are only te
    no results for that field until it has taken its hash. Taking one changes nothing else in the
    record. Which files have the same hash is only tested. So are the `--new-names` option, that the
    hash is saved at once, and that record.json shows nothing more of the varieties.
+9. **Redoing all.** The choice leaves redone plots as they are, and the rest excluded. From then until
+   the recheck ends, no stake is taken, the plot to score is the first excluded one, and entering it
+   changes no other plot. Each new recheck begins as a short one. The key, when it's offered, and that
+   the choice is saved are only tested.
 
 The types give a plot one place for each trait, and don't allow a score of zero. The build refuses
 any code but the results' that asks the field for a variety, and any but main's that asks a record to

@@ -180,6 +180,11 @@ pub fn Form.give_up_place(edit self) {
   @ask(:find_plot)
 }
 
+pub fn Form.redo_all(edit self) {
+  @sheet.redo_all()
+  @ask(:find_plot)
+}
+
 // Goes on without a stake, as when one is missing.
 pub fn Form.skip_stake(edit self) {
   match @prompt {

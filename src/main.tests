@@ -593,3 +593,33 @@ test "the results have no new names until the record does" with scenarios {
     press(form, "", "Falcon")
   })
 }
+
+test "the choice to redo all outlasts a kill" with scenarios {
+  with_field(() => {
+    first = open_with(row_of(["A", "B", "C", "D", "E", "F", "G"]))
+    press(first, "101 777 888 666 866 555 333 s107 107 104 866 r".replace(" ", "\r"), "6 plots")
+    first.signal(:kill)
+    expect first.wait_for_exit(10s) is not none
+
+    second = open_form()
+    for stake in [101, 102, 103, 105, 106, 107] {
+      press(second, "", "Go to stake {stake},")
+      expect not screen(second).contains("redo all")
+      second.type_text("{stake}\r555\r")
+    }
+
+    close(second, "yq", 0)
+    plots = csv_lines("june/plot-scores.csv")
+    expect plots.has("D,104,1,4,8,6,6,redone")
+    expect plots.count(line => line.ends_with(",5,5,5,redone")) == 6
+  })
+}
+
+test "a recheck from an old record is a short one, and offers to redo all" with scenarios {
+  with_field(() => {
+    write_recheck("skipped", [none, none, none], 1)
+    form = open_form()
+    press(form, "", "r redo all")
+    press(form, "r", "Go to stake 11,")
+  })
+}

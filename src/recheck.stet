@@ -287,9 +287,39 @@ fn Recheck.choose_target(self) -> Size? {
   telling.min_by(plot => (plot - middle).abs()) else open.first()
 }
 
+// Whether any held score could still come to count. This supposes the best of each plot that's
+// left, so it may be true when none could, but is never false when one could.
+fn Recheck.may_keep_old_scores(self) -> Bool {
+  var span = @locate_slip() else return false
+  for plot, again in @redone {
+    if again is none and @may_narrow_span(plot) {
+      span = Span { first: max(span.first, plot), last: min(span.last, plot) }
+    }
+  }
+
+  for plot in 0..@size() {
+    if @finding(plot, span).status is :confirmed | :moved { return true }
+  }
+
+  false
+}
+
+// Even a plot that isn't telling may: a 4 resembles a 5, and differs from a 6.
+fn Recheck.may_narrow_span(self, plot: Size) -> Bool {
+  (some(own), some(other)) = (@in_place(plot), @shifted(plot)) else return false
+  own != other and own != Scores {} and other != Scores {}
+}
+
 // What she may be shown of a recheck, which is no score. `findings` has a status for each plot in
 // doubt, and `likely_visits` includes the target.
-pub data Plan { slip: Slip, findings: List<Status>, is_searching: Bool, likely_visits: Size }
+pub data Plan {
+  slip: Slip,
+  findings: List<Status>,
+  is_searching: Bool,
+  is_redoing_all: Bool,
+  may_keep_old_scores: Bool,
+  likely_visits: Size,
+}
 
 pub fn Recheck.plan(self) -> Plan {
   open = @open_plots()
@@ -302,6 +332,8 @@ pub fn Recheck.plan(self) -> Plan {
     slip: @slip,
     findings: @repaired().map(rating => rating.status),
     is_searching,
+    is_redoing_all: @is_redoing_all,
+    may_keep_old_scores: @may_keep_old_scores(),
     likely_visits: if can_halve { min(halvings + 1, open.size) } else { open.size },
   }
 }

@@ -183,3 +183,23 @@ test "it keeps searching just as long as one slip fits her looks" (
     expect recheck.plan().is_searching == fits_one_slip(shift, held, looks, visits)
   }
 }
+
+test "an old score is kept only if each plan on the way said that one might be" (
+  entries: List<(Scores, Drift)>,
+  slip_at: u8,
+  is_skip: Bool,
+) {
+  if entries.is_empty() { return }
+  var recheck =
+    Recheck.new(if is_skip { :skipped } else { :repeated }, entries.map(entry => entry.0))
+  var was_always_said = true
+  loop {
+    was_always_said = was_always_said and recheck.plan().may_keep_old_scores
+    shift = if recheck.target < slip_at % entries.size { 0 } else if is_skip { 1 } else { -1 }
+    (scores, drift) = entries.get(recheck.target - shift) else (Scores {}, Drift.same)
+    if recheck.redo(Scores { ..scores, color: drifted(scores.color, drift) }) is some(ratings) {
+      expect was_always_said or ratings.all(rating => rating.status is :redone)
+      return
+    }
+  }
+}

@@ -36,12 +36,12 @@ pub fn show(edit state: Form) {
   }
 
   notice_line(state)
-  handle_keys(edit state)
+  handle_keys(edit state, plan)
   ui.key_help()
   if state.has_quit { ui.quit() }
 }
 
-fn handle_keys(edit state: Form) {
+fn handle_keys(edit state: Form, plan: Plan?) {
   if state.prompt is :score(_) or state.is_asking_for_stake() {
     for digit in "0123456789".chars {
       if ui.is_pressed(:char(digit)) { state.type_digit(digit) }
@@ -52,7 +52,13 @@ fn handle_keys(edit state: Form) {
   }
 
   match state.prompt {
-    :find_plot => if is_typed('f', "finish") { state.ask_to_finish() }
+    :find_plot => {
+      if plan is some(recheck) and recheck.may_keep_old_scores and is_typed('r', "redo all") {
+        state.redo_all()
+      }
+
+      if is_typed('f', "finish") { state.ask_to_finish() }
+    }
     :score(_) => {
       if is_typed('.', "missing") { state.type_score(none) }
       if is_typed('s', "check stake") { state.offer_stake() }
@@ -175,6 +181,7 @@ fn diagnosis(plots: [Plot], plan: Plan) -> Text {
 
   cause = match plan.slip {
     :unknown => "The form can't tell where you left the route."
+    _ if plan.is_redoing_all => "You chose to score every plot in doubt again."
     _ if not plan.is_searching => "No single slip explains your new scores."
     :skipped => "You were one plot ahead of the form, so you may have skipped one."
     :repeated => "You were one plot behind the form, so you may have scored one twice."

@@ -95,21 +95,99 @@ test "a wrong stake shows where the scores could have shifted" {
   expect screen_after("11 111 555 999 333 ?").contains("That leaves 4 plots to score again.")
 }
 
+// The form and its screen after these keys, in a row whose stakes run from 101.
+fn in_row(size: Size, keys: Str) -> (Form, Text) {
+  route = List.filled_by(size, at => Plot { row: 1, column: at + 1, stake: 101 + at })
+  var state = Form.new(Sheet.new(route), 10), session = ui.Session.new((80, 24))
+  session.send_keys(keys.replace(" ", "\r"), uses_alt: false)
+  screen = render(edit session, edit state)
+  (state, screen)
+}
+
+fn screen_in_row(size: Size, keys: Str) -> Text { in_row(size, keys).1 }
+
+// The scores and the statuses that these keys finish with.
+fn results_in_row(size: Size, keys: Str) -> (Text, Text) {
+  (state, _) = in_row(size, keys)
+  ratings = state.sheet.reveal_ratings() else panic("it's finished")
+  (
+    ratings.map(rating => keys_for(rating.scores)).join(" "),
+    ratings.map(rating => rating.status.name).join(" "),
+  )
+}
+
+const skip_in_seven = "101 777 888 666 866 555 333 s107 107 "
+
 // This is the limit on rule 3 in NOTES.md. If the plots look like `recorded`, she was steady and
 // skipped 105. But if the first four look like 777, 222, 888 and 666, she skipped 102 and was then
 // two points off at 104, and 102 and 103 get their neighbors' scores.
 test "a second look that's two points off can pass for a later slip" {
-  route = List.filled_by(7, at => Plot { row: 1, column: at + 1, stake: 101 + at })
-  var state = Form.new(Sheet.new(route), 10), session = ui.Session.new((80, 24))
-  keys = "101 777 888 666 866 555 333 s107 107 104 866 105 866 y"
-  session.send_keys(keys.replace(" ", "\r"), uses_alt: false)
-  _ = render(edit session, edit state)
-
-  ratings = state.sheet.reveal_ratings() else panic("it's finished")
-  recorded = ratings.map(rating => keys_for(rating.scores)).join(" ")
+  (recorded, statuses) = results_in_row(7, "{skip_in_seven}104 866 105 866 y")
   expect recorded == "777 888 666 866 866 555 333"
-  expect ratings.map(rating => rating.status.name).join(" ")
-    == "confirmed confirmed confirmed redone redone moved moved"
+  expect statuses == "confirmed confirmed confirmed redone redone moved moved"
+}
+
+test "r has her redo every plot in doubt" {
+  before = screen_in_row(7, skip_in_seven)
+  expect before.contains("Go to stake 104") and before.contains("r redo all")
+  after = screen_in_row(7, "{skip_in_seven}r")
+  expect after.contains("Go to stake 101") and after.contains("That leaves 7 plots")
+  expect not after.contains("redo all") and not after.contains("No single slip")
+
+  (recorded, statuses) =
+    results_in_row(7, "{skip_in_seven}r101 777 102 222 103 888 104 666 105 866 106 555 107 333 y")
+  expect recorded == "777 222 888 666 866 555 333"
+  expect statuses == "redone redone redone redone redone redone redone"
+}
+
+test "after r, only the plots that she has redone count, whatever the map had shown" {
+  keys = "{skip_in_seven}104 866 "
+  expect screen_in_row(7, keys).contains("row 1  =   =   =   R  [@]  ?   ?")
+  after = screen_in_row(7, "{keys}r")
+  expect after.contains("row 1 [@]  ?   ?   R   ?   ?   ?")
+  expect after.contains("1 of 7 plots scored") and after.contains("That leaves 6 plots")
+
+  (recorded, statuses) = results_in_row(7, "{keys}r101 777 fy")
+  expect recorded == "777 ... ... 866 ... ... ..."
+  expect statuses == "redone excluded excluded redone excluded excluded excluded"
+}
+
+test "the next recheck is a short one again" {
+  screen = screen_in_row(
+    10,
+    "101 111 333 s103 103 r101 111 102 222 103 333 104 777 888 666 866 555 333 s110 110 ",
+  )
+  expect screen.contains("Go to stake 107") and screen.contains("r redo all")
+}
+
+test "r drops a stake that she had begun to type" {
+  expect screen_in_row(7, "{skip_in_seven}10r") == screen_in_row(7, "{skip_in_seven}r")
+}
+
+test "r is offered on look-alike plots, where an old score can still be kept" {
+  keys = "101 555 666 555 s104 104 "
+  expect screen_in_row(4, keys).contains("r redo all")
+  expect results_in_row(4, "{keys}101 555 102 444 y").1 == "redone redone moved moved"
+}
+
+test "on other screens, or if no old score could be kept, r isn't listed and does nothing" {
+  keys = each(
+    "",
+    "101 77",
+    "101 111 555 s10",
+    "101 111 555 s103 ",
+    "101 111 555 s103 103 102 5",
+    "101 111 555 s103 103 f",
+    "101 111 555 s103 103 r10",
+    "101 111 555 s?",
+    "101 111 555 999 333 s103 103 102 777 ",  // No single slip fits.
+    "101 111 555 s103 103 102 999 ",          // Neither end could vouch for the other.
+    "101 555 555 555 s104 104 ",
+    "101 111 s102 102 ",
+  )
+  (state, screen) = in_row(7, keys)
+  expect not screen.contains("redo all")
+  expect in_row(7, "{keys}r") == (state, screen)
 }
 
 test "finishing early says what will be missing" {
@@ -231,7 +309,7 @@ test "when it asks whether to finish, the map shows what the results will have" 
 
 const key_groups = [
   "11\r", "12\r", "14\r", "15\r", "16\r", "26\r", "25\r", "111\r", "555\r", "9.9\r", "0", "\x7f",
-  "\r", "\x1b", "s", "b", "?", "f", "n", "q", "t", "11\r555\r999\r",
+  "\r", "\x1b", "s", "b", "?", "f", "n", "q", "t", "r", "11\r555\r999\r",
 ]
 
 test "no keys make the form panic, on a screen of any size" (
