@@ -138,7 +138,7 @@ recheck is only tested. An edit by hand that keeps to those rules isn't noticed.
 ## How the rest is tested
 - A simulated walker skips and repeats plots in generated fields, and has to end with each plot's own
   scores. So does another, who knows only what the screen says, and also steps back, leaves plots half
-  scored and goes without stakes.
+  scored, goes without stakes and chooses to redo all.
 - Generated walks of up to 80 moves have typos, rechecks and restarts. Each is made again with other
   scores, and every screen has to be the same. If a walk searches for a slip, the other scores are as
   close to one another as the first were, since the search depends on that.

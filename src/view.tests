@@ -257,6 +257,7 @@ test "those walks reach each screen, and resume in the middle of a recheck" {
     "scored one twice",
     "No single slip",
     "can't tell where",
+    "You chose to score every plot",
     "= confirmed",
     "~ moved",
     "The record is repaired",

@@ -25,6 +25,7 @@ type Walker {
 fn Walker.one_in(edit self, odds: Int) -> Bool { @rng.below(odds) == 0 }
 
 fn Walker.answer(edit self, screen: Str) -> Move {
+  if screen.contains("r redo all") and @one_in(6) { return :keys("r") }
   if screen.contains("Go to stake") {
     @go_to(plot => screen.contains("Go to stake {plot.stake},"))
     return @read_stake()

@@ -68,6 +68,7 @@ fn choose_move(form: Form, slips: [Int], edit rng: random.Rng) -> Move {
   }
 
   sheet = form.sheet
+  if sheet.recheck_plan() is not none and rng.below(20) == 0 { return :keys("r") }
   erase = "\x7f".repeat(form.digits.size)
   at = match form.prompt {
     :score(_) => return :enter(Scores {

@@ -13,11 +13,11 @@ ROWS, COLUMNS, VARIETIES = 200, 100, 5000
 
 
 class Form:
-    def __init__(self):
+    def __init__(self, *options):
         self.keyboard, terminal = pty.openpty()
         fcntl.ioctl(terminal, termios.TIOCSWINSZ, struct.pack("4H", 24, 80, 0, 0))
-        command = [os.environ["PROGRAM"], "field.csv", "june"]
-        self.program = subprocess.Popen(command, stdin=terminal, stdout=terminal)
+        command = [os.environ["PROGRAM"], *options, "field.csv", "june"]
+        self.program = subprocess.Popen(command, stdin=terminal, stdout=terminal, stderr=terminal)
         os.close(terminal)
         self.output = b""
 
@@ -38,10 +38,14 @@ class Form:
             self.output += chunk
 
 
-with open("field.csv", "w") as file:
-    file.write("row,column,stake,variety\n")
-    for at in range(ROWS * COLUMNS):
-        file.write(f"{at // COLUMNS + 1},{at % COLUMNS + 1},{at + 1},Secret {at % VARIETIES}\n")
+def write_field(name):
+    with open("field.csv", "w") as file:
+        file.write("row,column,stake,variety\n")
+        for at in range(ROWS * COLUMNS):
+            file.write(f"{at // COLUMNS + 1},{at % COLUMNS + 1},{at + 1},{name} {at % VARIETIES}\n")
+
+
+write_field("Secret")
 
 # How the plots with stakes 1 to 11 look. She skips the eighth.
 looks = dict(enumerate("111 555 999 333 777 222 666 999 44. 888 111".split(), start=1))
@@ -62,9 +66,19 @@ second.press("fy", "Secret")
 second.press("1q", "variety-summary.csv")
 assert second.program.wait(30) == 0
 
+write_field("Renamed")
+refused = Form()
+refused.press("", "--new-names")
+assert refused.program.wait(30) == 1
+renamed = Form("--new-names")
+renamed.press("", "Renamed")
+renamed.press("q", "variety-summary.csv")
+assert renamed.program.wait(30) == 0
+
 with open("june/plot-scores.csv", encoding="utf-8-sig") as file:
     plots = list(csv.DictReader(file))
 assert len(plots) == ROWS * COLUMNS
+assert all(plot["variety"] == f"Renamed {(int(plot['stake']) - 1) % VARIETIES}" for plot in plots)
 scored = {
     int(plot["stake"]): "".join(plot[name] or "." for name in ["color", "density", "disease"])
     for plot in plots
