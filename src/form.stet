@@ -181,7 +181,7 @@ pub fn Form.give_up_place(edit self) {
 }
 
 pub fn Form.redo_all(edit self) {
-  @sheet.redo_all()
+  @sheet.redo_all()  // allow(slow-guard): it runs once for each recheck.
   @ask(:find_plot)
 }
 

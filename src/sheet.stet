@@ -12,7 +12,7 @@ import ./scores { Rating, Scores, Status }
 type Recent = unchecked(List<Scores>) | held(Recheck)
 
 // `settled` covers the start of the route, and `recent` covers the plots that follow. `varieties`
-// says whose scores these are. A record from before it was kept has none until it's opened.
+// says whose scores these are. A record from an earlier version has none until it's opened.
 pub type Sheet {
   pub readonly route: List<Plot>,
   pub readonly varieties: Fingerprint? = none,
