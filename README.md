@@ -118,8 +118,9 @@ results. They stop short of the keys, the screen and the disk, which are only te
 8. **Your own varieties.** A record opens only with its own plots and stakes. If it has a hash of its
    varieties, it opens with a field that has another hash only when new names are allowed, and gives
    no results for that field until it has taken its hash. Taking one changes nothing else in the
-   record. Which files have the same hash is only tested. So are the `--new-names` option, that the
-   hash is saved at once, and that record.json shows nothing more of the varieties.
+   record. Which files have the same hash is only tested. So are the `--new-names` option, that a
+   record's own file opens it, that the hash is saved at once, and that record.json shows nothing more
+   of the varieties.
 9. **Redoing all.** The choice leaves redone plots as they are, and the rest excluded. From then until
    the recheck ends, no stake is taken, the plot to score is the first excluded one, and entering it
    changes no other plot. Each new recheck begins as a short one. The key, when it's offered, and that

@@ -74,6 +74,11 @@ fn load(folder: Path, trial: Field, allows_new_names: Bool) -> Sheet {
     own == trial.fingerprint() or allows_new_names
   }
 
+  // If the folder has a record, it's returned as it was saved.
+  claim if succeeds {
+    json.decode_saved<Sheet>(_) never called or json.decode_saved<Sheet>(_) returned result
+  }
+
   bytes = io.read(record_path(folder)) catch e {
     if e.reason is :missing { return Sheet.new(trial.route).with_varieties_of(trial) }
     fail Failure { message: "can't read the record: {e}" }
