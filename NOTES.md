@@ -9,7 +9,8 @@ None. The owner has settled these:
 - The CSV files are for a statistics program, so 007 and 4-17 are written as they are.
 
 ## Rules that must always hold
-1. I see no variety name and no earlier score until I finish, and after that I can't change a score.
+1. I see no variety name and no earlier score until I finish, though I may learn that a score is
+   missing. After that, nothing can be flagged or changed.
    The one exception is a record that can't be saved, which is printed with its scores when I quit.
 2. After a wrong stake, no score since the last matching stake counts until it's confirmed or redone.
 3. A repair never gives one plot's scores to another. **This holds only if I slipped once, and in the
@@ -18,12 +19,16 @@ None. The owner has settled these:
    even a plot that I never scored. It can't tell, since the same keys fit a steady rater who slipped
    somewhere else.
 4. A plot has at most one score for each trait, and a score that a stake has vouched for stays as it is.
+   The one exception is a second look at a flagged plot (rule 10).
 5. A missing score is never counted as zero, or as anything else.
 6. The form takes me to every planted plot once, back and forth, and never to an empty one.
 7. If the program stops, I lose no plot that I had entered.
 8. My scores never appear under other varieties than their record's, unless I ask for that. I can't
    read a variety in record.json, or see there which plots share one.
 9. Once I choose to redo all, no score that the wrong stake put in doubt ever counts.
+10. A second look changes only the plot whose stake I've just typed, and replaces a score only if that
+    plot is flagged. A replaced score never counts.
+11. A flag never ends up on other scores than those that I flagged.
 
 ## Other rules
 - After a wrong stake she may retype it once, before the form says where she should be. If it then
@@ -43,6 +48,15 @@ None. The owner has settled these:
   listed whenever an old score could still be kept, and in rare cases when none could.
 - A redone plot takes all three of its new scores, even one that's missing.
 - If she finishes during a recheck, only the plots that she has redone count.
+- A flag that's set without Enter is dropped with its scores, but Backspace leaves it on. Setting one
+  counts as having begun the plot.
+- Flags make no difference to where a recheck sends her, or to whether `r` is listed.
+- A stake that can't be flagged is refused with the reason, and the form asks for another.
+- Which plots are due is worked out afresh after each plot, since a flagged plot's new scores can
+  open or close gaps elsewhere. A second look only goes forward, so a plot behind her that becomes due
+  waits for the next `g`.
+- In a second look, Esc and `f` work both before and after the stake, and drop what she has typed.
+- A record that was finished before there were second looks has `due` for each plot with a gap.
 - The varieties are shown only once the finish is saved.
 - If a save fails, the form says so at the top of the screen and keeps trying. If it still fails when
   she quits, the record is printed, scores and all, so that it isn't lost.
