@@ -30,6 +30,7 @@ pub type Form {
   pub readonly prompt: Prompt,
   pub readonly digits: Text = "",
   pub readonly draft: List<Score?> = [],
+  pub readonly is_draft_flagged: Bool = false,
   // She has erased the target's scores, or begun them, so she has moved past the last entered plot.
   pub readonly has_reached_target: Bool = false,
   pub readonly notice: Notice? = none,
@@ -53,7 +54,7 @@ pub fn Form.new(take sheet: Sheet, interval: Interval) -> Form {
 }
 
 fn Form.ask(edit self, prompt: Prompt) {
-  (@prompt, @digits, @draft, @notice) = (prompt, "", [], none)
+  (@prompt, @digits, @draft, @is_draft_flagged, @notice) = (prompt, "", [], false, none)
 }
 
 // Asks for `next`, unless the route has ended.
@@ -79,6 +80,12 @@ pub fn Form.type_digit(edit self, digit: Char) {
 pub fn Form.type_score(edit self, score: Score?) {
   if @draft.size == Trait.all.size { return @warn("Press Enter before you score the next plot.") }
   @draft.push(score)
+  @has_reached_target = true
+  @notice = none
+}
+
+pub fn Form.toggle_draft_flag(edit self) {
+  @is_draft_flagged = not @is_draft_flagged
   @has_reached_target = true
   @notice = none
 }
@@ -119,7 +126,7 @@ fn Form.enter_scores(edit self) {
     @draft else return @warn("Give every trait a score, or press . to leave it missing.")
   was_rechecking = @sheet.recheck_plan() is not none
   first_in_doubt = @sheet.settled_count()
-  @sheet.record(Scores { color, density, disease })
+  @sheet.record(Scores { color, density, disease, is_flagged: @is_draft_flagged })
   @has_reached_target = false
   if not was_rechecking {
     return @ask(if @is_check_due() { :check_stake(:walking) } else { :score(:ahead) })

@@ -4,7 +4,11 @@ import ./helpers { keys_for, one_row }
 fn Form.answer(edit self, words: Str) {
   for word in words.words() {
     for key in word.chars {
-      if key == '.' { @type_score(none) } else { @type_digit(key) }
+      match key {
+        '.' => @type_score(none)
+        'x' => @toggle_draft_flag()
+        else => @type_digit(key)
+      }
     }
 
     @enter()

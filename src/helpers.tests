@@ -11,5 +11,6 @@ pub fn flat(score: Score) -> Scores { Scores { color: score, density: score, dis
 
 // What she types for these scores, before Enter.
 pub fn keys_for(scores: Scores) -> Text {
-  Trait.all.map(which => if scores.get(which) is some(score) { "{score}" } else { "." }).join("")
+  digits = Trait.all.map(which => if scores.get(which) is some(score) { "{score}" } else { "." })
+  "{if scores.is_flagged { "x" } else { "" }}{digits.join("")}"
 }

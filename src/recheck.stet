@@ -306,7 +306,8 @@ fn Recheck.may_keep_old_scores(self) -> Bool {
 
 // Even a plot that isn't telling may: a 4 resembles a 5, and differs from a 6.
 fn Recheck.may_narrow_span(self, plot: Size) -> Bool {
-  (some(own), some(other)) = (@in_place(plot), @shifted(plot)) else return false
+  own = @in_place(plot)?.without_flag() else return false
+  other = @shifted(plot)?.without_flag() else return false
   own != other and own != Scores {} and other != Scores {}
 }
 

@@ -129,6 +129,7 @@ test "no plot gets another's scores, even if she drifts by a point" (
     color: drifted(scores.color, drifts[0]),
     density: drifted(scores.density, drifts[1]),
     disease: drifted(scores.disease, drifts[2]),
+    is_flagged: not scores.is_flagged,
   })
 
   outcome = if is_skip {

@@ -10,8 +10,17 @@ pub table Trait | title: Str | low_end: Str  | high_end: Str {
   disease       | "Disease"  | "dead"        | "no disease"
 }
 
-pub data Scores { color: Score? = none, density: Score? = none, disease: Score? = none }
-Scores is Json
+// A flag asks for a second look. It's kept with the scores, so that it goes wherever they do.
+pub data Scores {
+  color: Score? = none,
+  density: Score? = none,
+  disease: Score? = none,
+  is_flagged: Bool = false,
+}
+
+Scores is Json { omits_defaults = true }
+
+pub fn Scores.without_flag(self) -> Scores { Scores { ..self, is_flagged: false } }
 
 pub fn Scores.get(self, which: Trait) -> Score? {
   match which {

@@ -9,6 +9,7 @@ import ./scores { Status, Trait }
 
 const strong = Style { bold: true }
 const faint = Style { dim: true }
+const flag_style = Style { color: :magenta, bold: true }
 
 // Each has its own mark, since colors wash out in the sun.
 table mark(status: Status) -> Tile {
@@ -61,6 +62,7 @@ fn handle_keys(edit state: Form, plan: Plan?) {
     }
     :score(_) => {
       if is_typed('.', "missing") { state.type_score(none) }
+      if is_typed('x', "flag") { state.toggle_draft_flag() }
       if is_typed('s', "check stake") { state.offer_stake() }
       if is_typed('b', "step back") { state.take_back() }
       if is_typed('f', "finish") { state.ask_to_finish() }
@@ -232,7 +234,13 @@ fn score_panel(state: Form, approach: Approach, is_recheck: Bool) {
       )
     }
 
-    ui.label(if state.draft.size == Trait.all.size { "Press Enter." } else { "" })
+    ui.styled_text([
+      Run {
+        text: if state.is_draft_flagged { "Flagged for a second look. " } else { "" },
+        style: flag_style,
+      },
+      Run { text: if state.draft.size == Trait.all.size { "Press Enter." } else { "" } },
+    ])
   })
 }
 

@@ -68,7 +68,7 @@ test "she isn't told to walk on when she has just found a plot, or stepped back 
 
 // She's at 12, which has no scores now, and the stake that the form expects is 11.
 test "after she erases a plot or leaves it half scored, she isn't taken to be at the one before" {
-  keys = "11 555 {each("555 b", "55", "555")}"
+  keys = "11 555 {each("555 b", "55", "555", "x")}"
   check = screen_after(keys + each("s", "q", "f", "f\x1bn"))
   expect not check.contains("Stay at") and check.contains("go back to the plot before it")
   expect not screen_after("{keys}s\x1b").contains("Go on to the next plot.")
@@ -190,6 +190,44 @@ test "on other screens, or if no old score could be kept, r isn't listed and doe
   expect in_row(7, "{keys}r") == (state, screen)
 }
 
+test "x turns a flag on or off, and the panel shows it, on the route or in a recheck" {
+  keys = each("101 ", "101 888 ", "{skip_in_seven}104 ")
+  expect screen_in_row(7, keys).contains("x flag")
+    and screen_in_row(7, keys).contains("quit for now")
+  expect not screen_in_row(7, keys).contains("Flagged")
+  expect screen_in_row(7, keys + each("x", "5x", "555x", "x5\x7f\x7f")).contains("Flagged")
+  expect screen_in_row(7, "{keys}5xx") == screen_in_row(7, "{keys}5")
+}
+
+test "Enter saves a flag with its scores, and it goes if they're dropped, erased or redone" {
+  (keys, expected) = each(
+    ("101 x888 444 f102 ", "x888 444"),
+    ("101 xx888 444 f102 ", "888 444"),
+    ("101 x888 b888 444 f102 ", "888 444"),
+    ("101 888 x4b888 444 f102 ", "888 444"),
+    ("101 888 x4s101 444 f102 ", "888 444"),
+    ("101 x888 444 f120 102 ", "x888 444"),
+    ("101 x888 444 s?101 888 102 x444 f", "888 x444"),
+    ("101 x888 x444 s?f", "... ..."),
+  )
+  expect results_in_row(4, "{keys}y").0 == "{expected} ... ..."
+}
+
+// She skips 103, so the flagged scores are entered under 105.
+const flagged_skip = "101 111 333 777 999 x222 555 s107 107 104 777 102 333 103 555 "
+
+test "a repair moves a flag with its scores" {
+  (recorded, statuses) = results_in_row(7, "{flagged_skip}y")
+  expect recorded == "111 333 555 777 999 x222 555"
+  expect statuses == "confirmed redone redone redone moved moved moved"
+}
+
+test "a flag makes no difference to a recheck" {
+  scores = each("555", "...", "999")
+  expect screen_in_row(7, "101 555 x{scores} 555 s104 104 ")
+    == screen_in_row(7, "101 555 {scores} 555 s104 104 ")
+}
+
 test "finishing early says what will be missing" {
   screen = screen_after("11 111 555 s?f")
   expect screen.contains("5 plots are unrated") and screen.contains("2 plots are excluded")
@@ -210,7 +248,11 @@ test "earlier scores make no difference to the screen" {
 fn expect_same_screens(moves: [Move], rescore: fn(Size, Scores) -> Scores) {
   var first = Tablet.new(Sheet.new(two_rows())), second = Tablet.new(Sheet.new(two_rows()))
   for at, move in moves {
-    other: Move = if move is :enter(scores) { :enter(rescore(at, scores)) } else { move }
+    other: Move = match move {
+      :enter(scores) => :enter(Scores { ..rescore(at, scores), is_flagged: scores.is_flagged })
+      else => move
+    }
+
     expect first.play(move).runs() == second.play(other).runs()
   }
 }
@@ -310,7 +352,7 @@ test "when it asks whether to finish, the map shows what the results will have" 
 
 const key_groups = [
   "11\r", "12\r", "14\r", "15\r", "16\r", "26\r", "25\r", "111\r", "555\r", "9.9\r", "0", "\x7f",
-  "\r", "\x1b", "s", "b", "?", "f", "n", "q", "t", "r", "11\r555\r999\r",
+  "\r", "\x1b", "s", "b", "?", "f", "n", "q", "t", "r", "x", "11\r555\r999\r",
 ]
 
 test "no keys make the form panic, on a screen of any size" (

@@ -7,9 +7,9 @@ import ./scores { Scores }
 import ./sheet { Sheet }
 import ./wanderer { Move, Tablet, two_rows }
 
-// No two plots look the same.
+// No two plots look the same, and she flags every third.
 fn looks(plot: Size) -> Scores {
-  Scores { color: plot * 4 % 9 + 1, density: plot / 9 % 9 + 1 }
+  Scores { color: plot * 4 % 9 + 1, density: plot / 9 % 9 + 1, is_flagged: plot % 3 == 0 }
 }
 
 // `at` is where she really is, and `entered` has where she was for each entry since the last stake.
