@@ -59,6 +59,9 @@ pub type Status =
   | confirmed  // A recheck showed that it was scored before the slip.
   | moved      // A recheck showed that its scores had been entered under its neighbor.
 
+// A plot is scored even if all its scores are missing.
+pub fn Status.is_scored(self) -> Bool { self is not :unrated | :excluded }
+
 // The scores that count for a plot, and why. An unrated or excluded plot has none.
 pub data Rating { status: Status, scores: Scores = Scores {} }
   where status is not :unrated | :excluded or scores == Scores {}

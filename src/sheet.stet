@@ -7,6 +7,7 @@ import json { Json }
 import ./field { Field, Fingerprint, Plot, Stake }
 import ./recheck { Plan, Recheck, Slip }
 import ./scores { Rating, Scores, Status }
+import ./second_look
 
 // The scores that were entered since the last matching stake.
 type Recent = unchecked(List<Scores>) | held(Recheck)
@@ -104,6 +105,20 @@ fn Sheet.rating(self, plot: Size) -> Rating {
 
 pub fn Sheet.status(self, plot: Size) -> Status { @rating(plot).status }
 
+fn Sheet.ratings(self) -> List<Rating> {
+  claim result.size == @route.size
+    and every plot in 0..result.size { result[plot] == @rating(plot) }
+
+  List.filled_by(@route.size, plot => @rating(plot))
+}
+
+// Says of each plot on the route whether it's due for a second look.
+pub fn Sheet.due_marks(self) -> List<Bool> {
+  claim result.size == @route.size
+
+  second_look.due_marks(@ratings())
+}
+
 // Returns a rating for each plot on the route, once she has finished.
 pub fn Sheet.reveal_ratings(self) -> List<Rating>? {
   claim (result is none) == not @is_finished
@@ -112,7 +127,7 @@ pub fn Sheet.reveal_ratings(self) -> List<Rating>? {
   }
 
   if not @is_finished { return none }
-  List.filled_by(@route.size, plot => @rating(plot))
+  @ratings()
 }
 
 // Gives these scores to the target.

@@ -22,17 +22,20 @@ table mark(status: Status) -> Tile {
   :moved     => Tile { text: " ~ ", style: Style { color: :cyan } }
 }
 
+const due_mark = Tile { text: " x ", style: flag_style }
+
 pub fn show(edit state: Form) {
   // Finishing drops what a recheck has found so far, so the map mustn't promise it.
   plan = if state.prompt is :confirm_finish | :finished { none } else { state.sheet.recheck_plan() }
-  field_panel(state, plan)
+  due: List<Bool> = if state.prompt is :confirm_finish { state.sheet.due_marks() } else { [] }
+  field_panel(state, plan, due)
   match state.prompt {
     :find_plot => find_panel(state, plan)
     :score(approach) => score_panel(state, approach, plan is not none)
     :check_stake(occasion) => check_panel(state, occasion)
     :retype_stake(_) => retype_panel(state)
     :confirm_row_end => row_end_panel(state)
-    :confirm_finish => finish_panel(state)
+    :confirm_finish => finish_panel(state, due)
     :finished => ui.text("The varieties will be shown once the record is saved.")
   }
 
@@ -93,21 +96,25 @@ fn handle_keys(edit state: Form, plan: Plan?) {
 
 fn is_typed(key: Char, help: Str) -> Bool { ui.is_pressed(:char(key), help: help) }
 
-fn field_panel(state: Form, plan: Plan?) {
+// `due` is empty on the screens that don't mark those plots.
+fn field_panel(state: Form, plan: Plan?, due: [Bool]) {
   route = state.sheet.route
   statuses = shown_statuses(state, plan)
-  scored = statuses.count(status => status is not :unrated | :excluded)
+  scored = statuses.count(status => status.is_scored())
 
   // While it asks where she is, the form doesn't point at the answer.
   target = if state.prompt is :find_plot | :score(_) { state.sheet.target() } else { none }
   focus = state.sheet.target() else route.size - 1
   ui.panel("{scored} of {route.size} plots scored", height: :fill, padding: (1, 0), () => {
     ui.canvas((edit frame) => field_map.draw(edit frame, route, focus, at => {
-      if at != target { return mark(statuses[at]) }
+      if at != target {
+        return if due.get(at) == true { due_mark } else { mark(statuses[at]) }
+      }
+
       Tile { text: if plan is none { heading(route, at) } else { "[@]" }, style: strong }
     }))
 
-    legend(statuses)
+    legend(statuses, due.has(true))
   })
 }
 
@@ -121,14 +128,18 @@ fn shown_statuses(state: Form, plan: Plan?) -> List<Status> {
   statuses
 }
 
-fn legend(statuses: [Status]) {
+fn legend(statuses: [Status], has_due: Bool) {
   var runs = List<Run>()
   for status in Status.all.filter(status => statuses.has(status)) {
-    runs.push(Run { text: mark(status).text.trim(), style: mark(status).style })
-    runs.push(Run { text: " {status.name}  ", style: faint })
+    runs.append(legend_entry(mark(status), status.name))
   }
 
+  if has_due { runs.append(legend_entry(due_mark, "due")) }
   ui.styled_text(runs)
+}
+
+fn legend_entry(tile: Tile, meaning: Str) -> List<Run> {
+  [Run { text: tile.text.trim(), style: tile.style }, Run { text: " {meaning}  ", style: faint }]
 }
 
 // Points to the next plot on the route.
@@ -292,7 +303,7 @@ fn row_end_panel(state: Form) {
   })
 }
 
-fn finish_panel(state: Form) {
+fn finish_panel(state: Form, due: [Bool]) {
   statuses = shown_statuses(state, none)
   prompt_panel("Finish?", :magenta, () => {
     for (wanted, fate) in [
@@ -304,8 +315,14 @@ fn finish_panel(state: Form) {
       if count > 0 { ui.text("{count.with_noun("plot is", "plots are")} {fate}.") }
     }
 
+    ui.text(due_report(due.count(is_due => is_due)))
     ui.text("Finishing reveals the varieties. No score can be changed after that.", strong)
   })
+}
+
+fn due_report(count: Size) -> Text {
+  if count == 0 { return "No plot is due for a second look." }
+  "{count.with_noun("plot is", "plots are")} due for a second look (marked x), but will count."
 }
 
 fn notice_line(state: Form) {

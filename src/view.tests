@@ -228,6 +228,35 @@ test "a flag makes no difference to a recheck" {
     == screen_in_row(7, "101 555 {scores} 555 s104 104 ")
 }
 
+test "a plot is due if it's flagged, or lacks a trait that half of the scored plots have" {
+  (keys, report, map) = each(
+    ("f", "No plot is due", " ·   ·   ·   ·"),
+    ("101 888 4.4 666 222 104 ", "1 plot is due", " ●   x   ●   ●"),
+    ("101 x188 444 666 222 104 ", "1 plot is due", " x   ●   ●   ●"),
+    ("101 888 144 f102 ", "No plot is due", " ●   ●   ·   ·"),
+    ("101 ..8 ..4 7.6 ... 104 ", "1 plot is due", " ●   ●   ●   x"),
+    ("101 ..8 5.4 7.6 ... 104 ", "2 plots are due", " x   ●   ●   x"),
+    ("101 ... ... ... ... 104 ", "No plot is due", " ●   ●   ●   ●"),
+    ("101 888 4.4 f102 ", "1 plot is due", " ●   x   ·   ·"),
+    ("101 x888 444 f\x1b", "1 plot is due", " x   o   ·   ·"),
+    ("101 xx888 444 f102 ", "No plot is due", " ●   ●   ·   ·"),
+    ("101 x888 b888 444 f102 ", "No plot is due", " ●   ●   ·   ·"),
+    ("101 x888 444 s?101 888 102 x444 f", "1 plot is due", " R   x   ·   ·"),
+    ("101 888 4.4 s102 x666 222 ?f", "1 plot is due", " ●   x   ?   ?"),
+  )
+  screen = screen_in_row(4, keys)
+  expect screen.contains(report) and screen.contains("row 1 {map}")
+  expect screen.contains("x due") == map.contains("x")
+}
+
+test "after a repair, the plot that's due is the one that has the flagged scores" {
+  expect screen_in_row(7, flagged_skip).contains("row 1  =   R   R   R   ~   x   ~")
+}
+
+test "the map doesn't mark what's due while she's on the route" {
+  expect screen_in_row(4, "101 x888 4.4 ").contains("row 1  o   o  [→]")
+}
+
 test "finishing early says what will be missing" {
   screen = screen_after("11 111 555 s?f")
   expect screen.contains("5 plots are unrated") and screen.contains("2 plots are excluded")
@@ -240,12 +269,18 @@ test "finishing during a recheck doesn't show a plot as confirmed if it will be 
 }
 
 test "earlier scores make no difference to the screen" {
-  keys = each("", "7", "s", "b", "s12 ", "f\x1b", "s?")
+  keys = each("", "7", "s", "b", "s12 ", "s?")
   expect screen_after("11 123 456 {keys}") == screen_after("11 9.9 .11 {keys}")
 }
 
+test "when it asks whether to finish, only those that are missing do" {
+  expect screen_after("11 123 456 f\x1b") == screen_after("11 979 811 f\x1b")
+  expect screen_after("11 1.3 .56 f\x1b") == screen_after("11 9.9 .11 f\x1b")
+}
+
 // Makes the same walk with other scores, and compares the screens after each move, colors and all.
-fn expect_same_screens(moves: [Move], rescore: fn(Size, Scores) -> Scores) {
+// Unless `has_same_gaps`, it leaves out those that say which plots are due.
+fn expect_same_screens(moves: [Move], has_same_gaps: Bool, rescore: fn(Size, Scores) -> Scores) {
   var first = Tablet.new(Sheet.new(two_rows())), second = Tablet.new(Sheet.new(two_rows()))
   for at, move in moves {
     other: Move = match move {
@@ -253,8 +288,13 @@ fn expect_same_screens(moves: [Move], rescore: fn(Size, Scores) -> Scores) {
       else => move
     }
 
-    expect first.play(move).runs() == second.play(other).runs()
+    is_same = first.play(move).runs() == second.play(other).runs()
+    expect is_same or (first.form.prompt is :confirm_finish and not has_same_gaps)
   }
+}
+
+fn one_of(others: [Scores], at: Size) -> Scores {
+  if others.is_empty() { Scores {} } else { others[at % others.size] }
 }
 
 test "if there's no slip to search for, any other scores give the same screens" (
@@ -262,8 +302,18 @@ test "if there's no slip to search for, any other scores give the same screens" 
   others: List<Scores>,
 ) {
   set_time_limit(120s)
-  expect_same_screens(wander(seed, [-2, 2, 50]), (at, _) => {
-    if others.is_empty() { Scores {} } else { others[at % others.size] }
+  expect_same_screens(wander(seed, [-2, 2, 50]), false, (at, _) => one_of(others, at))
+}
+
+test "and if the same ones are missing, so are the screens that say what's due" (
+  seed: u64,
+  others: List<Scores>,
+) {
+  set_time_limit(120s)
+  expect_same_screens(wander(seed, [-2, 2, 50]), true, (at, scores) => Scores {
+    color: scores.color.map(_ => one_of(others, at).color else 5),
+    density: scores.density.map(_ => one_of(others, at).density else 5),
+    disease: scores.disease.map(_ => one_of(others, at).disease else 5),
   })
 }
 
@@ -272,7 +322,7 @@ fn upside_down(score: Score?) -> Score? { 10 - try score }
 // Where a recheck sends her has to depend on which scores are close, so this keeps just that.
 test "a search for a slip shows nothing of the scores but how they compare" (seed: u64) {
   set_time_limit(120s)
-  expect_same_screens(wander(seed, [-1, 1]), (_, scores) => Scores {
+  expect_same_screens(wander(seed, [-1, 1]), true, (_, scores) => Scores {
     color: upside_down(scores.density),
     density: upside_down(scores.disease),
     disease: upside_down(scores.color),
@@ -344,8 +394,11 @@ test "when it asks whether to finish, the map shows what the results will have" 
     finishing.finish()
     ratings = finishing.sheet.reveal_ratings() else panic("it's finished")
     map = screen.lines().filter(line => line.starts_with("│ row ")).join("")
-    for status in Status.all {
-      expect map.count(mark(status).text) == ratings.count(rating => rating.status == status)
+    due = finishing.sheet.due_marks()
+    marks =
+      List.filled_by(due.size, at => if due[at] { due_mark } else { mark(ratings[at].status) })
+    for tile in Status.all.map(status => mark(status)) + [due_mark] {
+      expect map.count(tile.text) == marks.count(other => other.text == tile.text)
     }
   }
 }
