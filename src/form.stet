@@ -13,6 +13,7 @@ pub type Prompt =
   | retype_stake(Occasion)
   | confirm_row_end  // She has no stake to give before a turn.
   | confirm_finish
+  | flag_plot  // Type the stake of a plot to flag or unflag.
   | finished
 
 // Where the target is, from where she stands. If it's `abandoned`, she may be at it or before it.
@@ -65,7 +66,7 @@ fn Form.walk_on(edit self, next: Prompt) {
 fn Form.warn(edit self, text: Str) { @notice = :warning(text) }
 
 pub fn Form.is_asking_for_stake(self) -> Bool {
-  @prompt is :find_plot | :check_stake(_) | :retype_stake(_)
+  @prompt is :find_plot | :check_stake(_) | :retype_stake(_) | :flag_plot
 }
 
 pub fn Form.type_digit(edit self, digit: Char) {
@@ -104,6 +105,7 @@ pub fn Form.enter(edit self) {
     :find_plot => @arrive_at(stake)
     :check_stake(occasion) => if not @check(stake, occasion) { @ask(:retype_stake(occasion)) }
     :retype_stake(occasion) => if not @check(stake, occasion) { @ask(:find_plot) }
+    :flag_plot => @flag(stake)
     :score(_) | :confirm_row_end | :confirm_finish | :finished => {}
   }
 }
@@ -111,10 +113,15 @@ pub fn Form.enter(edit self) {
 fn Form.arrive_at(edit self, stake: Stake?) {
   target = @sheet.target() else panic("she's only sent to a plot if there's one to score")
   if stake == @sheet.route[target].stake { return @ask(:score(:here)) }
+  @refuse_stake(stake, "Keep looking.")
+}
+
+// Says where that stake is, and asks for another.
+fn Form.refuse_stake(edit self, stake: Stake?, advice: Str) {
   @digits.clear()
   @warn(
     if @sheet.route.first_where(plot => stake == plot.stake) is some(plot) {
-      "That's row {plot.row}, column {plot.column}. Keep looking."
+      "That's row {plot.row}, column {plot.column}. {advice}"
     } else {
       "No planted plot has that stake."
     }
@@ -199,6 +206,7 @@ pub fn Form.skip_stake(edit self) {
     :check_stake(:walking) if @is_about_to_turn() => @ask(:confirm_row_end)
     :check_stake(occasion) => if occasion is not :resuming { @carry_on(occasion) }
     :retype_stake(_) => @ask(:find_plot)
+    :flag_plot => @ask(:confirm_finish)
     :find_plot | :score(_) | :confirm_row_end | :confirm_finish | :finished => {}
   }
 }
@@ -233,6 +241,19 @@ pub fn Form.can_keep_rating(self) -> Bool {
 
 pub fn Form.keep_rating(edit self) {
   if @can_keep_rating() { @offer_stake() }
+}
+
+pub fn Form.ask_to_flag(edit self) { @ask(:flag_plot) }
+
+fn Form.flag(edit self, stake: Stake?) {
+  found = @sheet.route.find_where(plot => stake == plot.stake)
+  if found is some(at) and @sheet.status(at).is_scored() {
+    state = if @sheet.toggle_flag(at) { "now flagged" } else { "no longer flagged" }
+    @ask(:confirm_finish)
+    @notice = :good("The plot at stake {@sheet.route[at].stake} is {state}.")
+  } else {
+    @refuse_stake(stake, "It's unrated, so it can't be flagged.")
+  }
 }
 
 pub fn Form.finish(edit self) {

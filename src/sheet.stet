@@ -24,14 +24,16 @@ pub type Sheet {
   // No plot is left behind unrated, unchecked or excluded.
   claim every rating in @settled { rating.status is :checked | :redone | :confirmed | :moved }
 
-  // Scores that a stake or a recheck has vouched for never change, and nothing does after the
-  // finish.
+  // Nothing changes after the finish.
   claim every method {
     @route == old @route
       and @varieties == old @varieties
-      and @settled.size >= (old @settled).size
-      and @settled[..(old @settled).size] == old @settled
       and if old @is_finished { self == old self }
+  }
+
+  // What a stake or a recheck has vouched for never changes, unless she goes back to it.
+  claim every method except [toggle_flag] {
+    @settled.size >= (old @settled).size and @settled[..(old @settled).size] == old @settled
   }
 
 pub Sheet is Json { is_saved = true }
@@ -321,6 +323,36 @@ fn slip_from(route: [Plot], expected: Size, stake: Stake?) -> Slip {
   if route.get(expected + 1) is some(next) and stake == next.stake { return :skipped }
   if route.get(expected - 1) is some(previous) and stake == previous.stake { return :repeated }
   :unknown
+}
+
+// She may go back to a plot only while no score is unchecked or excluded.
+pub fn Sheet.can_go_back(self) -> Bool {
+  claim if result {
+    not @is_finished
+      and every plot in 0..@route.size { @rating(plot).status is not :unchecked | :excluded }
+  }
+
+  not @is_finished and @recent.size() == 0
+}
+
+spec fn Sheet.differs_only_at(self, before: Sheet, changed: Size) -> Bool {
+  @target() == before.target()
+    and @can_go_back()
+    and every plot in 0..@route.size { plot == changed or @rating(plot) == before.rating(plot) }
+}
+
+// Flags a scored plot, or unflags it. Returns whether it's now flagged.
+pub fn Sheet.toggle_flag(edit self, plot: Size) -> Bool {
+  require @can_go_back() and @status(plot).is_scored()
+
+  spec before = (old self).rating(plot)
+  claim result == not before.scores.is_flagged
+  claim @rating(plot) == Rating { ..before, scores: Scores { ..before.scores, is_flagged: result } }
+  claim @differs_only_at(old self, plot)
+
+  is_flagged = not @settled[plot].scores.is_flagged
+  @settled[plot].scores.is_flagged = is_flagged
+  is_flagged
 }
 
 // Nothing can be changed after this, since she may then see the varieties.

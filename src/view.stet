@@ -27,7 +27,12 @@ const due_mark = Tile { text: " x ", style: flag_style }
 pub fn show(edit state: Form) {
   // Finishing drops what a recheck has found so far, so the map mustn't promise it.
   plan = if state.prompt is :confirm_finish | :finished { none } else { state.sheet.recheck_plan() }
-  due: List<Bool> = if state.prompt is :confirm_finish { state.sheet.due_marks() } else { [] }
+  due: List<Bool> = if state.prompt is :confirm_finish | :flag_plot {
+    state.sheet.due_marks()
+  } else {
+    []
+  }
+
   field_panel(state, plan, due)
   match state.prompt {
     :find_plot => find_panel(state, plan)
@@ -36,6 +41,7 @@ pub fn show(edit state: Form) {
     :retype_stake(_) => retype_panel(state)
     :confirm_row_end => row_end_panel(state)
     :confirm_finish => finish_panel(state, due)
+    :flag_plot => flag_panel(state)
     :finished => ui.text("The varieties will be shown once the record is saved.")
   }
 
@@ -87,7 +93,9 @@ fn handle_keys(edit state: Form, plan: Plan?) {
     :confirm_finish => {
       if is_typed('y', "finish and reveal") { state.finish() }
       if state.can_keep_rating() and is_typed('n', "keep rating") { state.keep_rating() }
+      if state.sheet.can_go_back() and is_typed('x', "flag") { state.ask_to_flag() }
     }
+    :flag_plot => if ui.is_pressed(:escape, help: "cancel") { state.skip_stake() }
     :finished => {}
   }
 
@@ -316,6 +324,11 @@ fn finish_panel(state: Form, due: [Bool]) {
     }
 
     ui.text(due_report(due.count(is_due => is_due)))
+    if not state.sheet.can_go_back() {
+      unsettled = if statuses.has(:excluded) { "excluded" } else { "unchecked" }
+      ui.text("To flag or go back to a plot, first press n and settle the {unsettled} scores.")
+    }
+
     ui.text("Finishing reveals the varieties. No score can be changed after that.", strong)
   })
 }
@@ -323,6 +336,13 @@ fn finish_panel(state: Form, due: [Bool]) {
 fn due_report(count: Size) -> Text {
   if count == 0 { return "No plot is due for a second look." }
   "{count.with_noun("plot is", "plots are")} due for a second look (marked x), but will count."
+}
+
+fn flag_panel(state: Form) {
+  prompt_panel("Flag a plot", :magenta, () => {
+    ui.text("Type the stake of a scored plot to flag it, or of a flagged one to unflag it.", strong)
+    stake_input(state)
+  })
 }
 
 fn notice_line(state: Form) {

@@ -257,6 +257,47 @@ test "the map doesn't mark what's due while she's on the route" {
   expect screen_in_row(4, "101 x888 4.4 ").contains("row 1  o   o  [→]")
 }
 
+const two_checked = "101 888 144 f102 "
+
+test "when it asks whether to finish, x flags a plot by its stake, or unflags it" {
+  flagged = screen_in_row(4, two_checked + each("x102 ", "x102 x102 x102 ", "x103 102 "))
+  expect flagged.contains("Finish?") and flagged.contains("row 1  ●   x   ·   ·")
+  expect flagged.contains("The plot at stake 102 is now flagged.")
+  unflagged = screen_in_row(4, each("{two_checked}x102 x102 ", "101 888 x144 f102 x102 "))
+  expect unflagged.contains("No plot is due") and unflagged.contains("102 is no longer flagged.")
+  expect results_in_row(4, "{two_checked}x102 y")
+    == ("888 x144 ... ...", "checked checked unrated unrated")
+}
+
+test "it takes only a scored plot's stake, and Esc cancels" {
+  (keys, reply) = each(
+    ("x103 ", "That's row 1, column 3. It's unrated"),
+    ("x999 ", "No planted plot has that stake."),
+    ("x102", "Stake: 102"),
+  )
+  screen = screen_in_row(4, two_checked + keys)
+  expect screen.contains("Flag a plot") and screen.contains(reply)
+  expect in_row(4, "{two_checked}{keys}\x1b").0.sheet == in_row(4, two_checked).0.sheet
+  expect screen_in_row(4, "{two_checked}{keys}\x1b").contains("No plot is due")
+}
+
+test "a plot that she unflags is still due for its gap" {
+  expect screen_in_row(4, "101 888 x4.4 f102 x102 ").contains("1 plot is due")
+}
+
+test "she can't go back while a score is unchecked or excluded, and is told why" {
+  (keys, advice) = each(
+    ("101 x888 444 f\x1b", "settle the unchecked scores"),
+    ("101 x888 s101 444 f\x1b", "settle the unchecked scores"),
+    ("101 x888 s101 444 s?f", "settle the excluded scores"),
+    ("101 888 444 s?101 x888 f", "settle the excluded scores"),
+  )
+  (state, screen) = in_row(4, keys)
+  expect screen.contains("1 plot is due") and screen.contains(advice)
+  expect not screen.contains("x flag")
+  expect in_row(4, "{keys}x") == (state, screen)
+}
+
 test "finishing early says what will be missing" {
   screen = screen_after("11 111 555 s?f")
   expect screen.contains("5 plots are unrated") and screen.contains("2 plots are excluded")

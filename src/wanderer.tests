@@ -78,6 +78,7 @@ fn choose_move(form: Form, slips: [Int], edit rng: random.Rng) -> Move {
     })
     :confirm_row_end => return :keys("t")
     :confirm_finish | :finished => return :keys("n")
+    :flag_plot => rng.below(sheet.settled_count() + 1)
     :find_plot => sheet.target() else panic("she was sent nowhere")
     :check_stake(_) | :retype_stake(_) => last_entered(sheet)
   }
