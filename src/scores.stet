@@ -55,7 +55,7 @@ pub type Status =
   | unchecked  // No stake has been read since it was scored.
   | checked    // The next stake that was read matched.
   | excluded   // The next stake didn't match, and the recheck isn't over.
-  | redone     // It was scored again in a recheck.
+  | redone     // It was scored again in a recheck, or in a second look.
   | confirmed  // A recheck showed that it was scored before the slip.
   | moved      // A recheck showed that its scores had been entered under its neighbor.
 
@@ -63,7 +63,7 @@ pub type Status =
 pub fn Status.is_scored(self) -> Bool { self is not :unrated | :excluded }
 
 // The scores that count for a plot, and why. An unrated or excluded plot has none.
-pub data Rating { status: Status, scores: Scores = Scores {} }
+pub data Rating { status: Status, scores: Scores = Scores {}, has_second_look: Bool = false }
   where status is not :unrated | :excluded or scores == Scores {}
 
-Rating is Json
+Rating is Json { omits_defaults = true }

@@ -6,7 +6,7 @@ part sheet_laws
 import json { Json }
 import ./field { Field, Fingerprint, Plot, Stake }
 import ./recheck { Plan, Recheck, Slip }
-import ./scores { Rating, Scores, Status }
+import ./scores { Rating, Scores, Status, Trait }
 import ./second_look
 
 // The scores that were entered since the last matching stake.
@@ -32,7 +32,7 @@ pub type Sheet {
   }
 
   // What a stake or a recheck has vouched for never changes, unless she goes back to it.
-  claim every method except [toggle_flag] {
+  claim every method except [toggle_flag, look_again] {
     @settled.size >= (old @settled).size and @settled[..(old @settled).size] == old @settled
   }
 
@@ -353,6 +353,49 @@ pub fn Sheet.toggle_flag(edit self, plot: Size) -> Bool {
   is_flagged = not @settled[plot].scores.is_flagged
   @settled[plot].scores.is_flagged = is_flagged
   is_flagged
+}
+
+// The traits that a second look at this plot asks for.
+pub fn Sheet.traits_to_ask(self, plot: Size) -> List<Trait> {
+  second_look.traits_to_ask(@ratings(), @rating(plot))
+}
+
+// Takes her second look at a plot that's due. It ignores any trait that wasn't asked for.
+pub fn Sheet.look_again(edit self, plot: Size, given: Scores) {
+  require @can_go_back() and @due_marks().get(plot) == true
+
+  spec before = (old self).rating(plot)
+  claim @differs_only_at(old self, plot)
+
+  // A flagged plot takes all three scores, so none that was replaced is left in the record.
+  claim if before.scores.is_flagged {
+    @rating(plot).status is :redone
+      and every which: Trait { @rating(plot).scores.get(which) == given.get(which) }
+  }
+
+  // Any other takes those for its gaps, and keeps the rest and its status.
+  claim if not before.scores.is_flagged {
+    @rating(plot).status == before.status and every which: Trait {
+      @rating(plot).scores.get(which)
+        == if second_look.is_gap((old self).ratings(), before, which) {
+          given.get(which)
+        } else {
+          before.scores.get(which)
+        }
+    }
+  }
+
+  // No score that she gave is lost unless she flagged it.
+  claim every which: Trait {
+    if before.scores.get(which) is some(score) and @rating(plot).scores.get(which) != score {
+      before.scores.is_flagged
+    }
+  }
+
+  // So it's due again only if she flags it.
+  claim @rating(plot).has_second_look and not @rating(plot).scores.is_flagged
+
+  @settled[plot] = second_look.revised(@settled[plot], @traits_to_ask(plot), given)
 }
 
 // Nothing can be changed after this, since she may then see the varieties.

@@ -104,3 +104,44 @@ test "a skip or a repeat after a checked plot is repaired in the record" {
   expect sheet.settled.map(rating => rating.status.name).join(" ") == expected
   expect sheet.settled.map(rating => rating.scores) == looks[..sheet.settled.size]
 }
+
+// A row with these scores, which a stake has vouched for.
+fn checked(entered: [Scores]) -> Sheet {
+  var sheet = Sheet.new(one_row(entered.size))
+  for scores in entered { sheet.record(scores) }
+  expect sheet.check_stake(99 + entered.size)
+  sheet
+}
+
+test "a second look at a flagged plot takes all three scores, even a missing one" {
+  var sheet = checked([flat(1), flat(2)])
+  expect sheet.toggle_flag(1) and sheet.traits_to_ask(1) == [:color, :density, :disease]
+  sheet.look_again(1, Scores { color: 8, density: 8 })
+  expect sheet.settled == [
+    Rating { status: :checked, scores: flat(1) },
+    Rating { status: :redone, scores: Scores { color: 8, density: 8 }, has_second_look: true },
+  ]
+}
+
+test "at any other plot, it takes only the gaps" {
+  var sheet = checked([Scores { color: 1, density: 1 }, Scores { color: 2 }])
+  expect sheet.traits_to_ask(1) == [:density]
+  sheet.look_again(1, flat(9))
+  expect sheet.settled[1]
+    == Rating { status: :checked, scores: Scores { color: 2, density: 9 }, has_second_look: true }
+}
+
+test "a plot that still has a gap is then due only while it's flagged" {
+  var sheet = checked([flat(1), Scores {}])
+  sheet.look_again(1, Scores {})
+  expect sheet.due_marks() == [false, false]
+  expect sheet.toggle_flag(1) and sheet.due_marks() == [false, true]
+  expect not sheet.toggle_flag(1) and sheet.due_marks() == [false, false]
+}
+
+test "she can't go back once she has finished" {
+  var sheet = checked([flat(1), Scores {}])
+  expect sheet.can_go_back()
+  sheet.finish()
+  expect not sheet.can_go_back()
+}
