@@ -13,7 +13,9 @@ pub type Prompt =
   | retype_stake(Occasion)
   | confirm_row_end  // She has no stake to give before a turn.
   | confirm_finish
-  | flag_plot  // Type the stake of a plot to flag or unflag.
+  | flag_plot       // Type the stake of a plot to flag or unflag.
+  | find_due(Size)  // Go to this plot for a second look, and type its stake.
+  | score_due(Size)
   | finished
 
 // Where the target is, from where she stands. If it's `abandoned`, she may be at it or before it.
@@ -66,7 +68,12 @@ fn Form.walk_on(edit self, next: Prompt) {
 fn Form.warn(edit self, text: Str) { @notice = :warning(text) }
 
 pub fn Form.is_asking_for_stake(self) -> Bool {
-  @prompt is :find_plot | :check_stake(_) | :retype_stake(_) | :flag_plot
+  @prompt is :find_plot | :check_stake(_) | :retype_stake(_) | :flag_plot | :find_due(_)
+}
+
+// The traits that the draft is for.
+pub fn Form.asked_traits(self) -> List<Trait> {
+  if @prompt is :score_due(plot) { @sheet.traits_to_ask(plot) } else { copy Trait.all[..] }
 }
 
 pub fn Form.type_digit(edit self, digit: Char) {
@@ -79,7 +86,10 @@ pub fn Form.type_digit(edit self, digit: Char) {
 }
 
 pub fn Form.type_score(edit self, score: Score?) {
-  if @draft.size == Trait.all.size { return @warn("Press Enter before you score the next plot.") }
+  if @draft.size == @asked_traits().size {
+    return @warn("Press Enter before you score the next plot.")
+  }
+
   @draft.push(score)
   @has_reached_target = true
   @notice = none
@@ -97,22 +107,26 @@ pub fn Form.erase(edit self) {
 
 pub fn Form.enter(edit self) {
   if @prompt is :score(_) { return @enter_scores() }
+  if @prompt is :score_due(plot) { return @enter_second_look(plot) }
   if @digits.is_empty() { return }
 
   // A number that's too large to read is as wrong as any other.
   stake = field.parse_stake(@digits)
   match @prompt {
-    :find_plot => @arrive_at(stake)
+    :find_plot => {
+      target = @sheet.target() else panic("she's only sent to a plot if there's one to score")
+      @arrive_at(target, stake, :score(:here))
+    }
     :check_stake(occasion) => if not @check(stake, occasion) { @ask(:retype_stake(occasion)) }
     :retype_stake(occasion) => if not @check(stake, occasion) { @ask(:find_plot) }
     :flag_plot => @flag(stake)
-    :score(_) | :confirm_row_end | :confirm_finish | :finished => {}
+    :find_due(plot) => @arrive_at(plot, stake, :score_due(plot))
+    :score(_) | :score_due(_) | :confirm_row_end | :confirm_finish | :finished => {}
   }
 }
 
-fn Form.arrive_at(edit self, stake: Stake?) {
-  target = @sheet.target() else panic("she's only sent to a plot if there's one to score")
-  if stake == @sheet.route[target].stake { return @ask(:score(:here)) }
+fn Form.arrive_at(edit self, target: Size, stake: Stake?, next: Prompt) {
+  if stake == @sheet.route[target].stake { return @ask(next) }
   @refuse_stake(stake, "Keep looking.")
 }
 
@@ -128,12 +142,20 @@ fn Form.refuse_stake(edit self, stake: Stake?, advice: Str) {
   )
 }
 
+const unfinished_draft = "Give every trait a score, or press . to leave it missing."
+
+// Returns none until she has answered for each trait that's asked.
+fn Form.drafted_scores(self) -> Scores? {
+  var scores = Scores { is_flagged: @is_draft_flagged }
+  for at, which in @asked_traits() { scores.set(which, try @draft.get(at)) }
+  scores
+}
+
 fn Form.enter_scores(edit self) {
-  [color, density, disease] =
-    @draft else return @warn("Give every trait a score, or press . to leave it missing.")
+  scores = @drafted_scores() else return @warn(unfinished_draft)
   was_rechecking = @sheet.recheck_plan() is not none
   first_in_doubt = @sheet.settled_count()
-  @sheet.record(Scores { color, density, disease, is_flagged: @is_draft_flagged })
+  @sheet.record(scores)
   @has_reached_target = false
   if not was_rechecking {
     return @ask(if @is_check_due() { :check_stake(:walking) } else { :score(:ahead) })
@@ -199,7 +221,7 @@ pub fn Form.redo_all(edit self) {
   @ask(:find_plot)
 }
 
-// Goes on without a stake, as when one is missing.
+// Goes on without a stake, as when one is missing. In a second look, that passes over the plot.
 pub fn Form.skip_stake(edit self) {
   match @prompt {
     :check_stake(:walking) if @has_reached_target => @ask(:score(:abandoned))
@@ -207,6 +229,7 @@ pub fn Form.skip_stake(edit self) {
     :check_stake(occasion) => if occasion is not :resuming { @carry_on(occasion) }
     :retype_stake(_) => @ask(:find_plot)
     :flag_plot => @ask(:confirm_finish)
+    :find_due(plot) | :score_due(plot) => @go_to_due(plot + 1)
     :find_plot | :score(_) | :confirm_row_end | :confirm_finish | :finished => {}
   }
 }
@@ -254,6 +277,20 @@ fn Form.flag(edit self, stake: Stake?) {
   } else {
     @refuse_stake(stake, "It's unrated, so it can't be flagged.")
   }
+}
+
+pub fn Form.begin_second_look(edit self) { @go_to_due(0) }
+
+// Sends her to the first plot that's due, from this one on.
+fn Form.go_to_due(edit self, from: Size) {
+  ahead = @sheet.due_marks()[from..].find(true) else return @ask(:confirm_finish)
+  @ask(:find_due(from + ahead))
+}
+
+fn Form.enter_second_look(edit self, plot: Size) {
+  scores = @drafted_scores() else return @warn(unfinished_draft)
+  @sheet.look_again(plot, scores)
+  @go_to_due(plot + 1)
 }
 
 pub fn Form.finish(edit self) {

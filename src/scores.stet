@@ -30,6 +30,14 @@ pub fn Scores.get(self, which: Trait) -> Score? {
   }
 }
 
+pub fn Scores.set(edit self, which: Trait, score: Score?) {
+  match which {
+    :color => @color = score
+    :density => @density = score
+    :disease => @disease = score
+  }
+}
+
 // Two looks at one plot may differ by this much.
 const tolerance = 1
 

@@ -27,12 +27,8 @@ const due_mark = Tile { text: " x ", style: flag_style }
 pub fn show(edit state: Form) {
   // Finishing drops what a recheck has found so far, so the map mustn't promise it.
   plan = if state.prompt is :confirm_finish | :finished { none } else { state.sheet.recheck_plan() }
-  due: List<Bool> = if state.prompt is :confirm_finish | :flag_plot {
-    state.sheet.due_marks()
-  } else {
-    []
-  }
-
+  marks_due = state.prompt is :confirm_finish | :flag_plot | :find_due(_) | :score_due(_)
+  due: List<Bool> = if marks_due { state.sheet.due_marks() } else { [] }
   field_panel(state, plan, due)
   match state.prompt {
     :find_plot => find_panel(state, plan)
@@ -42,17 +38,18 @@ pub fn show(edit state: Form) {
     :confirm_row_end => row_end_panel(state)
     :confirm_finish => finish_panel(state, due)
     :flag_plot => flag_panel(state)
+    :find_due(at) | :score_due(at) => second_look_panel(state, at, due)
     :finished => ui.text("The varieties will be shown once the record is saved.")
   }
 
   notice_line(state)
-  handle_keys(edit state, plan)
+  handle_keys(edit state, plan, due)
   ui.key_help()
   if state.has_quit { ui.quit() }
 }
 
-fn handle_keys(edit state: Form, plan: Plan?) {
-  if state.prompt is :score(_) or state.is_asking_for_stake() {
+fn handle_keys(edit state: Form, plan: Plan?, due: [Bool]) {
+  if state.prompt is :score(_) | :score_due(_) or state.is_asking_for_stake() {
     for digit in "0123456789".chars {
       if ui.is_pressed(:char(digit)) { state.type_digit(digit) }
     }
@@ -93,7 +90,15 @@ fn handle_keys(edit state: Form, plan: Plan?) {
     :confirm_finish => {
       if is_typed('y', "finish and reveal") { state.finish() }
       if state.can_keep_rating() and is_typed('n', "keep rating") { state.keep_rating() }
-      if state.sheet.can_go_back() and is_typed('x', "flag") { state.ask_to_flag() }
+      if state.sheet.can_go_back() {
+        if due.has(true) and is_typed('g', "second look") { state.begin_second_look() }
+        if is_typed('x', "flag") { state.ask_to_flag() }
+      }
+    }
+    :find_due(_) | :score_due(_) => {
+      if state.prompt is :score_due(_) and is_typed('.', "missing") { state.type_score(none) }
+      if ui.is_pressed(:escape, help: "pass over") { state.skip_stake() }
+      if is_typed('f', "finish") { state.ask_to_finish() }
     }
     :flag_plot => if ui.is_pressed(:escape, help: "cancel") { state.skip_stake() }
     :finished => {}
@@ -111,14 +116,20 @@ fn field_panel(state: Form, plan: Plan?, due: [Bool]) {
   scored = statuses.count(status => status.is_scored())
 
   // While it asks where she is, the form doesn't point at the answer.
-  target = if state.prompt is :find_plot | :score(_) { state.sheet.target() } else { none }
-  focus = state.sheet.target() else route.size - 1
+  target = match state.prompt {
+    :find_plot | :score(_) => state.sheet.target()
+    :find_due(at) | :score_due(at) => some(at)
+    else => none
+  }
+
+  focus = target else state.sheet.target() else route.size - 1
   ui.panel("{scored} of {route.size} plots scored", height: :fill, padding: (1, 0), () => {
     ui.canvas((edit frame) => field_map.draw(edit frame, route, focus, at => {
-      if at != target {
-        return if due.get(at) == true { due_mark } else { mark(statuses[at]) }
+      if due.get(at) == true {
+        return if at == target { Tile { ..due_mark, text: "[x]" } } else { due_mark }
       }
 
+      if at != target { return mark(statuses[at]) }
       Tile { text: if plan is none { heading(route, at) } else { "[@]" }, style: strong }
     }))
 
@@ -185,9 +196,13 @@ fn find_panel(state: Form, plan: Plan?) {
       ui.label("")
     }
 
-    ui.text("Go to stake {plot.stake}, at {place(plot)}, and type it when you see it.", strong)
-    stake_input(state)
+    send_to(state, plot)
   })
+}
+
+fn send_to(state: Form, plot: Plot) {
+  ui.text("Go to stake {plot.stake}, at {place(plot)}, and type it when you see it.", strong)
+  stake_input(state)
 }
 
 // Says where the scores could have shifted. `plots` begins with the first one in doubt.
@@ -233,34 +248,36 @@ fn score_panel(state: Form, approach: Approach, is_recheck: Bool) {
     }
 
     ui.label(instruction, strong)
-    for index, which in Trait.all {
-      entry = match state.draft.get(index) {
-        some(some(score)) => "{score}"
-        some(none) => "."
-        none => " "
-      }
+    score_boxes(state)
+  })
+}
 
-      ui.styled_text(
-        runs: [
-          Run { text: which.title.pad_end(9) },
-          Run {
-            text: "[{entry}]",
-            style: Style { bold: true, reverse: index == state.draft.size },
-          },
-          Run { text: "  1 {which.low_end} … 9 {which.high_end}", style: faint },
-        ],
-        wraps: false,
-      )
+fn score_boxes(state: Form) {
+  asked = state.asked_traits()
+  for index, which in asked {
+    entry = match state.draft.get(index) {
+      some(some(score)) => "{score}"
+      some(none) => "."
+      none => " "
     }
 
-    ui.styled_text([
-      Run {
-        text: if state.is_draft_flagged { "Flagged for a second look. " } else { "" },
-        style: flag_style,
-      },
-      Run { text: if state.draft.size == Trait.all.size { "Press Enter." } else { "" } },
-    ])
-  })
+    ui.styled_text(
+      runs: [
+        Run { text: which.title.pad_end(9) },
+        Run { text: "[{entry}]", style: Style { bold: true, reverse: index == state.draft.size } },
+        Run { text: "  1 {which.low_end} … 9 {which.high_end}", style: faint },
+      ],
+      wraps: false,
+    )
+  }
+
+  ui.styled_text([
+    Run {
+      text: if state.is_draft_flagged { "Flagged for a second look. " } else { "" },
+      style: flag_style,
+    },
+    Run { text: if state.draft.size == asked.size { "Press Enter." } else { "" } },
+  ])
 }
 
 // How to get to a plot from the one before it.
@@ -342,6 +359,17 @@ fn flag_panel(state: Form) {
   prompt_panel("Flag a plot", :magenta, () => {
     ui.text("Type the stake of a scored plot to flag it, or of a flagged one to unflag it.", strong)
     stake_input(state)
+  })
+}
+
+fn second_look_panel(state: Form, at: Size, due: [Bool]) {
+  plot = state.sheet.route[at]
+  left = due[at..].count(is_due => is_due)
+  prompt_panel("Second look at {place(plot)}", :magenta, () => {
+    ui.text("{left.with_noun("plot is", "plots are")} left, counting this one.")
+    if state.prompt is :find_due(_) { return send_to(state, plot) }
+    ui.label("Score the plot that you're at.", strong)
+    score_boxes(state)
   })
 }
 

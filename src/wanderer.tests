@@ -71,13 +71,14 @@ fn choose_move(form: Form, slips: [Int], edit rng: random.Rng) -> Move {
   if sheet.recheck_plan() is not none and rng.below(20) == 0 { return :keys("r") }
   erase = "\x7f".repeat(form.digits.size)
   at = match form.prompt {
-    :score(_) => return :enter(Scores {
+    :score(_) | :score_due(_) => return :enter(Scores {
       color: Score.of(rng.below(10)),
       density: Score.of(rng.below(10)),
       disease: Score.of(rng.below(10)),
     })
     :confirm_row_end => return :keys("t")
     :confirm_finish | :finished => return :keys("n")
+    :find_due(plot) => plot
     :flag_plot => rng.below(sheet.settled_count() + 1)
     :find_plot => sheet.target() else panic("she was sent nowhere")
     :check_stake(_) | :retype_stake(_) => last_entered(sheet)
