@@ -8,6 +8,7 @@ pub fn plots_csv(varieties: [Variety]) -> Text {
   for heading in ["variety", "stake", "row", "column"] { out.write_cell(heading) }
   for which in Trait.all { out.write_cell(which.name) }
   out.write_cell("status")
+  out.write_cell("second_look")
   out.end_row()
 
   for variety in varieties {
@@ -22,6 +23,7 @@ pub fn plots_csv(varieties: [Variety]) -> Text {
       }
 
       out.write_cell(rated.rating.status.name)
+      out.write_cell(rated.second_look())
       out.end_row()
     }
   }

@@ -49,6 +49,13 @@ fn figures(given: [Score]) -> Text {
   "{given.size},{hundredths / 100}.{(hundredths % 100).zero_pad(2)},{lowest},{highest}"
 }
 
+fn is_due(line: Line, planted: [Line]) -> Bool {
+  line.scores.is_flagged or [0, 1, 2].any(at => {
+    lacking = planted.count(other => other.three_scores()[at] is none)
+    line.three_scores()[at] is none and lacking <= planted.size - lacking
+  })
+}
+
 fn rows_of(text: Str) -> List<Text> { text.lines()[1..].map(row => row.lower_ascii()) }
 
 test "each planted plot is reported once, and counts toward its own variety" (drawn: List<Line>) {
@@ -57,14 +64,17 @@ test "each planted plot is reported once, and counts toward its own variety" (dr
     if lines.all(other => other.stake() != line.stake()) { lines.push(line) }
   }
 
-  if lines.all(line => line.sowing.variety.is_empty()) { return }
+  planted = lines.filter(line => not line.sowing.variety.is_empty())
+  if planted.is_empty() { return }
   var plot_rows = List<Text>(), summary_rows = List<Text>()
   for name in ["award", "award ii", "baron"] {
     own = lines.filter(line => line.sowing.variety == name).sorted_by(line => line.stake())
     if own.is_empty() { continue }
     for line in own {
       cells = line.three_scores().map(score => if score is some(known) { "{known}" } else { "" })
-      plot_rows.push("{name},{line.stake()},{line.row},{line.column},{cells.join(",")},checked")
+      place = "{line.stake()},{line.row},{line.column}"
+      word = if is_due(line, planted) { "due" } else { "" }
+      plot_rows.push("{name},{place},{cells.join(",")},checked,{word}")
     }
 
     for at, title in ["color", "density", "disease"] {

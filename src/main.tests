@@ -355,11 +355,11 @@ test "the results are written after the finish, with what's missing left empty" 
     expect read_file("june/plot-scores.csv") is none
     close(open_form(), "fyq", 0)
     expect csv_lines("june/plot-scores.csv") == [
-      "variety,stake,row,column,color,density,disease,status",
-      "Award,12,1,2,4,,,checked",
-      "Award,21,2,1,,,,excluded",
-      "Baron,11,1,1,1,2,,checked",
-      "Baron,22,2,2,7,8,,checked",
+      "variety,stake,row,column,color,density,disease,status,second_look",
+      "Award,12,1,2,4,,,checked,due",
+      "Award,21,2,1,,,,excluded,",
+      "Baron,11,1,1,1,2,,checked,",
+      "Baron,22,2,2,7,8,,checked,",
     ]
 
     expect csv_lines("june/variety-summary.csv") == [
@@ -465,7 +465,7 @@ fn expect_whole_walk_under(cells: [Spelling]) {
   lines = csv_lines("june/plot-scores.csv").map(line => unicode.lower(line))
   expect lines.size == 5
   for at, score in [8, 4, 6, 2] {
-    expect lines.has("{cells[at].variety},{101 + at},1,{at + 1},{score},{score},{score},checked")
+    expect lines.has("{cells[at].variety},{101 + at},1,{at + 1},{score},{score},{score},checked,")
   }
 }
 
@@ -551,7 +551,7 @@ test "--new-names corrects a name, but allows no other stakes" with scenarios {
     close(form, "q", 0)
     summary = csv_lines("june/variety-summary.csv")
     expect summary.has("Midnight,color,2,2,7.00,6,8") and summary.has("Barron,color,2,2,3.00,2,4")
-    expect csv_lines("june/plot-scores.csv").count(line => line.ends_with(",checked")) == 4
+    expect csv_lines("june/plot-scores.csv").count(line => line.ends_with(",checked,")) == 4
 
     close(open_with(corrected), "q", 0)
     expect_other_varieties(bluegrass)
@@ -610,8 +610,8 @@ test "the choice to redo all outlasts a kill" with scenarios {
 
     close(second, "yq", 0)
     plots = csv_lines("june/plot-scores.csv")
-    expect plots.has("D,104,1,4,8,6,6,redone")
-    expect plots.count(line => line.ends_with(",5,5,5,redone")) == 6
+    expect plots.has("D,104,1,4,8,6,6,redone,")
+    expect plots.count(line => line.ends_with(",5,5,5,redone,")) == 6
   })
 }
 
@@ -621,5 +621,122 @@ test "a recheck from an old record is a short one, and offers to redo all" with 
     form = open_form()
     press(form, "", "r redo all")
     press(form, "r", "Go to stake 11,")
+  })
+}
+
+// Types these keys, with Enter for each space, and leaves the results. Returns the plots' lines in
+// the order of their stakes.
+fn plots_after(keys: Str, file: Str = bluegrass) -> List<Text> {
+  close(open_with(file), "{keys.replace(" ", "\r")}q", 0)
+  csv_lines("june/plot-scores.csv")[1..].sorted_by(line => copy line.split(',').list()[1])
+}
+
+// What "101 888 4.4 666 222 104 q" left before there were flags.
+const record_with_gap =
+  `{"route":[{"row":1,"column":1,"stake":101},{"row":1,"column":2,"stake":102},`
+    + `{"row":1,"column":3,"stake":103},{"row":1,"column":4,"stake":104}],`
+    + `"varieties":"wKewg4emVeFMH73eDbMOKs2MvsHvelm1T9xoevCpudY=",`
+    + `"settled":[{"status":"checked","scores":{"color":8,"density":8,"disease":8}},`
+    + `{"status":"checked","scores":{"color":4,"disease":4}},`
+    + `{"status":"checked","scores":{"color":6,"density":6,"disease":6}},`
+    + `{"status":"checked","scores":{"color":2,"density":2,"disease":2}}],`
+    + `"recent":{"unchecked":[]},"is_finished":false}`
+
+test "a gap that she fills in counts, even in an older record" with scenarios {
+  with_field(() => {
+    is_older = each(false, true)
+    if is_older { write_file("june/record.json", record_with_gap) }
+    expect plots_after("{if is_older { "" } else { "101 888 4.4 666 222 104 " }}g102 5 y") == [
+      "Midnight,101,1,1,8,8,8,checked,",
+      "Baron,102,1,2,4,5,4,checked,done",
+      "Midnight,103,1,3,6,6,6,checked,",
+      "Baron,104,1,4,2,2,2,checked,",
+    ]
+
+    expect csv_lines("june/variety-summary.csv").has("Baron,density,2,2,3.50,2,5")
+  })
+}
+
+test "a score that a second look replaced doesn't count" with scenarios {
+  with_field(() => {
+    expect plots_after("101 x188 444 666 222 104 g103 101 88. y")[0]
+      == "Midnight,101,1,1,8,8,,redone,done"
+    summary = csv_lines("june/variety-summary.csv")
+    expect summary.has("Midnight,color,2,2,7.00,6,8")
+      and summary.has("Midnight,disease,2,1,6.00,6,6")
+  })
+}
+
+test "nor does one that she flagged by its stake, partway through the field" with scenarios {
+  with_field(() => {
+    keys = "101 888 144 f102 x103 \x1bx102 x102 x102 g102 444 n103 666 222 104 y"
+    expect plots_after(keys)[1] == "Baron,102,1,2,4,4,4,redone,done"
+    expect csv_lines("june/variety-summary.csv").has("Baron,color,2,2,3.00,2,4")
+  })
+}
+
+test "a second look is done even if it leaves a gap, and due if she flags it again" with scenarios {
+  with_field(() => {
+    (keys, word) = each(("", "done"), ("x104 ", "due"), ("x104 x104 ", "done"))
+    plots = plots_after("101 ..8 5.4 7.6 ... 104 g101 6 104 .3 {keys}y")
+    expect plots[0] == "Midnight,101,1,1,6,,8,checked,done"
+    expect plots[3] == "Baron,104,1,4,,,3,checked,{word}"
+  })
+}
+
+test "flagged scores that a repair moved are due under their own plot" with scenarios {
+  with_field(() => {
+    keys = "101 111 333 777 999 x222 555 s107 107 104 777 102 333 103 555 y"
+    plots = plots_after(keys, row_of(["A", "B", "C", "D", "E", "F", "G"]))
+    expect plots[4..6] == ["E,105,1,5,9,9,9,moved,", "F,106,1,6,2,2,2,moved,due"]
+    expect plots.count(line => line.ends_with(",")) == 6
+  })
+}
+
+test "if a second look is cut short, the remaining plots are still due" with scenarios {
+  with_field(() => {
+    first = open_with(bluegrass)
+    press(
+      first,
+      "101 x888 x444 x666 222 104 g\x1b102 555 103 11".replace(" ", "\r"),
+      "Density  [1]",
+    )
+    match each(0..3) {
+      0 => first.signal(:kill)
+      1 => power_loss()
+      else => first.type_text("q")
+    }
+
+    expect first.wait_for_exit(10s) is not none
+    second = open_form()
+    press(second, "", "Finish?")
+    expect screen(second).contains("row 1  x   R   x   ●")
+    close(second, "q", 0)
+    expect plots_after("y") == [
+      "Midnight,101,1,1,8,8,8,checked,due",
+      "Baron,102,1,2,5,5,5,redone,done",
+      "Midnight,103,1,3,6,6,6,checked,due",
+      "Baron,104,1,4,2,2,2,checked,",
+    ]
+  })
+}
+
+test "an unchecked plot can be due, and an unrated one can't" with scenarios {
+  with_field(() => {
+    expect plots_after("101 x888 444 f\x1bgxy") == [
+      "Midnight,101,1,1,8,8,8,unchecked,due",
+      "Baron,102,1,2,4,4,4,unchecked,",
+      "Midnight,103,1,3,,,,unrated,",
+      "Baron,104,1,4,,,,unrated,",
+    ]
+  })
+}
+
+test "after the finish, nothing can be flagged or changed" with scenarios {
+  with_field(() => {
+    _ = plots_after("101 x888 444 666 222 104 y")
+    finished = folder_contents()
+    _ = plots_after(each("x102 ", "g101 111 "))
+    expect folder_contents() == finished
   })
 }

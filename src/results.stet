@@ -9,7 +9,12 @@ pub type Mean = Decimal(2)
 // One trait over a variety's plots. `count` is how many of them have a score for it.
 pub data Summary { count: Size, mean: Mean, lowest: Score, highest: Score }
 
-pub data RatedPlot { plot: Plot, rating: Rating }
+// `is_due` is whether it was due for a second look at the finish.
+pub data RatedPlot { plot: Plot, rating: Rating, is_due: Bool }
+
+pub fn RatedPlot.second_look(self) -> Str {
+  if @is_due { "due" } else if @rating.has_second_look { "done" } else { "" }
+}
 
 // Its plots are in the order of their stakes.
 pub data Variety { name: Text, plots: List<RatedPlot> }
@@ -30,12 +35,15 @@ pub fn reveal_varieties(trial: Field, record: Sheet) -> List<Variety>? {
       and varieties.all(variety => variety.plots.size > 0)
   }
 
-  // Each plot is under its own variety, with its own rating.
+  // Each plot is under its own variety, with its own rating and its own mark.
   claim if result is some(varieties) and record.reveal_ratings() is some(revealed) {
     every at, plot in trial.route {
       any variety in varieties {
-        name_key(variety.name) == name_key(trial.variety(at))
-          and variety.plots.has(RatedPlot { plot, rating: revealed[at] })
+        name_key(variety.name) == name_key(trial.variety(at)) and variety.plots.has(RatedPlot {
+          plot,
+          rating: revealed[at],
+          is_due: record.due_marks()[at],
+        })
       }
     }
   }
@@ -45,8 +53,11 @@ pub fn reveal_varieties(trial: Field, record: Sheet) -> List<Variety>? {
     every variety in varieties {
       variety.plots.all_distinct(rated => rated.plot.stake) and every rated in variety.plots {
         any at in 0..trial.route.size {
-          rated == RatedPlot { plot: trial.route[at], rating: revealed[at] }
-            and name_key(variety.name) == name_key(trial.variety(at))
+          rated == RatedPlot {
+            plot: trial.route[at],
+            rating: revealed[at],
+            is_due: record.due_marks()[at],
+          } and name_key(variety.name) == name_key(trial.variety(at))
         }
       }
     }
@@ -54,19 +65,23 @@ pub fn reveal_varieties(trial: Field, record: Sheet) -> List<Variety>? {
 
   ratings = try record.reveal_ratings()
   if not record.fits(trial) { return none }
+  due = record.due_marks()
   var by_name = Map<Text, Variety>()
   for at, plot in trial.route {
     invariant every key, group in by_name { name_key(group.name) == key and group.plots.size > 0 }
     invariant every _, group in by_name { group.plots.all_distinct(rated => rated.plot.stake) }
     invariant every done in 0..at {
-      by_name.get(name_key(trial.variety(done))) is some(group)
-        and group.plots.has(RatedPlot { plot: trial.route[done], rating: ratings[done] })
+      by_name.get(name_key(trial.variety(done))) is some(group) and group.plots.has(RatedPlot {
+        plot: trial.route[done],
+        rating: ratings[done],
+        is_due: due[done],
+      })
     }
 
     invariant every key, group in by_name {
       every rated in group.plots {
         any done in 0..at {
-          rated == RatedPlot { plot: trial.route[done], rating: ratings[done] }
+          rated == RatedPlot { plot: trial.route[done], rating: ratings[done], is_due: due[done] }
             and key == name_key(trial.variety(done))
         }
       }
@@ -74,7 +89,7 @@ pub fn reveal_varieties(trial: Field, record: Sheet) -> List<Variety>? {
 
     name = trial.variety(at)
     edit variety = by_name.get_or_insert(name_key(name), Variety { name, plots: [] })
-    variety.plots.push(RatedPlot { plot, rating: ratings[at] })
+    variety.plots.push(RatedPlot { plot, rating: ratings[at], is_due: due[at] })
   }
 
   keys = by_name.keys().sorted()

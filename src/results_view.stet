@@ -63,10 +63,12 @@ fn score_text(score: Score?) -> Text {
 fn plots_panel(variety: Variety) {
   var rows: List<List<Text>> = [["Stake", "Row", "Column"]]
   for which in Trait.all { rows[0].push(which.title) }
+  rows[0].append(["Status", "Second look"])
   for rated in variety.plots {
     var row: List<Text> = ["{rated.plot.stake}", "{rated.plot.row}", "{rated.plot.column}"]
     for which in Trait.all { row.push(score_text(rated.rating.scores.get(which))) }
     row.push(rated.rating.status.name)
+    row.push(rated.second_look())
     rows.push(row)
   }
 

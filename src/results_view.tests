@@ -2,8 +2,8 @@ import ./field { Plot }
 import ./results { RatedPlot }
 import ./scores { Rating, Scores }
 
-fn rated(stake: Size, rating: Rating) -> RatedPlot {
-  RatedPlot { plot: Plot { row: 1, column: 2, stake }, rating }
+fn rated(stake: Size, rating: Rating, is_due: Bool = false) -> RatedPlot {
+  RatedPlot { plot: Plot { row: 1, column: 2, stake }, rating, is_due }
 }
 
 // The screen's lines, with single spaces between their words.
@@ -15,8 +15,12 @@ fn screen_after(keys: Str) -> Text {
       Variety {
         name: "Baron",
         plots: [
-          rated(12, Rating { status: :checked, scores: Scores { color: 4, density: 8 } }),
-          rated(13, Rating { status: :moved, scores: Scores { color: 7 } }),
+          rated(12, Rating {
+            status: :checked,
+            scores: Scores { color: 4, density: 8 },
+            has_second_look: true,
+          }),
+          rated(13, Rating { status: :moved, scores: Scores { color: 7 } }, is_due: true),
         ],
       },
     ],
@@ -36,4 +40,10 @@ test "each variety has a line, and the selected one's plots are listed" {
 
 test "Down or ranking by color selects the other" {
   expect screen_after(each("\x1b[B", "1")).contains("13 1 2 7 . . moved")
+}
+
+test "a plot's line says whether its second look is due or done" {
+  expect screen_after("").contains("11 1 2 . . . excluded │")
+  expect screen_after("1").contains("12 1 2 4 8 . checked done │")
+  expect screen_after("1").contains("13 1 2 7 . . moved due │")
 }
