@@ -125,15 +125,17 @@ fn expect_no_secret(form: HostProcess) {
 
 // The tablet has no varieties to show, and its restarts lose nothing. So a program that looks the
 // same at each move gives away nothing about them, and has resumed with all that it had.
-test "through kills and power cuts, it looks like a form that has no varieties" (seed: u64)
-    with scenarios {
+test "through kills and power cuts, it looks like a form that has no varieties" (
+  seed: u64,
+  goes_back: Bool,
+) with scenarios {
   set_time_limit(120s)
   with_field(() => {
     lines = two_rows().map(plot => "{plot.row},{plot.column},{plot.stake},Secret{plot.stake % 5}\n")
     file = "row,column,stake,variety\n{lines.join("")}"
     write_file("field.csv", file)
     var form = open_form(), tablet = Tablet.new(Sheet.new(two_rows()))
-    for at, move in wander(seed, [-1, 1, 50]) {
+    for at, move in wander(seed, [-1, 1, 50], goes_back) {
       if move is :restart {
         if at % 2 == 0 { power_loss() } else { form.signal(:kill) }
         expect form.wait_for_exit(10s) is not none

@@ -448,7 +448,7 @@ test "and if the same ones are missing, so are the screens that say what's due" 
   others: List<Scores>,
 ) {
   set_time_limit(120s)
-  expect_same_screens(wander(seed, [-2, 2, 50]), true, (at, scores) => Scores {
+  expect_same_screens(wander(seed, [-2, 2, 50], goes_back: true), true, (at, scores) => Scores {
     color: scores.color.map(_ => one_of(others, at).color else 5),
     density: scores.density.map(_ => one_of(others, at).density else 5),
     disease: scores.disease.map(_ => one_of(others, at).disease else 5),
@@ -503,13 +503,35 @@ test "those walks reach each screen, and resume in the middle of a recheck" {
   expect unseen == []
 }
 
+test "and those that go back reach each screen of a second look" {
+  var seen = ""
+  for seed in 0..12 {
+    var tablet = Tablet.new(Sheet.new(two_rows()))
+    for move in wander(u64(seed), [-2, 2, 50], goes_back: true) {
+      seen.add(tablet.play(move).text())
+    }
+  }
+
+  unseen = [
+    "Flagged for a second look",
+    "is now flagged",
+    "can't be flagged",
+    "settle the unchecked",
+    "settle the excluded",
+    "plots are left",
+    ". missing  escape pass over",
+  ].filter(text => not seen.contains(text))
+  expect unseen == []
+}
+
 // Otherwise she would step back onto the route, and the next stake would vouch for shifted scores.
 test "she's never sent to a stake with unchecked scores, or shown her place at a check" (
   seed: u64,
+  goes_back: Bool,
 ) {
   set_time_limit(120s)
   var tablet = Tablet.new(Sheet.new(two_rows()))
-  for move in wander(seed, [-1, 1, 50]) {
+  for move in wander(seed, [-1, 1, 50], goes_back) {
     screen = tablet.play(move).text()
     expect tablet.form.sheet.unchecked_count() == 0 or not screen.contains("Go to stake")
     if tablet.form.prompt is :check_stake(_) | :retype_stake(_) {

@@ -31,6 +31,11 @@ fn Walker.answer(edit self, screen: Str) -> Move {
     return @read_stake()
   }
 
+  if screen.contains("Second look at") {
+    return if @one_in(4) { :keys("\x1b") } else { :enter(looks(@at)) }
+  }
+
+  if screen.contains("g second look") and @one_in(2) { return :keys("g") }
   if screen.contains("Color") { return @score(screen) }
   if screen.contains("Stake check") { return @check_stake(screen) }
   if screen.contains("Wrong stake") {
@@ -110,5 +115,9 @@ test "a walker who does what the screen says ends with each plot's own scores" (
   }
 
   ratings = tablet.form.sheet.reveal_ratings() else panic("the walk didn't end")
-  for plot, rating in ratings { expect rating.scores == looks(plot) }
+  for plot, rating in ratings {
+    expect rating.scores
+      == if rating.has_second_look { looks(plot).without_flag() } else { looks(plot) }
+    expect looks(plot).is_flagged or not rating.has_second_look
+  }
 }

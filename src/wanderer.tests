@@ -46,17 +46,28 @@ pub fn two_rows() -> List<Plot> {
 
 const moves_in_a_walk = 80
 
-// A walk over `two_rows`. When she reads a wrong stake, she's off by one of `slips` plots.
-pub fn wander(seed: u64, slips: [Int]) -> List<Move> {
+// A walk over `two_rows`. When she reads a wrong stake, she's off by one of `slips` plots. If
+// she `goes_back`, she also flags plots and takes second looks.
+pub fn wander(seed: u64, slips: [Int], goes_back: Bool = false) -> List<Move> {
   var rng = random.new(seed), tablet = Tablet.new(Sheet.new(two_rows())), moves = List<Move>()
   while moves.size < moves_in_a_walk and tablet.form.can_keep_rating() {
-    move = choose_move(tablet.form, slips, edit rng)
+    aside = if goes_back { choose_to_go_back(tablet.form, edit rng) } else { none }
+    move = aside else choose_move(tablet.form, slips, edit rng)
     _ = tablet.play(move)
     moves.push(move)
   }
 
   moves.push(:restart)
   moves
+}
+
+fn choose_to_go_back(form: Form, edit rng: random.Rng) -> Move? {
+  if form.has_quit or rng.below(3) > 0 { return none }
+  match form.prompt {
+    :score(_) | :find_plot => :keys(if rng.below(2) == 0 { "x" } else { "f" })
+    :confirm_finish => :keys(if rng.below(3) == 0 { "x" } else { "g" })
+    else => none
+  }
 }
 
 fn choose_move(form: Form, slips: [Int], edit rng: random.Rng) -> Move {

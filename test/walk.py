@@ -60,6 +60,12 @@ second = Form()
 second.press("", "Go to stake 6,")
 for stake, following in [(6, 8), (8, 7), (7, 9), (9, 12)]:
     second.press(f"{stake} {looks[stake]} ", f"Go to stake {following},")
+
+# She goes back to 9 for its missing score, and then flags 3 and scores it afresh.
+second.press("fg", "Go to stake 9,")
+second.press("9 4 x3 g", "Go to stake 3,")
+second.press("3 88. n", "Go to stake 12,")
+looks.update({9: "444", 3: "88."})
 assert b"Secret" not in first.output + second.output
 
 second.press("fy", "Secret")
@@ -85,3 +91,7 @@ scored = {
     if plot["status"] != "unrated"
 }
 assert scored == looks, scored
+assert {plot["stake"]: plot["second_look"] for plot in plots if plot["second_look"]} == {
+    "3": "done",
+    "9": "done",
+}
