@@ -113,6 +113,10 @@ pub fn Recheck.redo(edit self, scores: Scores) -> List<Rating>? {
     @redone[plot] == if plot == old @target { some(scores) } else { (old @redone)[plot] }
   }
 
+  claim if (old @redone)[old @target] is none {
+    @not_redone_count() == (old self).not_redone_count() - 1
+  }
+
   // She's never sent to a plot that she has redone.
   claim if result is none { @redone[@target] is none }
   tested claim if result is none { @is_target_open() }

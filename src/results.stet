@@ -94,7 +94,9 @@ pub fn reveal_varieties(trial: Field, record: Sheet) -> List<Variety>? {
 
   keys = by_name.keys().sorted()
   prove every key, _ in by_name { keys.has(key) }
-  keys.map(key => by_name[key].in_stake_order())
+  varieties = keys.map(key => by_name[key].in_stake_order())
+  prove every _, group in by_name { varieties.has(group.in_stake_order()) }
+  varieties
 }
 
 fn Variety.in_stake_order(self) -> Variety {

@@ -145,6 +145,12 @@ pub fn Sheet.record(edit self, scores: Scores) {
     }
   }
 
+  // Each visit brings a recheck nearer to its end.
+  claim if old @recent is :held(before) and @recent is :held(after) {
+    before.rating(before.target).status is :redone
+      or after.not_redone_count() < before.not_redone_count()
+  }
+
   // When it ends one, the plots in doubt are settled, and no plot outside them changes.
   spec first = (old @settled).size
   claim if old @recent is :held(doubt) and @recent is :unchecked(entered) {
