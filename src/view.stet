@@ -357,7 +357,7 @@ fn due_report(count: Size) -> Text {
 
 fn flag_panel(state: Form) {
   prompt_panel("Flag a plot", :magenta, () => {
-    ui.text("Type the stake of a scored plot to flag it, or of a flagged one to unflag it.", strong)
+    ui.text("Type the stake of a plot to flag, or of a flagged one to unflag.", strong)
     stake_input(state)
   })
 }
