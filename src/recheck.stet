@@ -142,6 +142,11 @@ pub fn Recheck.redo(edit self, scores: Scores) -> List<Rating>? {
     }
   }
 
+  // Steady or not, such a plot gets one entry whole, so a flag stays with the scores that had it.
+  claim if result is some(ratings) {
+    every plot in 0..ratings.size { @redone[plot] is not none or @held.has(ratings[plot].scores) }
+  }
+
   // However unsteady she is, no old score is kept unless one slip fits all of her new ones.
   claim if result is some(ratings) and ratings.any(rating => rating.status is not :redone) {
     any slip_at in 0..=@held.size { @is_steady(slip_at) }

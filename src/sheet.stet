@@ -117,6 +117,9 @@ fn Sheet.ratings(self) -> List<Rating> {
 // Says of each plot on the route whether it's due for a second look.
 pub fn Sheet.due_marks(self) -> List<Bool> {
   claim result.size == @route.size
+  claim every plot in 0..result.size {
+    result[plot] == second_look.is_due(@ratings(), @rating(plot))
+  }
 
   second_look.due_marks(@ratings())
 }
@@ -181,6 +184,13 @@ pub fn Sheet.record(edit self, scores: Scores) {
             or doubt.was_given_at(slip_at, plot - first, @rating(plot).scores)
         }
       }
+    }
+  }
+
+  // Steady or not, each has the scores and the flag of one entry.
+  claim if old @recent is :held(doubt) and @recent is :unchecked(_) {
+    every plot in first..@settled.size {
+      @rating(plot).status is :redone or doubt.held_scores().has(@rating(plot).scores)
     }
   }
 
