@@ -289,7 +289,7 @@ fn Form.go_to_due(edit self, from: Size) {
 
 fn Form.enter_second_look(edit self, plot: Size) {
   scores = @drafted_scores() else return @warn(unfinished_draft)
-  @sheet.look_again(plot, scores)
+  @sheet.look_again(plot, scores)  // allow(slow-guard): it runs once for each plot that she enters.
   @go_to_due(plot + 1)
 }
 
