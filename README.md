@@ -41,6 +41,7 @@ and disease, and then Enter. Scores run from 1 to 9, and 9 is the best.
 |-|-|
 | `.` | Leaves a trait missing, as in `7.5` |
 | Backspace | Erases the last key |
+| `x` | Flags the scores that you're entering for a second look, or unflags them |
 | `b` | Erases the last plot, to score it again |
 | `s` | Checks a stake now. Use it whenever you doubt your place |
 | `?` | At a stake check, says that you don't know which plot you scored last |
@@ -77,11 +78,34 @@ Slips that cancel out between two stakes, such as a skip and a repeat, can't be 
 find that you're off the route, press `s` before you step back onto it. Several slips that
 leave you one plot off can be taken for one, and repaired wrongly.
 
+## A second look
+Before you finish, you can go back, still blind, to the plots that are *due*: those that you flagged,
+and those with a *gap* that haven't had a second look. A gap is a missing score for a trait that at
+least half of the scored plots have. The "Finish?" screen counts them, and its map marks them `x`. You
+may finish anyway, and their scores count as they are.
+
+These keys work on that screen, even partway through the field, once no score is unchecked or excluded.
+
+| Key | What it does |
+|-|-|
+| `x` | Asks for a scored plot's stake, and flags or unflags it. Esc cancels |
+| `g` | Sends you to the due plots, in walking order |
+
+At each plot, type its stake. A flagged plot asks for all three traits afresh, takes all three, even a
+missing one, and becomes *redone*. Any other asks only for its gaps. Enter saves the plot, which is
+then due again only if you flag it. Esc passes over a plot, and `f` goes back to "Finish?".
+
+A flag belongs to its scores. It goes if they're dropped, erased or redone, and a repair moves it with
+them.
+
 ## Results
 The last screen has each variety's mean, range and number of scored plots for each trait. When you
 quit it, the folder gets `variety-summary.csv` and `plot-scores.csv`, where missing is an empty cell.
 They're meant for a statistics program. In a spreadsheet, import the variety column as text, or a
 name such as 007 or 4-17 may turn into a number or a date.
+
+The last column of `plot-scores.csv`, `second_look`, has `due` for a plot that was due at the finish,
+and `done` for any other that had a second look. So does the last screen's list of plots.
 
 ## What's proved
 The numbers are those of the rules in NOTES.md. The proofs are about the route, the record and the
@@ -104,8 +128,8 @@ results. They stop short of the keys, the screen and the disk, which are only te
    read one plot off, fits all your new scores to within a point.
 4. **One score for each trait.** Entering a plot gives it exactly those scores, in place of any
    others. It changes no other plot, unless it ends a recheck. Stepping back drops the last plot's
-   scores and no others. A score that a matching stake or a completed recheck has settled never
-   changes.
+   scores and no others. A score that a matching stake or a completed recheck has settled changes
+   only in a second look (see 10).
 5. **Means.** Each plot is listed once, with its own scores, under its own variety. A variety's mean
    is that of the scores that are present, to the nearest hundredth, and lies between the lowest and
    the highest. If all are missing, there's none. Which spellings are one variety is only tested, and
@@ -125,24 +149,38 @@ results. They stop short of the keys, the screen and the disk, which are only te
    the recheck ends, no stake is taken, the plot to score is the first excluded one, and entering it
    changes no other plot. Each new recheck begins as a short one. The key, when it's offered, and that
    the choice is saved are only tested.
+10. **A second look.** The plots that the record calls due are just those that "A second look"
+    describes. A second look changes one plot. If that's flagged, it takes all three new scores and is
+    redone, so its old ones are gone. If not, it takes new scores only for its gaps, and keeps the rest
+    and its status. Either way, it's then not due. That this is the plot whose stake you typed is only
+    tested, and so are the order of the plots and the words in the results.
+11. **Flags.** Entering a plot, stepping back and checking a stake keep or drop a flag along with its
+    scores. However unsteady you are, a plot that's confirmed or moved has the scores and the flag of
+    one entry. Flagging by stake changes that plot's flag and nothing else. The `x` key is only tested.
 
 The types give a plot one place for each trait, and don't allow a score of zero. The build refuses
 any code but the results' that asks the field for a variety, and any but main's that asks a record to
 take a field's varieties.
 
 ## What's checked at run time
-Scores and stakes reach the record only when it can take them. A saved record has to have the right
-shape, and no plot left unrated, unchecked or excluded among the settled ones. If it has a recheck,
-the next plot to score has to be one that's still in doubt. That the form saves no other kind of
-recheck is only tested. An edit by hand that keeps to those rules isn't noticed.
+Scores and stakes reach the record only when it can take them. It takes a second look only at a plot
+that's due, and neither that nor a flag by stake while a score is unchecked or excluded, or after the
+finish.
+
+A saved record has to have the right shape, and no plot left unrated, unchecked or excluded among the
+settled ones. If it has a recheck, the next plot to score has to be one that's still in doubt. That
+the form saves no other kind of recheck is only tested. An edit by hand that keeps to those rules
+isn't noticed.
 
 ## How the rest is tested
 - A simulated walker skips and repeats plots in generated fields, and has to end with each plot's own
   scores. So does another, who knows only what the screen says, and also steps back, leaves plots half
-  scored, goes without stakes and chooses to redo all.
-- Generated walks of up to 80 moves have typos, rechecks and restarts. Each is made again with other
-  scores, and every screen has to be the same. If a walk searches for a slip, the other scores are as
-  close to one another as the first were, since the search depends on that.
+  scored, goes without stakes, chooses to redo all and takes second looks.
+- Generated walks of up to 80 moves have typos, rechecks, restarts and second looks. Each is made
+  again with other scores, and every screen has to be the same. If a walk searches for a slip, the
+  other scores are as close to one another as the first were, since the search depends on that. The
+  screens that say what's due are compared only when the gaps match.
+- Generated flags and second looks are typed at the form, and compared with a plain model.
 - The real program makes such walks too, through kills and power cuts. It has to print no variety,
   look the same as a form that has none, and end with the same record.
 - A short walk is run with kills, power cuts and disk faults in the middle of its saves. No plot that
