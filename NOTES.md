@@ -1,7 +1,11 @@
 # Notes
 
 ## Open questions about the spec
-None. The owner has settled these:
+- Should a note that names a variety be shown in full? That would break rule 1, so the form shows
+  "Baron creeping in" as "[variety] creeping in". It does so even where the name is meant as an
+  ordinary word or number, as "a" may be in a field that has a variety A.
+
+The owner has settled these:
 - The scale of 1 to 9, with 9 the best, is right.
 - The short recheck is the usual way, despite its limit (rule 3), and she may choose to redo all.
 - Scores with no stake after them count. Their mark in the list of plots is enough.
@@ -29,6 +33,8 @@ None. The owner has settled these:
 10. A second look changes only the plot whose stake I've just typed, and replaces a score only if that
     plot is flagged. A replaced score never counts.
 11. A flag never ends up on other scores than those that I flagged.
+12. A note is shown only with the plot whose line it's on.
+13. A note changes no score, status or flag, and neither the route nor when a stake is asked for.
 
 ## Other rules
 - After a wrong stake she may retype it once, before the form says where she should be. If it then
@@ -67,6 +73,7 @@ None. The owner has settled these:
 - With `--new-names`, the results are shown only once the record has saved those varieties.
 - A walk begins when its record is first saved. Until then, any field may use the folder.
 - Names that differ only in capitals, or in spaces around them, are one variety.
+- In a note, any kind of space counts as one, even a no-break space. A control character shows as `?`.
 - In the CSV files, a name that could run as a formula, such as =A1, gets a ' in front.
 - The results screen lists a variety's first six plots, and plot-scores.csv has them all.
 - The two CSV files are written afresh whenever a finished record is opened and closed.
