@@ -16,9 +16,10 @@ pub type Coordinate = Int where it >= 1
 pub data Plot { row: Coordinate, column: Coordinate, stake: Stake }
 Plot is Json
 
-// `route` has the planted plots in walking order, and `varieties` has what grows in each.
-pub type Field { pub readonly route: List<Plot>, varieties: List<Text> }
-  where route.size == varieties.size
+// `route` has the planted plots in walking order, `varieties` has what grows in each, and `notes`
+// has what she wrote of each, which may be nothing.
+pub type Field { pub readonly route: List<Plot>, varieties: List<Text>, notes: List<Text> }
+  where route.size == varieties.size and route.size == notes.size
   // No plot is on the route twice, a stake names just one, and none is empty.
   claim @route.all_distinct(plot => (plot.row, plot.column))
   claim @route.all_distinct(plot => plot.stake)
@@ -37,7 +38,7 @@ pub table Problem | message: LogLine {
 
 pub data BadField { line: Size, problem: Problem }
 
-data Planting { plot: Plot, variety: Text }
+data Planting { plot: Plot, variety: Text, note: Text }
 
 // Whether she walks the last row toward lower columns. Each change of row turns her around.
 spec fn ends_heading_back(route: [Plot]) -> Bool {
@@ -62,11 +63,13 @@ spec fn winds(route: [Plot]) -> Bool {
 }
 
 pub fn Field.parse(text: Str) -> Field {
-  // The route has each planted plot that was read, beside its own variety, and no other.
+  // The route has each planted plot that was read, beside its own variety and note, and no other.
   claim if read_plantings(text) returns listed {
     succeeds and result.route.size == listed.size and every planting in listed {
       any at in 0..listed.size {
-        result.route[at] == planting.plot and result.variety(at) == planting.variety
+        result.route[at] == planting.plot
+          and result.variety(at) == planting.variety
+          and result.notes[at] == planting.note
       }
     }
   }
@@ -77,6 +80,7 @@ pub fn Field.parse(text: Str) -> Field {
   Field {
     route: plantings.map(planting => planting.plot),
     varieties: plantings.map(planting => planting.variety),
+    notes: plantings.map(planting => planting.note),
   }
 }
 
@@ -113,7 +117,8 @@ fn read_plantings(text: Str) -> List<Planting> {
     stake = parse_stake(cell(reader, "stake")) else fail BadField { line, problem: :bad_stake }
     if not stakes.add(stake) { fail BadField { line, problem: :same_stake } }
     if not variety.is_empty() {
-      plantings.push(Planting { plot: Plot { row, column, stake }, variety })
+      note = single_spaced(reader.get("note") else "")  // The column is optional.
+      plantings.push(Planting { plot: Plot { row, column, stake }, variety, note })
     }
   }
 
@@ -124,6 +129,8 @@ fn read_plantings(text: Str) -> List<Planting> {
 fn cell(reader: csv.Reader, heading: Str) -> Text {
   unicode.trim(reader.get(heading) else panic("the headings were checked"))
 }
+
+fn single_spaced(text: Str) -> Text { unicode.words(text).join(" ") }
 
 fn coordinate(text: Str) -> Coordinate? { Coordinate.of(try text.to_int()) }
 

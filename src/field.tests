@@ -59,6 +59,30 @@ test "the route is what a walk over the grid finds" (planted: List<(Small, Small
   expect stakes(text) == walked
 }
 
+const noted_headings = "row,column,stake,variety,note\n"
+
+test "each note stays with its own plot, and an empty plot's is ignored" {
+  lines = "2,1,21,A,Dog spot\n1,2,12,,Valve box\n2,2,22,B,Tire rut\n1,3,,,Drain\n1,1,11,A,\n"
+  field = Field.parse(noted_headings + lines)
+  expect field.route.map(plot => plot.stake) == [11, 22, 21]
+  expect field.notes == ["", "Tire rut", "Dog spot"]
+}
+
+test "a file without the column has no notes" {
+  expect Field.parse("row,column,stake,variety,notes\n1,1,11,A,Dog spot\n").notes == [""]
+}
+
+test "a note is put on one line, with one space between its words" {
+  (written, tidied) = each(
+    ("  Wet\n\tspot ", "Wet spot"),
+    ("Wet \r\n\r\n spot,\u{a0} north\n", "Wet spot, north"),
+    ("   ", ""),
+    ("\t\n", ""),
+  )
+  file = "row,column,stake,variety, NOTE \n1,1,11,A,\"{written}\"\n"
+  expect Field.parse(file).notes == [tidied]
+}
+
 fn fingerprint_of(first: Str, second: Str) -> Fingerprint {
   Field.parse("{headings}1,1,11,{first}\n1,2,12,{second}\n").fingerprint()
 }
