@@ -5,6 +5,7 @@ import csv
 import json { Json }
 import sha256 { Sha256 }
 import unicode
+import ./blinding { Names }
 
 // The number on a plot's stake.
 pub type Stake = Int where it >= 0
@@ -175,6 +176,23 @@ pub fn Field.variety(self, plot: Size) -> Str {
   require plot < @route.size
 
   @varieties[plot]
+}
+
+// The note of each plot on the route, as she may see it while she's rating.
+pub fn Field.blind_notes(self) -> List<Text> {
+  claim result.size == @route.size
+  claim every at, note in @notes {
+    if note.is_empty() {
+      result[at].is_empty()
+    } else {
+      result[at] == Names.new(@varieties).hide_in(note)
+    }
+  }
+
+  // A field without notes needn't sort its names.
+  if @notes.all(note => note.is_empty()) { return @notes }
+  names = Names.new(@varieties)
+  @notes.map(note => names.hide_in(note))
 }
 
 // Stands for what grows along a route. It's one hash of all the names, since a hash for each plot

@@ -83,6 +83,11 @@ test "a note is put on one line, with one space between its words" {
   expect Field.parse(file).notes == [tidied]
 }
 
+test "the notes that she may see name no plot's variety" {
+  field = Field.parse("{noted_headings}1,1,11,Baron,Award in the Baron\n1,2,12,Award,\n")
+  expect field.blind_notes() == ["[variety] in the [variety]", ""]
+}
+
 fn fingerprint_of(first: Str, second: Str) -> Fingerprint {
   Field.parse("{headings}1,1,11,{first}\n1,2,12,{second}\n").fingerprint()
 }
