@@ -6,6 +6,14 @@ pub fn one_row(size: Size) -> List<Plot> {
   List.filled_by(size, at => Plot { row: 1, column: at + 1, stake: 100 + at })
 }
 
+pub fn no_notes(route: [Plot]) -> List<Text> { List.filled(route.size, "") }
+
+// What follows "Note:" on each line of a screen that has it.
+pub fn notes_on(screen: Str) -> List<Text> {
+  lines = screen.lines().filter(line => line.contains("Note:"))
+  lines.map(line => copy line.trim_prefix("│ Note: ").trim_suffix("│").trim_end())
+}
+
 // The same score for every trait.
 pub fn flat(score: Score) -> Scores { Scores { color: score, density: score, disease: score } }
 

@@ -20,7 +20,7 @@ import ./view
 
 // Rates turf plots blind. Run it again with the same FOLDER to carry on.
 data Options {
-  field: cli.File,          // a CSV file with the columns row, column, stake and variety
+  field: cli.File,          // a CSV file with row, column, stake, variety and an optional note
   folder: cli.File,         // where to keep this walk's record and results
   interval: Interval = 10,  // ask for a stake at least every N plots
   new_names: Bool,          // give the record FIELD's varieties, after you correct a name
@@ -119,7 +119,7 @@ fn autosave(folder: Path, edit state: State) {
   }
 }
 
-fn show(edit state: State, trial: Field, folder: Path) {
+fn show(edit state: State, trial: Field, notes: [Text], folder: Path) {
   // This is at the top because after a panic, term_ui covers the last row with its own message.
   if state.save_error is some(message) {
     ui.text(message, Style { color: :red, bold: true, reverse: true })
@@ -127,7 +127,7 @@ fn show(edit state: State, trial: Field, folder: Path) {
 
   match edit state.browser {
     some(browser) => results_view.show(edit browser)
-    none => view.show(edit state.form)
+    none => view.show(edit state.form, notes)
   }
 
   autosave(folder, edit state)
@@ -140,11 +140,13 @@ fn show(edit state: State, trial: Field, folder: Path) {
 
 // Takes over the terminal, runs the view until it ends, and then puts the terminal back.
 fn run_on_screen(edit state: State, trial: Field, folder: Path) -> ui.Ending {
+  notes = trial.blind_notes()
+
   // The mouse has no use here, and a quick key after Esc mustn't be read as Alt.
   options = ui.Options { uses_mouse: false, uses_alt: false }
   (ending, received) = terminal.full_screen(time_to_stop, screen => with ScreenIo = screen.io() {
     ui.run(edit state, options, (edit draft, edit provider) => with ui.View = edit provider {
-      show(edit draft, trial, folder)
+      show(edit draft, trial, notes, folder)
     })
   }) catch e {
     fail Failure { message: "can't use the terminal: {e}" }

@@ -24,7 +24,10 @@ table mark(status: Status) -> Tile {
 
 const due_mark = Tile { text: " x ", style: flag_style }
 
-pub fn show(edit state: Form) {
+// `notes` has a note, perhaps empty, for each plot on the route.
+pub fn show(edit state: Form, notes: [Text]) {
+  require notes.size == state.sheet.route.size
+
   // Finishing drops what a recheck has found so far, so the map mustn't promise it.
   plan = if state.prompt is :confirm_finish | :finished { none } else { state.sheet.recheck_plan() }
   marks_due = state.prompt is :confirm_finish | :flag_plot | :find_due(_) | :score_due(_)
@@ -32,13 +35,13 @@ pub fn show(edit state: Form) {
   field_panel(state, plan, due)
   match state.prompt {
     :find_plot => find_panel(state, plan)
-    :score(approach) => score_panel(state, approach, plan is not none)
+    :score(approach) => score_panel(state, approach, plan is not none, notes)
     :check_stake(occasion) => check_panel(state, occasion)
     :retype_stake(_) => retype_panel(state)
     :confirm_row_end => row_end_panel(state)
     :confirm_finish => finish_panel(state, due)
     :flag_plot => flag_panel(state)
-    :find_due(at) | :score_due(at) => second_look_panel(state, at, due)
+    :find_due(at) | :score_due(at) => second_look_panel(state, at, due, notes)
     :finished => ui.text("The varieties will be shown once the record is saved.")
   }
 
@@ -235,7 +238,7 @@ fn outlook(plan: Plan) -> Text {
   }
 }
 
-fn score_panel(state: Form, approach: Approach, is_recheck: Bool) {
+fn score_panel(state: Form, approach: Approach, is_recheck: Bool, notes: [Text]) {
   route = state.sheet.route
   at = target_of(state)
   title = "{if is_recheck { "Recheck" } else { "Score" }} {place(route[at])}"
@@ -248,8 +251,14 @@ fn score_panel(state: Form, approach: Approach, is_recheck: Bool) {
     }
 
     ui.label(instruction, strong)
+    note_line(notes[at])
     score_boxes(state)
   })
+}
+
+// A label that's too long for its line is cut, and ends in an ellipsis.
+fn note_line(note: Str) {
+  if not note.is_empty() { ui.label("Note: {note}") }
 }
 
 fn score_boxes(state: Form) {
@@ -362,13 +371,14 @@ fn flag_panel(state: Form) {
   })
 }
 
-fn second_look_panel(state: Form, at: Size, due: [Bool]) {
+fn second_look_panel(state: Form, at: Size, due: [Bool], notes: [Text]) {
   plot = state.sheet.route[at]
   left = due[at..].count(is_due => is_due)
   prompt_panel("Second look at {place(plot)}", :magenta, () => {
     ui.text("{left.with_noun("plot is", "plots are")} left, counting this one.")
     if state.prompt is :find_due(_) { return send_to(state, plot) }
     ui.label("Score the plot that you're at.", strong)
+    note_line(notes[at])
     score_boxes(state)
   })
 }

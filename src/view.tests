@@ -1,6 +1,6 @@
 // A Session runs the view with no terminal.
 import ./field { Field }
-import ./helpers { keys_for }
+import ./helpers { keys_for, no_notes, notes_on }
 import ./scores { Score, Scores }
 import ./sheet { Sheet }
 import ./wanderer { Move, Tablet, two_rows, wander }
@@ -20,7 +20,8 @@ const field_file = """
 fn new_form() -> Form { Form.new(Sheet.new(Field.parse(field_file).route), 4) }
 
 fn render(edit session: ui.Session, edit state: Form) -> Text {
-  session.render((edit provider) => with ui.View = edit provider { show(edit state) }).text()
+  notes = no_notes(state.sheet.route)
+  session.render((edit provider) => with ui.View = edit provider { show(edit state, notes) }).text()
 }
 
 // A space stands for Enter.
@@ -560,6 +561,30 @@ test "when it asks whether to finish, the map shows what the results will have" 
     for tile in Status.all.map(status => mark(status)) + [due_mark] {
       expect map.count(tile.text) == marks.count(other => other.text == tile.text)
     }
+  }
+}
+
+// Every third stake has none.
+fn note_at(plot: Plot) -> Text {
+  if plot.stake % 3 == 0 { "" } else { "Rut by {plot.stake}" }
+}
+
+test "a note is shown just when its own plot has boxes, and changes nothing in the form" (
+  seed: u64,
+  goes_back: Bool,
+) {
+  set_time_limit(120s)
+  route = two_rows()
+  var plain = Tablet.new(Sheet.new(route)), noted = Tablet.new(Sheet.new(route))
+  noted.notes = route.map(plot => note_at(plot))
+  for move in wander(seed, [-1, 1, 50], goes_back) {
+    _ = plain.play(move)
+    screen = noted.play(move).text()
+    expect noted.form == plain.form
+
+    has_boxes = Trait.all.any(which => screen.contains(which.title))
+    asked = route.filter(plot => has_boxes and screen.contains("{place(plot)} "))
+    expect notes_on(screen) == asked.map(plot => note_at(plot)).filter(note => note != "")
   }
 }
 

@@ -5,7 +5,7 @@ import extra/term_ui as ui
 import extra/tui { Frame }
 import ./field { Plot }
 import ./form { Form }
-import ./helpers { keys_for }
+import ./helpers { keys_for, no_notes }
 import ./scores { Score, Scores }
 import ./sheet { Sheet }
 import ./view
@@ -24,17 +24,21 @@ pub fn Move.typed(self) -> Text {
 }
 
 // The form on a screen, with no disk and no varieties behind it.
-pub type Tablet { pub readonly form: Form, session: ui.Session }
+pub type Tablet { pub readonly form: Form, pub notes: List<Text>, session: ui.Session }
 
 pub fn Tablet.new(sheet: Sheet) -> Tablet {
-  Tablet { form: Form.new(sheet, 10), session: ui.Session.new((80, 24)) }
+  Tablet {
+    form: Form.new(sheet, 10),
+    notes: no_notes(sheet.route),
+    session: ui.Session.new((80, 24)),
+  }
 }
 
 // Returns the screen after the move.
 pub fn Tablet.play(edit self, move: Move) -> Frame {
-  if move is :restart { self = Tablet.new(@form.sheet) }
+  if move is :restart { self = Tablet { ..Tablet.new(@form.sheet), notes: @notes } }
   @session.send_keys(move.typed(), uses_alt: false)
-  @session.render((edit provider) => with ui.View = edit provider { view.show(edit @form) })
+  @session.render((edit provider) => with ui.View = edit provider { view.show(edit @form, @notes) })
 }
 
 // Two rows of twelve, with an empty plot in each.
