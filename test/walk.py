@@ -40,9 +40,11 @@ class Form:
 
 def write_field(name):
     with open("field.csv", "w") as file:
-        file.write("row,column,stake,variety\n")
+        file.write("row,column,stake,variety,note\n")
         for at in range(ROWS * COLUMNS):
-            file.write(f"{at // COLUMNS + 1},{at % COLUMNS + 1},{at + 1},{name} {at % VARIETIES}\n")
+            variety = f"{name} {at % VARIETIES}"
+            note = f"Rut in the {variety} at stake {at + 1}"
+            file.write(f"{at // COLUMNS + 1},{at % COLUMNS + 1},{at + 1},{variety},{note}\n")
 
 
 write_field("Secret")
@@ -51,7 +53,8 @@ write_field("Secret")
 looks = dict(enumerate("111 555 999 333 777 222 666 999 44. 888 111".split(), start=1))
 first = Form()
 first.press("", "Go to stake 1,")
-first.press("1 " + "".join(f"{looks[stake]} " for stake in looks if stake != 8), "Stake check")
+first.press("1 ", "Note: Rut in the [variety] at stake 1")
+first.press("".join(f"{looks[stake]} " for stake in looks if stake != 8), "Stake check")
 first.press("11 11 ", "Go to stake 6,")
 first.program.kill()
 first.program.wait()
