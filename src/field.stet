@@ -92,12 +92,7 @@ fn read_plantings(text: Str) -> List<Planting> {
       and result.all(planting => not planting.variety.is_empty())
   }
 
-  var reader = csv.named_reader(text, csv.guess_separator(text))
-  reader.rename_columns(name => name.trim().lower_ascii())
-  if not ["row", "column", "stake", "variety"].all(name => reader.names.has(name)) {
-    fail BadField { line: 1, problem: :missing_heading }
-  }
-
+  var reader = read_headings(text, separator_of(text))
   var plantings = List<Planting>(), places = Set<(Int, Int)>(), stakes = Set<Int>()
   while reader.next() {
     invariant every planting in plantings {
@@ -125,6 +120,29 @@ fn read_plantings(text: Str) -> List<Planting> {
 
   if plantings.is_empty() { fail BadField { line: 1, problem: :nothing_planted } }
   plantings
+}
+
+fn read_headings(text: Str, separator: csv.Separator) -> csv.Reader {
+  var reader = csv.named_reader(text, separator)
+  reader.rename_columns(name => name.trim().lower_ascii())
+  if not ["row", "column", "stake", "variety"].all(name => reader.names.has(name)) {
+    fail BadField { line: 1, problem: :missing_heading }
+  }
+
+  reader
+}
+
+const separators: List<csv.Separator> = [',', ';', '\t', '|']
+
+// The headings decide, since a note of several lines can mislead a guess. If they fit no separator,
+// the guess only chooses which mistake is reported.
+fn separator_of(text: Str) -> csv.Separator {
+  for separator in separators {
+    _ = read_headings(text, separator) catch _ { continue }
+    return separator
+  }
+
+  csv.guess_separator(text)
 }
 
 fn cell(reader: csv.Reader, heading: Str) -> Text {

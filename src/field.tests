@@ -83,6 +83,13 @@ test "a note is put on one line, with one space between its words" {
   expect Field.parse(file).notes == [tidied]
 }
 
+test "a note of many lines isn't taken for a table with another separator" {
+  (separator, inside) = (each(",", ";", "\t", "|"), each(",", ";", "\t", "|"))
+  note = "Wet{inside} spot\n".repeat(8)
+  file = "{noted_headings}1,1,11,A,\"*\"\n1,2,12,B,\n".replace(",", separator).replace("*", note)
+  expect stakes(file) == [11, 12]
+}
+
 test "the notes that she may see name no plot's variety" {
   field = Field.parse("{noted_headings}1,1,11,Baron,Award in the Baron\n1,2,12,Award,\n")
   expect field.blind_notes() == ["[variety] in the [variety]", ""]
