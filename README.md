@@ -11,13 +11,14 @@ The second name is a folder for this walk. Each plot is saved there as you enter
 command carries on from where you stopped. The form is laid out for 80 columns and 24 rows.
 
 ## The field file
-It's a CSV file with a line for each plot, in any order. Other columns are ignored, but no two may
+It's a CSV file with a line for each plot, in any order. The `note` column is optional, and a
+heading's capitals or surrounding spaces make no difference. Other columns are ignored, but no two may
 have the same heading, and each line needs a cell for every column.
 
-    row,column,stake,variety
-    1,1,101,Midnight
-    1,2,102,
-    1,3,103,Baron
+    row,column,stake,variety,note
+    1,1,101,Midnight,"Mower scalp, north edge"
+    1,2,102,,
+    1,3,103,Baron,
 
 A plot that has no variety, or no line, is empty. The route starts at the lowest planted row and
 column, and turns around for each row that has something planted.
@@ -32,6 +33,21 @@ file's varieties, finished or not, and keeps every score and status.
 
 record.json has one hash of all the plots' varieties, so it shows no name, nor which plots share one.
 Someone who guessed every plot's variety could check the guess against it.
+
+## Notes
+Whenever the form asks for a plot's scores, on the route, in a recheck or in a second look, it shows
+that plot's note just above the boxes. Each run of spaces, tabs and line breaks shows as one space,
+and a note that's too long for its line ends in `…`. A blank note isn't shown, nor is an empty plot's.
+
+Notes aren't kept in the record. You may add, change or remove them partway through a walk, without
+`--new-names`, and the form has them the next time that you open it.
+
+To keep the rating blind, the name of any variety in the field shows as `[variety]`, so "Baron
+creeping in" becomes "[variety] creeping in". A name is found in any capitals, but not inside a longer
+word or number, or if it's spelled another way, as in "Barons" or "TX4417" for TX-4417. Any other hint
+that you write, such as last month's score, is shown.
+
+If a note doesn't fit the plot that you're at, press `s` before you move.
 
 ## Rating
 Go to the stake that the form names, and type it. At each plot, type a digit each for color, density
@@ -157,6 +173,11 @@ results. They stop short of the keys, the screen and the disk, which are only te
 11. **Flags.** Entering a plot, stepping back and checking a stake keep or drop a flag along with its
     scores. However unsteady you are, a plot that's confirmed or moved has the scores and the flag of
     one entry. Flagging by stake changes that plot's flag and nothing else. The `x` key is only tested.
+12. **A plot's own note.** Each note that was read stays with its plot when the route is put in order,
+    and when names are hidden. Reading the cell, finding the names in it, and which note the screen
+    shows are only tested.
+13. **Notes change nothing.** This is only tested. The record, and the code that decides what to ask
+    for, are given no notes.
 
 The types give a plot one place for each trait, and don't allow a score of zero. The build refuses
 any code but the results' that asks the field for a variety, and any but main's that asks a record to
@@ -181,6 +202,8 @@ isn't noticed.
   other scores are as close to one another as the first were, since the search depends on that. The
   screens that say what's due are compared only when the gaps match.
 - Generated flags and second looks are typed at the form, and compared with a plain model.
+- Such walks are also made with and without notes. The form has to be the same after each move, and
+  show a note just when it asks for that plot's scores. Hiding names is compared with a plain model.
 - The real program makes such walks too, through kills and power cuts. It has to print no variety,
   look the same as a form that has none, and end with the same record.
 - A short walk is run with kills, power cuts and disk faults in the middle of its saves. No plot that
@@ -189,4 +212,4 @@ isn't noticed.
 - Generated fields are reopened with a plot respelled or two swapped, and have to be refused just when
   a plot's variety has changed.
 - Examples cover when stakes are asked for, how short a recheck is, and files that are refused.
-- test/walk.py runs the built program on 20,000 plots.
+- test/walk.py runs the built program on 20,000 plots, whose notes name their varieties.
