@@ -125,63 +125,64 @@ and `done` for any other that had a second look. So does the last screen's list 
 
 ## What's proved
 The numbers are those of the rules in NOTES.md. The proofs are about the route, the record and the
-results. They stop short of the keys, the screen and the disk, which are only tested.
+results. These parts are only tested, whichever rule they serve:
+- the keys, including which plot a key or a second look's stake acts on, and when a stake is asked for
+- all that the screen shows or hides, including its directions
+- reading the field file's lines and cells, saving the record and writing the CSV files
 
-1. **Blind rating.** The calls that reveal the scores and the varieties give nothing until you finish.
-   Finishing leaves each plot's scores and exclusion as they were, and nothing in the record changes
-   after it, except its varieties (see 8). What the screen hides is only tested.
+1. **Blind rating.** There are no results until you finish. Finishing leaves each plot's scores and
+   status as they were. After it, nothing in the record changes, except its varieties (see 8).
 2. **A wrong stake.** A stake matches only if it's that of the plot that the form gave your last
    scores to. After any other, each plot since the last match is excluded, and has no score that
-   counts. If the stake matches when you retype it, each plot gets its own scores back, and the record
-   is as if there had been no typo. That you get just one retry is only tested.
+   counts. If the stake matches when you retype it, the record is as if there had been no typo. That
+   you get just one retry is only tested.
 3. **Repairs.** The next plot's stake is taken for a skip, and the previous plot's for a repeat. After
-   any other, every plot in doubt has to be redone. A recheck ends only with each plot in doubt
+   any other, every plot in doubt has to be redone. A recheck ends only when each plot in doubt is
    confirmed, moved or redone. A redone plot keeps its new scores, and plots that weren't in doubt
-   don't change. If you skipped or repeated one plot, read the stake where you stand, and repeat each
-   score to within a point, then the recheck ends, and in the record each of those plots has scores
-   that you gave while you stood at it. If not, a plot can get another's (see "A wrong stake").
-   However unsteady you are, no plot ends as confirmed or moved unless one slip, or a stake that was
-   read one plot off, fits all your new scores to within a point.
+   don't change.
+
+   The recheck ends, and each plot in doubt gets scores that you gave at that plot, if:
+   - you skipped or repeated just one plot,
+   - you typed the stake of **the plot that you scored last**, even if you had walked on from it, and
+   - you repeat each score to within a point.
+
+   Otherwise a plot can get another's scores (see "A wrong stake"). Even then, old scores are kept only
+   if one slip, or a stake that was read one plot off, fits all your new scores to within a point.
+   Whether a plot is called confirmed or moved is only tested, and so is how short a recheck is.
 4. **One score for each trait.** Entering a plot gives it exactly those scores, in place of any
    others. It changes no other plot, unless it ends a recheck. Stepping back drops the last plot's
    scores and no others. A score that a matching stake or a completed recheck has settled changes
    only in a second look (see 10).
 5. **Means.** Each plot is listed once, with its own scores, under its own variety. A variety's mean
    is that of the scores that are present, to the nearest hundredth, and lies between the lowest and
-   the highest. If all are missing, there's none. Which spellings are one variety is only tested, and
-   so are the results screen and the CSV files.
+   the highest. If all are missing, there's none. Which spellings are one variety is only tested.
 6. **The route.** It has each planted plot that was read from the field file once, and no empty one,
-   and no two share a stake. It takes the rows in order, and turns around for each. Outside a recheck,
-   the plot to score is the first unrated one. Reading the file's lines and cells is only tested, and
-   so are the directions on the screen.
+   and no two share a stake. It takes the rows in order, and turns around for each. Outside a recheck
+   or a second look, the plot to score is the first unrated one.
 7. **Saving.** This is only tested.
-8. **Your own varieties.** A record opens only with its own plots and stakes. If it has a hash of its
-   varieties, it opens with a field that has another hash only when new names are allowed, and gives
-   no results for that field until it has taken its hash. Taking one changes nothing else in the
-   record. Which files have the same hash is only tested. So are the `--new-names` option, that a
-   record's own file opens it, that the hash is saved at once, and that record.json shows nothing more
-   of the varieties.
-9. **Redoing all.** The choice leaves redone plots as they are, and the rest excluded. From then until
-   the recheck ends, no stake is taken, the plot to score is the first excluded one, and entering it
-   changes no other plot. Each new recheck begins as a short one. The key, when it's offered, and that
-   the choice is saved are only tested.
-10. **A second look.** The plots that the record calls due are just those that "A second look"
-    describes. A second look changes one plot. If that's flagged, it takes all three new scores and is
-    redone, so its old ones are gone. If not, it takes new scores only for its gaps, and keeps the rest
-    and its status. Either way, it's then not due. That this is the plot whose stake you typed is only
-    tested, and so are the order of the plots and the words in the results.
+8. **Your own varieties.** A record opens only with its own plots and stakes. Once it has a hash of its
+   varieties, a file with another hash is refused unless you allow new names. There are no results
+   for that file until the record has taken its hash, which changes nothing else in the record. It's
+   only tested that a record's own file opens it, that other varieties give another hash, that
+   `--new-names` is what allows new names, and that record.json gives no variety away.
+9. **Redoing all.** The choice leaves redone plots as they are, and the rest excluded. Nothing brings
+   their old scores back. The plot to score is always the first excluded one, and entering it changes
+   no other plot. The next recheck begins as a short one again.
+10. **A second look.** A scored plot is due just when it's flagged, or has a gap and isn't marked as
+    having had a second look. That nothing but a second look sets that mark is only tested. A second
+    look changes one plot, which is then not due. A flagged plot takes all three new scores and is
+    redone, so its old ones are gone. Any other takes new scores only for its gaps, and keeps the rest
+    and its status.
 11. **Flags.** Entering a plot, stepping back and checking a stake keep or drop a flag along with its
-    scores. However unsteady you are, a plot that's confirmed or moved has the scores and the flag of
-    one entry. Flagging by stake changes that plot's flag and nothing else. The `x` key is only tested.
+    scores. A plot that's confirmed or moved has scores and a flag that you entered together, even if
+    the repair was wrong. Flagging a plot later changes its flag and nothing else.
 12. **A plot's own note.** Each note that was read stays with its plot when the route is put in order,
-    and when names are hidden. Reading the cell, finding the names in it, and which note the screen
-    shows are only tested.
-13. **Notes change nothing.** This is only tested. The record, and the code that decides what to ask
-    for, are given no notes.
+    and when names are hidden. That its names are hidden, and its other words kept, is only tested.
+13. **Notes change nothing.** This is only tested.
 
-The types give a plot one place for each trait, and don't allow a score of zero. The build refuses
-any code but the results' that asks the field for a variety, and any but main's that asks a record to
-take a field's varieties.
+A plot has one place for each trait, and a score can't be zero. The build refuses any code but the
+results' that asks the field for a plot's variety, and any but main's that gives a record a field's
+varieties.
 
 ## What's checked at run time
 Scores and stakes reach the record only when it can take them. It takes a second look only at a plot
