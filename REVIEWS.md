@@ -69,3 +69,52 @@ I saw each of these too. They're documented, or could be meant, but could hurt.
 - **A finished record can be reopened for scoring** by editing `is_finished` in record.json.
 
 README.md's example of a rater who's two points off goes as it says. The owner has settled that one.
+
+## 2027-01-08, a second review, at bbb9541
+I looked where the review above didn't, with the same way of writing keys and the same default field.
+The code hasn't changed since, so its four bugs are still open.
+
+### What I tried
+- 240 rechecks that were begun in three earlier versions, killed, and finished in this one. Each record
+  opened, and in the 120 with a steady rater, each plot ended with its own scores.
+- 100 walks of 120 random moves, with wrong stakes, stray keys and restarts. None panicked, showed a
+  variety or left a record that was refused. 100 more scored an empty plot, and were repaired rightly.
+- Slips that aren't a skip or a repeat. Other terminals' keys, a paste, a held key and small screens.
+- Leaving the results by a signal or a closed terminal, and quitting or finishing while saves fail.
+  Both CSV files were written in the first case, and in the second a printed record could be reopened.
+- Odd folder paths, field files as Excel and R write them, and long or look-alike names.
+- A second look, ranking and means on 20,000 scored plots. The means were right, and no key was slow.
+
+### One small bug
+**1. Backspace does nothing on a terminal that sends it as Ctrl-H.**
+- Input: a terminal whose Backspace is byte 8, here with `TERM=vt220` and `stty erase ^H`. She means
+  785, and types `101 77`, Backspace, and `85 q101 `.
+- Right: 101 has 785, as it does when Backspace is byte 127. README.md says that it "erases the last key".
+- Seen: nothing is erased, and 101 is `checked` with 778. The boxes do show that before Enter, and the
+  5 gets a warning. A stake can't be corrected either, so `11`, Backspace, `01 ` is a wrong stake for
+  101. Most terminals send 127, so it should be rare.
+
+### For the owner to decide
+I saw each of these. They fall in documented gaps, or could be meant, but the first three end in wrong scores.
+- **Straying once into the next row is taken for a skip, and can be repaired wrongly for an exact rater.**
+  The rows are 101 to 104 and 201 to 204. She scores 101, drifts across, and scores 202, 203 and 204:
+  `101 777 555 222 444 204 204 `. Since 204 follows 104 on the route, the recheck is a short one. 102 and
+  103 both look like 555: `103 555 102 555 `. The form says "The record is repaired", and 104, which she
+  never saw, is `moved` with 203's 222. With rows of eight and random scores from 4 to 8, 14 of 100 such
+  walks ended with a wrong score. README.md claims only a skip or a repeat, but rule 3 says "slipped
+  once". Should a wrong stake from another row have her redo all?
+- **Entering a row of three from the wrong end can pass, if she goes without its first stake.** The rows
+  are 101 to 103 and 201 to 203. She enters row 2 at 201, whose stake is missing: `101 555 555 555 103 111 `,
+  Esc, and `555 202 999 203 203 201 111 `. The middle stake matches, so the recheck redoes only 201. The
+  form says "The record is repaired", and 203 is `checked` with 201's 111, though she gave it 999.
+- **Enter takes a plot that was given too many digits.** After `101 777 2.8 555 103 g102 ` in a row of
+  three, the second look asks only for density. From habit she types all three traits, `298 `, and the
+  density is saved as 2. On the route, a bounced key in `7785 ` saves 778. The warning is "Press Enter
+  before you score the next plot", which is the very key that saves them.
+- **Caps Lock turns off the letter keys, with no warning.** `X785 ` saves a plot with no flag, and
+  `785 B786 ` puts her correction on the next plot.
+- **A typo in the file's stakes can't be corrected once a walk has begun.** If the file has 180 for 108,
+  and she mends it after three plots, the record is refused, even with `--new-names`.
+- **`NA` is a variety.** R writes that for a missing name, so the form sends her to those empty plots.
+- **The results' list cuts names at 20 columns.** "Kentucky bluegrass Baron" and "Kentucky bluegrass
+  Midnight" both show as `Kentucky bluegrass …`. She has to select each to see which it is.
