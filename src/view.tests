@@ -117,6 +117,28 @@ fn results_in_row(size: Size, keys: Str) -> (Text, Text) {
   )
 }
 
+const go_back = "If you have walked on from it, go back to it."
+
+// She scores 102 twice and then 103, and is sent on to 104.
+const repeat_in_four = "101 111 333 333 555 "
+
+test "a check that she begins sends her back to the plot that she scored last" {
+  check = screen_in_row(8, repeat_in_four + each("s", "q", "f"))
+  expect check.contains(go_back) and not check.contains("Stay")
+  expect screen_in_row(8, "{repeat_in_four}s103 103 ").contains("you may have scored one twice")
+}
+
+test "even past an empty plot, or at a turn" {
+  row_end = "11 555 555 555 555 15 555 \x1b"
+  check = screen_after(each("11 555 555 {each("s", "q", "f")}", "{row_end}s", "{row_end}ts"))
+  expect check.contains(go_back) and not check.contains("Stay")
+}
+
+test "a check that the form begins tells her to stay" {
+  check = screen_in_row(8, "101 111 222 333 444 555 666 777 888 ")
+  expect check.contains("Stay at the plot that you scored last") and not check.contains("go back")
+}
+
 const skip_in_seven = "101 777 888 666 866 555 333 s107 107 "
 
 // This is the limit on rule 3 in NOTES.md. If the plots look like `recorded`, she was steady and
