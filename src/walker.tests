@@ -59,13 +59,16 @@ fn Walker.read_stake(edit self) -> Move {
 
 fn Walker.check_stake(edit self, screen: Str) -> Move {
   if screen.contains("step back") and @one_in(8) { return @step_back() }
+  if screen.contains("go back to it") { @go_back() }
   if screen.contains("no stake") and @one_in(2) { return :keys("\x1b") }
-  if screen.contains("go back to the plot before it") {
-    @at = @entered.last() else panic("there's nothing to check")
-  }
+  if screen.contains("go back to the plot before it") { @go_back() }
 
+  // The stake of any other plot could match, and vouch for shifted scores.
+  expect @at == @entered.last()
   @read_stake()
 }
+
+fn Walker.go_back(edit self) { @at = @entered.last() else panic("there's nothing to check") }
 
 fn Walker.look_for_row_end(self, screen: Str) -> Move {
   row = @route[@at].row
@@ -86,6 +89,8 @@ fn Walker.score(edit self, screen: Str) -> Move {
     if step != 1 { @has_slipped = true }
   }
 
+  // The form can't tell that she has walked on until she types something.
+  if @one_in(10) { return :keys(@interruption()) }
   if @one_in(10) { return :keys(keys_for(looks(@at)) + @interruption()) }
   @entered.push(@at)
   :enter(looks(@at))
