@@ -45,6 +45,8 @@ The owner has settled these:
 - A wrong stake while she's looking for a plot excludes nothing, since no unchecked scores are behind her.
 - If she stopped with unchecked scores, she has to give their last stake or redo them. Esc can't skip that.
 - If she skips the check before a turn, she has to say that she's at the row's end, or redo the scores.
+- Only a check that follows a plot's Enter tells her to stay. The one after `n` on "Finish?" is like
+  one that she begins with `s`.
 - A check that she skips with Esc is asked for again after the next plot, if it was due.
 - Stepping back stops at the last matching stake, and isn't possible in a recheck.
 - Scores that were typed without Enter are dropped when the form asks for something else.

@@ -47,7 +47,7 @@ creeping in" becomes "[variety] creeping in". A name is found in any capitals, b
 word or number, or if it's spelled another way, as in "Barons" or "TX4417" for TX-4417. Any other hint
 that you write, such as last month's score, is shown.
 
-If a note doesn't fit the plot that you're at, press `s` before you move.
+If a note doesn't fit the plot that you're at, press `s`, and do as the form says.
 
 ## Rating
 Go to the stake that the form names, and type it. At each plot, type a digit each for color, density
@@ -69,7 +69,8 @@ and disease, and then Enter. Scores run from 1 to 9, and 9 is the best.
 
 The form asks for the stake of **the plot that you scored last**: after 10 plots (or `--every N`),
 on both sides of each turn, and before you stop. A plot that you erased, or left without Enter,
-doesn't count as scored.
+doesn't count as scored. If you have walked on when you press `s`, `q` or `f`, go back to the plot
+that you scored last. Do so even if you then press Esc, since the next directions start from there.
 
 ## A wrong stake
 The scores since the last matching stake are excluded, and the map marks the plots in doubt with
@@ -197,7 +198,8 @@ isn't noticed.
 ## How the rest is tested
 - A simulated walker skips and repeats plots in generated fields, and has to end with each plot's own
   scores. So does another, who knows only what the screen says, and also steps back, leaves plots half
-  scored, goes without stakes, chooses to redo all and takes second looks.
+  scored, begins a check after she has walked on, goes without stakes, chooses to redo all and takes
+  second looks.
 - Generated walks of up to 80 moves have typos, rechecks, restarts and second looks. Each is made
   again with other scores, and every screen has to be the same. If a walk searches for a slip, the
   other scores are as close to one another as the first were, since the search depends on that. The

@@ -21,7 +21,8 @@ pub type Prompt =
 // Where the target is, from where she stands. If it's `abandoned`, she may be at it or before it.
 pub type Approach = ahead | here | behind | abandoned
 
-pub type Occasion = walking | resuming | quitting | finishing
+// A `walking` check comes straight after a plot's scores. At any other, she may have walked on.
+pub type Occasion = walking | doubting | resuming | quitting | finishing
 
 // The form's reply to the last key.
 pub type Notice = good(Text) | warning(Text)
@@ -203,7 +204,7 @@ fn Form.check(edit self, stake: Stake?, occasion: Occasion) -> Bool {
 
 fn Form.carry_on(edit self, occasion: Occasion) {
   match occasion {
-    :walking => @walk_on(:score(:ahead))
+    :walking | :doubting => @walk_on(:score(:ahead))
     :resuming => @walk_on(:find_plot)
     :quitting => @has_quit = true
     :finishing => @ask(:confirm_finish)
@@ -224,8 +225,8 @@ pub fn Form.redo_all(edit self) {
 // Goes on without a stake, as when one is missing. In a second look, that passes over the plot.
 pub fn Form.skip_stake(edit self) {
   match @prompt {
-    :check_stake(:walking) if @has_reached_target => @ask(:score(:abandoned))
-    :check_stake(:walking) if @is_about_to_turn() => @ask(:confirm_row_end)
+    :check_stake(:doubting) if @has_reached_target => @ask(:score(:abandoned))
+    :check_stake(:walking | :doubting) if @is_about_to_turn() => @ask(:confirm_row_end)
     :check_stake(occasion) => if occasion is not :resuming { @carry_on(occasion) }
     :retype_stake(_) => @ask(:find_plot)
     :flag_plot => @ask(:confirm_finish)
@@ -244,7 +245,7 @@ pub fn Form.confirm_row_end(edit self) { @ask(:score(:ahead)) }
 
 // She wants to make sure of her place.
 pub fn Form.offer_stake(edit self) {
-  @ask(if @sheet.unchecked_count() > 0 { :check_stake(:walking) } else { :find_plot })
+  @ask(if @sheet.unchecked_count() > 0 { :check_stake(:doubting) } else { :find_plot })
 }
 
 pub fn Form.take_back(edit self) {

@@ -82,7 +82,7 @@ fn handle_keys(edit state: Form, plan: Plan?, due: [Bool]) {
         state.skip_stake()
       }
 
-      if occasion is :walking and is_typed('b', "step back") { state.take_back() }
+      if occasion is :walking | :doubting and is_typed('b', "step back") { state.take_back() }
     }
     :retype_stake(_) => if ui.is_pressed(:escape, help: "it was no typo") { state.skip_stake() }
     :confirm_row_end => {
@@ -299,22 +299,24 @@ fn directions(route: [Plot], at: Size) -> Text {
   "Walk past {passed.with_noun("empty plot", "empty plots")}. If that's not what you see, press s."
 }
 
-table reason_to_check(occasion: Occasion, has_moved_on: Bool) -> Str {
-  :walking   | false => "Stay at the plot that you scored last, and type its stake."
-  :walking   | true  => "Type the stake of the plot that you scored last."
-  :resuming  | _     => "Your last scores aren't checked. Type the stake of the plot that you scored last, or press ? if you aren't sure which it was."
-  :quitting  | _     => "Before you go, type the stake of the plot that you scored last."
-  :finishing | _     => "Before you finish, type the stake of the plot that you scored last."
+table reason_to_check(occasion: Occasion) -> Str {
+  :walking   => "Stay at the plot that you scored last, and type its stake."
+  :doubting  => "Type the stake of the plot that you scored last."
+  :resuming  => "Your last scores aren't checked. Type the stake of the plot that you scored last, or press ? if you aren't sure which it was."
+  :quitting  => "Before you go, type the stake of the plot that you scored last."
+  :finishing => "Before you finish, type the stake of the plot that you scored last."
 }
 
 fn check_panel(state: Form, occasion: Occasion) {
   prompt_panel("Stake check", :yellow, () => {
-    ui.text(reason_to_check(occasion, state.has_reached_target), strong)
+    ui.text(reason_to_check(occasion), strong)
 
     // The record doesn't say what she was doing when the program stopped.
     if state.has_reached_target or occasion is :resuming {
       ui.text("If you just erased a plot, or left one without Enter, it doesn't count.", strong)
       ui.text("In that case, go back to the plot before it.", strong)
+    } else if occasion is not :walking {
+      ui.text("If you have walked on from it, go back to it.", strong)
     }
 
     stake_input(state)

@@ -59,7 +59,9 @@ test "she can step back from a stake check" {
 }
 
 test "if she decides not to finish, her unchecked scores still need their stake" {
-  expect screen_after("11 555 f\x1bn").contains("Stay at the plot that you scored last")
+  check = screen_after("11 555 f\x1bn")
+  expect check.contains("Type the stake of the plot that you scored last")
+  expect check.contains(go_back) and not check.contains("Stay")
 }
 
 test "she isn't told to walk on when she has just found a plot, or stepped back to one" {
@@ -72,6 +74,7 @@ test "after she erases a plot or leaves it half scored, she isn't taken to be at
   keys = "11 555 {each("555 b", "55", "555", "x")}"
   check = screen_after(keys + each("s", "q", "f", "f\x1bn"))
   expect not check.contains("Stay at") and check.contains("go back to the plot before it")
+  expect not check.contains(go_back)
   expect not screen_after("{keys}s\x1b").contains("Go on to the next plot.")
   expect screen_after("{keys}s11 ").contains("Go on to the next plot.")
 }
