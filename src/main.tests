@@ -633,6 +633,57 @@ fn plots_after(keys: Str, file: Str = bluegrass) -> List<Text> {
   csv_lines("june/plot-scores.csv")[1..].sorted_by(line => copy line.split(',').list()[1])
 }
 
+// The route is 101 to 104, and then 204 to 201.
+const two_rows_of_four =
+  bluegrass + "2,1,201,Baron\n2,2,202,Midnight\n2,3,203,Baron\n2,4,204,Midnight\n"
+
+// She scores 101, drifts across, and scores 202 to 204.
+const drift = "101\r777\r555\r222\r444\r"
+
+test "after a stake from the next row, every plot since the last match is redone" with scenarios {
+  with_field(() => {
+    form = open_with(two_rows_of_four)
+    press(form, "{drift}204\r{each("204\r", "\x1b", "103\r")}", "Go to stake 101,")
+    expect screen(form).contains("row 1 [@]  ?   ?   ?")
+    expect screen(form).contains("row 2  ·   ·   ·   ·") and not screen(form).contains("redo all")
+    press(form, "101 777 102 555 103 555 104 999 ".replace(" ", "\r"), "Go to stake 204,")
+    close(form, "fyq", 0)
+    plots = csv_lines("june/plot-scores.csv")
+    expect plots.filter(line => line.ends_with(",redone,")) == [
+      "Baron,102,1,2,5,5,5,redone,",
+      "Baron,104,1,4,9,9,9,redone,",
+      "Midnight,101,1,1,7,7,7,redone,",
+      "Midnight,103,1,3,5,5,5,redone,",
+    ]
+
+    expect plots.count(line => line.ends_with(",unrated,")) == 4
+  })
+}
+
+test "unless it was a typo, and a skip within the row still has a short recheck" with scenarios {
+  with_field(() => {
+    form = open_with(two_rows_of_four)
+    (keys, shown, also_shown) = each(
+      (drift + "204\r104\r", "The stake matches.", "row 1  ●   ●   ●   ●"),
+      (copy "101\r777\r222\r444\rs104\r104\r", "Go to stake 102,", "r redo all"),
+    )
+    press(form, keys, shown)
+    expect screen(form).contains(also_shown)
+  })
+}
+
+test "a short recheck that was saved after a stake from the next row carries on" with scenarios {
+  with_field(() => {
+    write_recheck("skipped", [none, none, none], 1)
+    expect plots_after("12 111 11 555 fy", field_file) == [
+      "Baron,11,1,1,5,5,5,redone,",
+      "Award,12,1,2,1,1,1,redone,",
+      "Award,21,2,1,,,,unrated,",
+      "Baron,22,2,2,9,9,9,moved,",
+    ]
+  })
+}
+
 // What "101 888 4.4 666 222 104 q" left before there were flags.
 const record_with_gap =
   `{"route":[{"row":1,"column":1,"stake":101},{"row":1,"column":2,"stake":102},`
