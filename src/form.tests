@@ -1,4 +1,5 @@
-import ./helpers { keys_for, one_row }
+import ./field { Field }
+import ./helpers { flat, keys_for, one_row }
 
 // Each word is typed, and followed by Enter.
 fn Form.answer(edit self, words: Str) {
@@ -120,6 +121,56 @@ test "a resumed walk can't go on until its unchecked scores are accounted for" {
   expect form.prompt == :check_stake(:resuming)
   form.give_up_place()
   expect form.statuses() == "excluded excluded unrated unrated unrated unrated"
+}
+
+// A stake's first digit is its row. The route is 11, 12, 13, 23, 21, 31, 32, 33.
+const three_rows = """
+  row,column,stake,variety
+  1,1,11,A
+  1,2,12,A
+  1,3,13,A
+  2,1,21,A
+  2,2,22,
+  2,3,23,A
+  3,1,31,A
+  3,2,32,A
+  3,3,33,A
+  """
+
+// 0 is in no row.
+fn any_stake() -> Int { each(0, 11, 12, 13, 21, 22, 23, 31, 32, 33) }
+
+test "if either try is a stake from another row, no old score counts unless the second matches" {
+  trial = Field.parse(three_rows)
+  looks = [1, 5, 9, 3, 7, 2, 6, 9].map(score => flat(score))
+  last = each(0..8)
+  expected = trial.route[last]
+  (first, second) = (any_stake(), any_stake())
+  if first == expected.stake { return }
+
+  var sheet = Sheet.new(trial.route)
+  for scores in looks[..last + 1] { sheet.record(scores) }
+  var form = Form.new(sheet, 10)
+  form.answer("{first} {second}")
+  if second == expected.stake {
+    for at in 0..=last { expect form.sheet.status(at) is :checked }
+    return
+  }
+
+  has_strayed = [first, second].any(stake => stake != 0 and stake / 10 != expected.row)
+  is_one_off = [last - 1, last + 1].any(at => trial.route.get(at)?.stake == second)
+  expect form.sheet.recheck_plan()?.is_searching == (is_one_off and not has_strayed)
+  if not has_strayed { return }
+
+  // Her new scores are just like the old ones, which would let a short recheck keep some.
+  for at in 0..=last {
+    expect form.prompt == :find_plot and form.sheet.target() == at
+    form.answer("{trial.route[at].stake} {keys_for(looks[at])}")
+  }
+
+  for at in 0..8 {
+    expect form.sheet.status(at) == if at <= last { :redone } else { :unrated }
+  }
 }
 
 // What she does in place of stepping to the next plot.

@@ -308,6 +308,16 @@ pub fn Sheet.check_stake(edit self, stake: Stake?) -> Bool {
     doubt.kind() == if is_ahead { Slip.skipped } else if is_behind { :repeated } else { :unknown }
   }
 
+  // She may have been in another row for any number of plots, so its stake explains no score. A
+  // recheck of that kind ends only when every plot is redone (see `record`).
+  claim if @recent is :held(doubt) {
+    every plot in @route {
+      if stake == some(plot.stake) and plot.row != @route[last].row {
+        doubt.kind() is :unknown and doubt.size() == entries.size
+      }
+    }
+  }
+
   // A match, even a retyped one, gives each plot the scores that were entered for it.
   claim if result {
     @settled.size == last + 1 and @recent == :unchecked([]) and every plot in first..=last {
