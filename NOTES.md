@@ -17,11 +17,11 @@ The owner has settled these:
    missing. After that, nothing can be flagged or changed.
    The one exception is a record that can't be saved, which is printed with its scores when I quit.
 2. After a wrong stake, no score since the last matching stake counts until it's confirmed or redone.
-3. A repair never gives one plot's scores to another. **This holds only if I slipped once, and in the
-   recheck I repeat each score to within a point.** If I'm two or more points off, the form can put
-   the slip in the wrong place, and call a plot "confirmed" or "moved" with its neighbor's scores,
-   even a plot that I never scored. It can't tell, since the same keys fit a steady rater who slipped
-   somewhere else.
+3. A repair never gives one plot's scores to another. **This holds only if I skipped or repeated just
+   one plot, and in the recheck I repeat each score to within a point.** If I'm two or more points off,
+   the form can put the slip in the wrong place, and call a plot "confirmed" or "moved" with its
+   neighbor's scores, even a plot that I never scored. It can't tell, since the same keys fit a steady
+   rater who slipped somewhere else.
 4. A plot has at most one score for each trait, and a score that a stake has vouched for stays as it is.
    The one exception is a second look at a flagged plot (rule 10).
 5. A missing score is never counted as zero, or as anything else.
@@ -35,10 +35,13 @@ The owner has settled these:
 11. A flag never ends up on other scores than those that I flagged.
 12. A note is shown only with the plot whose line it's on.
 13. A note changes no score, status or flag, and neither the route nor when a stake is asked for.
+14. A wrong stake from another row never lets a score in doubt count, unless I retype it and it matches.
+    The one exception is a short recheck that an earlier version saved, which carries on.
 
 ## Other rules
 - After a wrong stake she may retype it once, before the form says where she should be. If it then
-  matches, the scores count again.
+  matches, the scores count again. If not, the recheck goes by the second stake, unless the first was
+  from another row, even an empty plot's (rule 14).
 - An empty plot's stake, or one that isn't in the field, is a wrong stake.
 - Every row's first and last plots are checked, so a field that's one column wide asks for each stake.
 - Stakes are compared as numbers, so 007 is 7.

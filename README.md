@@ -74,10 +74,11 @@ that you scored last. Do so even if you then press Esc, since the next direction
 
 ## A wrong stake
 The scores since the last matching stake are excluded, and the map marks the plots in doubt with
-`?`. If you were one plot ahead or behind, the form sends you to score a few of them again, blind,
-and compares. That shows where the slip was, in about five visits for ten plots that look different.
-Scores before it are *confirmed*, those after it are *moved* to their own plots, and the rest are
-*redone*. If you were further off, or your new scores fit no single slip, all of them are redone.
+`?`. If you were one plot ahead or behind in the same row, the form sends you to score a few of them
+again, blind, and compares. That shows where the slip was, in about five visits for ten plots that look
+different. Scores before it are *confirmed*, those after it are *moved* to their own plots, and the
+rest are *redone*. If you were further off or in another row, or your new scores fit no single slip,
+all of them are redone.
 
 **This short recheck is only sure to be right if you slipped once, and repeat each score to within a point.**
 If you're two or more points off, a plot can end up confirmed or moved with its neighbor's scores,
@@ -137,8 +138,10 @@ results. These parts are only tested, whichever rule they serve:
    scores to. After any other, each plot since the last match is excluded, and has no score that
    counts. If the stake matches when you retype it, the record is as if there had been no typo. That
    you get just one retry is only tested.
-3. **Repairs.** The next plot's stake is taken for a skip, and the previous plot's for a repeat. After
-   any other, every plot in doubt has to be redone. A recheck ends only when each plot in doubt is
+3. **Repairs.** Within a row, the next plot's stake is taken for a skip, and the previous plot's for a
+   repeat. After any other, such as one from another row, every plot in doubt has to be redone. That's
+   proved of the stake that you typed last. That one from another row has the same effect when you
+   retype it as a different wrong stake is only tested. A recheck ends only when each plot in doubt is
    confirmed, moved or redone. A redone plot keeps its new scores, and plots that weren't in doubt
    don't change.
 
@@ -180,6 +183,7 @@ results. These parts are only tested, whichever rule they serve:
 12. **A plot's own note.** Each note that was read stays with its plot when the route is put in order,
     and when names are hidden. That its names are hidden, and its other words kept, is only tested.
 13. **Notes change nothing.** This is only tested.
+14. **A stake from another row.** See 3.
 
 A plot has one place for each trait, and a score can't be zero. The build refuses any code but the
 results' that asks the field for a plot's variety, and any but main's that gives a record a field's
@@ -204,6 +208,7 @@ isn't noticed.
   again with other scores, and every screen has to be the same. If a walk searches for a slip, the
   other scores are as close to one another as the first were, since the search depends on that. The
   screens that say what's due are compared only when the gaps match.
+- Every pair of a wrong stake and its retyping is tried at each plot of a field of three rows.
 - Generated flags and second looks are typed at the form, and compared with a plain model.
 - Such walks are also made with and without notes. The form has to be the same after each move, and
   show a note just when it asks for that plot's scores. Hiding names is compared with a plain model.

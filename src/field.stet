@@ -18,9 +18,13 @@ pub data Plot { row: Coordinate, column: Coordinate, stake: Stake }
 Plot is Json
 
 // `route` has the planted plots in walking order, `varieties` has what grows in each, and `notes`
-// has what she wrote of each, which may be nothing.
-pub type Field { pub readonly route: List<Plot>, varieties: List<Text>, notes: List<Text> }
-  where route.size == varieties.size and route.size == notes.size
+// has what she wrote of each, which may be nothing. `empty_plots` has the others that have a stake.
+pub type Field {
+  pub readonly route: List<Plot>,
+  varieties: List<Text>,
+  notes: List<Text>,
+  pub readonly empty_plots: List<Plot>,
+} where route.size == varieties.size and route.size == notes.size
   // No plot is on the route twice, a stake names just one, and none is empty.
   claim @route.all_distinct(plot => (plot.row, plot.column))
   claim @route.all_distinct(plot => plot.stake)
@@ -65,7 +69,7 @@ spec fn winds(route: [Plot]) -> Bool {
 
 pub fn Field.parse(text: Str) -> Field {
   // The route has each planted plot that was read, beside its own variety and note, and no other.
-  claim if read_plantings(text) returns listed {
+  claim if read_plantings(text) returns (listed, _) {
     succeeds and result.route.size == listed.size and every planting in listed {
       any at in 0..listed.size {
         result.route[at] == planting.plot
@@ -77,23 +81,27 @@ pub fn Field.parse(text: Str) -> Field {
 
   claim if succeeds { winds(result.route) }
 
-  plantings = in_walking_order(read_plantings(text))
+  (unordered, empty_plots) = read_plantings(text)
+  plantings = in_walking_order(unordered)
   Field {
     route: plantings.map(planting => planting.plot),
     varieties: plantings.map(planting => planting.variety),
     notes: plantings.map(planting => planting.note),
+    empty_plots,
   }
 }
 
-fn read_plantings(text: Str) -> List<Planting> {
+// Returns the planted plots, and the empty ones that have a stake.
+fn read_plantings(text: Str) -> (List<Planting>, List<Plot>) {
   claim if succeeds {
-    result.all_distinct(planting => (planting.plot.row, planting.plot.column))
-      and result.all_distinct(planting => planting.plot.stake)
-      and result.all(planting => not planting.variety.is_empty())
+    result.0.all_distinct(planting => (planting.plot.row, planting.plot.column))
+      and result.0.all_distinct(planting => planting.plot.stake)
+      and result.0.all(planting => not planting.variety.is_empty())
   }
 
   var reader = read_headings(text, separator_of(text))
-  var plantings = List<Planting>(), places = Set<(Int, Int)>(), stakes = Set<Int>()
+  var plantings = List<Planting>(), empty_plots = List<Plot>()
+  var places = Set<(Int, Int)>(), stakes = Set<Int>()
   while reader.next() {
     invariant every planting in plantings {
       places.has((planting.plot.row, planting.plot.column)) and stakes.has(planting.plot.stake)
@@ -112,14 +120,17 @@ fn read_plantings(text: Str) -> List<Planting> {
     if variety.is_empty() and cell(reader, "stake").is_empty() { continue }
     stake = parse_stake(cell(reader, "stake")) else fail BadField { line, problem: :bad_stake }
     if not stakes.add(stake) { fail BadField { line, problem: :same_stake } }
-    if not variety.is_empty() {
+    plot = Plot { row, column, stake }
+    if variety.is_empty() {
+      empty_plots.push(plot)
+    } else {
       note = single_spaced(reader.get("note") else "")  // The column is optional.
-      plantings.push(Planting { plot: Plot { row, column, stake }, variety, note })
+      plantings.push(Planting { plot, variety, note })
     }
   }
 
   if plantings.is_empty() { fail BadField { line: 1, problem: :nothing_planted } }
-  plantings
+  (plantings, empty_plots)
 }
 
 fn read_headings(text: Str, separator: csv.Separator) -> csv.Reader {

@@ -31,19 +31,22 @@ pub type Notice = good(Text) | warning(Text)
 pub type Form {
   pub readonly sheet: Sheet,
   interval: Interval,
+  empty_plots: List<Plot>,
   pub readonly prompt: Prompt,
   pub readonly digits: Text = "",
   pub readonly draft: List<Score?> = [],
   pub readonly is_draft_flagged: Bool = false,
   // She has erased the target's scores, or begun them, so she has moved past the last entered plot.
   pub readonly has_reached_target: Bool = false,
+  // The first stake that she typed at the latest check was from another row.
+  has_strayed: Bool = false,
   pub readonly notice: Notice? = none,
   pub readonly has_quit: Bool = false,
 }
 
 // She's only told where to go once the scores behind her are checked. Otherwise she would step back
 // onto the route, and the next stake would match and vouch for shifted scores.
-pub fn Form.new(take sheet: Sheet, interval: Interval) -> Form {
+pub fn Form.new(take sheet: Sheet, interval: Interval, take empty_plots: List<Plot> = []) -> Form {
   prompt: Prompt = if sheet.is_finished {
     :finished
   } else if sheet.unchecked_count() > 0 {
@@ -54,7 +57,7 @@ pub fn Form.new(take sheet: Sheet, interval: Interval) -> Form {
     :find_plot
   }
 
-  Form { sheet, interval, prompt }
+  Form { sheet, interval, empty_plots, prompt }
 }
 
 fn Form.ask(edit self, prompt: Prompt) {
@@ -118,8 +121,14 @@ pub fn Form.enter(edit self) {
       target = @sheet.target() else panic("she's only sent to a plot if there's one to score")
       @arrive_at(target, stake, :score(:here))
     }
-    :check_stake(occasion) => if not @check(stake, occasion) { @ask(:retype_stake(occasion)) }
-    :retype_stake(occasion) => if not @check(stake, occasion) { @ask(:find_plot) }
+    :check_stake(occasion) => {
+      @has_strayed = @is_from_another_row(stake)
+      if not @check(stake, occasion) { @ask(:retype_stake(occasion)) }
+    }
+    :retype_stake(occasion) => if not @check(stake, occasion) {
+      // Only a match shows that a stake from another row was a typo.
+      if @has_strayed { @give_up_place() } else { @ask(:find_plot) }
+    }
     :flag_plot => @flag(stake)
     :find_due(plot) => @arrive_at(plot, stake, :score_due(plot))
     :score(_) | :score_due(_) | :confirm_row_end | :confirm_finish | :finished => {}
@@ -192,6 +201,12 @@ fn is_beside_turn(route: [Plot], at: Size) -> Bool {
   [at - 1, at + 1].any(neighbor => route.get(neighbor) is some(plot) and plot.row != route[at].row)
 }
 
+// Whether the field has this stake in another row than that of the last unchecked plot.
+fn Form.is_from_another_row(self, stake: Stake?) -> Bool {
+  row = @sheet.route[@sheet.settled_count() + @sheet.unchecked_count() - 1].row
+  (@sheet.route + @empty_plots).any(plot => stake == plot.stake and plot.row != row)
+}
+
 // Returns whether the stake matched, in which case the form has moved on.
 fn Form.check(edit self, stake: Stake?, occasion: Occasion) -> Bool {
   // allow(slow-guard): it runs once for each stake that she types.
@@ -211,7 +226,7 @@ fn Form.carry_on(edit self, occasion: Occasion) {
   }
 }
 
-// She doesn't know which plot she scored last.
+// There's no telling where she left the route, as when she doesn't know which plot she scored last.
 pub fn Form.give_up_place(edit self) {
   _ = @sheet.check_stake(none)  // allow(slow-guard): it runs once for each key.
   @ask(:find_plot)

@@ -150,7 +150,7 @@ test "if either try is a stake from another row, no old score counts unless the 
 
   var sheet = Sheet.new(trial.route)
   for scores in looks[..last + 1] { sheet.record(scores) }
-  var form = Form.new(sheet, 10)
+  var form = Form.new(sheet, 10, trial.empty_plots)
   form.answer("{first} {second}")
   if second == expected.stake {
     for at in 0..=last { expect form.sheet.status(at) is :checked }

@@ -185,7 +185,11 @@ fn run(options: Options) -> ui.Ending {
   saved = load(folder, trial, options.new_names)
 
   // If this changes the record's varieties, the form saves that as it opens.
-  var state = State { form: Form.new(saved.with_varieties_of(trial), options.interval), saved }
+  var state = State {
+    form: Form.new(saved.with_varieties_of(trial), options.interval, trial.empty_plots),
+    saved,
+  }
+
   ending = run_on_screen(edit state, trial, folder)
   save_changes(folder, edit state) catch e {
     Console.print(json.encode(state.form.sheet))

@@ -234,7 +234,7 @@ test "excluded scores are still excluded after a restart" with scenarios {
     press(first, "11\r123\r456\r22\r", "Wrong stake")
     close(first, "q", 0)
     second = open_form()
-    press(second, "", "Scores may have shifted from stake 11 to 22")
+    press(second, "", "Scores may have shifted from stake 11 to 12")
     press(second, "fy", "missing")
     expect not screen(second).contains(".00")
   })
@@ -633,9 +633,9 @@ fn plots_after(keys: Str, file: Str = bluegrass) -> List<Text> {
   csv_lines("june/plot-scores.csv")[1..].sorted_by(line => copy line.split(',').list()[1])
 }
 
-// The route is 101 to 104, and then 204 to 201.
+// The route is 101 to 104, and then 204 to 201. 205 is empty.
 const two_rows_of_four =
-  bluegrass + "2,1,201,Baron\n2,2,202,Midnight\n2,3,203,Baron\n2,4,204,Midnight\n"
+  bluegrass + "2,1,201,Baron\n2,2,202,Midnight\n2,3,203,Baron\n2,4,204,Midnight\n2,5,205,\n"
 
 // She scores 101, drifts across, and scores 202 to 204.
 const drift = "101\r777\r555\r222\r444\r"
@@ -643,7 +643,8 @@ const drift = "101\r777\r555\r222\r444\r"
 test "after a stake from the next row, every plot since the last match is redone" with scenarios {
   with_field(() => {
     form = open_with(two_rows_of_four)
-    press(form, "{drift}204\r{each("204\r", "\x1b", "103\r")}", "Go to stake 101,")
+    tries = each("204\r204\r", "204\r\x1b", "204\r103\r", "205\r103\r")
+    press(form, drift + tries, "Go to stake 101,")
     expect screen(form).contains("row 1 [@]  ?   ?   ?")
     expect screen(form).contains("row 2  ·   ·   ·   ·") and not screen(form).contains("redo all")
     press(form, "101 777 102 555 103 555 104 999 ".replace(" ", "\r"), "Go to stake 204,")

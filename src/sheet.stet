@@ -301,16 +301,22 @@ pub fn Sheet.check_stake(edit self, stake: Stake?) -> Bool {
   // No stake is taken while she's redoing all, and each recheck begins as a short one.
   claim not (old self).is_redoing_all() and not @is_redoing_all()
 
-  // The next plot's stake means a skip, and the previous plot's a repeat. No other is guessed at.
-  spec is_ahead = (old @route).get(last + 1) is some(next) and stake == some(next.stake)
-  spec is_behind = (old @route).get(last - 1) is some(previous) and stake == some(previous.stake)
+  // Within a row, the next plot's stake means a skip, and the previous plot's a repeat. No other is
+  // guessed at.
+  spec row = (old @route)[last].row
+  spec is_ahead =
+    (old @route).get(last + 1) is some(next) and stake == some(next.stake) and next.row == row
+  spec is_behind = (old @route).get(last - 1) is some(previous)
+    and stake == some(previous.stake)
+    and previous.row == row
   claim if @recent is :held(doubt) {
     doubt.kind() == if is_ahead { Slip.skipped } else if is_behind { :repeated } else { :unknown }
   }
 
   // She may have been in another row for any number of plots, so its stake explains no score. A
-  // recheck of that kind ends only when every plot is redone (see `record`).
-  claim if @recent is :held(doubt) {
+  // recheck of that kind ends only when every plot is redone (see `record`). A Field's route never
+  // has a stake twice.
+  claim if @recent is :held(doubt) and @route.all_distinct(plot => plot.stake) {
     every plot in @route {
       if stake == some(plot.stake) and plot.row != @route[last].row {
         doubt.kind() is :unknown and doubt.size() == entries.size
@@ -346,8 +352,15 @@ pub fn Sheet.check_stake(edit self, stake: Stake?) -> Bool {
 }
 
 fn slip_from(route: [Plot], expected: Size, stake: Stake?) -> Slip {
-  if route.get(expected + 1) is some(next) and stake == next.stake { return :skipped }
-  if route.get(expected - 1) is some(previous) and stake == previous.stake { return :repeated }
+  row = route[expected].row
+  if route.get(expected + 1) is some(next) and stake == next.stake and next.row == row {
+    return :skipped
+  }
+
+  if route.get(expected - 1) is some(previous) and stake == previous.stake and previous.row == row {
+    return :repeated
+  }
+
   :unknown
 }
 

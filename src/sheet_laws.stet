@@ -39,10 +39,15 @@ pub fn repair_a_detour(edit sheet: Sheet, detour: Detour, standing_at: Size, loo
 
   spec first = (old sheet).settled.size
   spec entries = (old sheet).entries()
+  spec slip = if detour.shift == 1 { Slip.skipped } else { :repeated }
+  spec expected = first + entries.size - 1
+  spec is_same_row = (old sheet).route[standing_at].row == (old sheet).route[expected].row
+  spec last = if is_same_row { max(standing_at, expected) } else { expected }
 
-  // The recheck ends, and settles every plot that she reached, or that the form thought she had.
+  // The recheck ends, and settles every plot that the form thought she had reached, and any more
+  // that she reached in that row.
   claim terminates
-  claim sheet.settled.size == max(standing_at + 1, first + entries.size)
+  claim sheet.settled.size == last + 1
 
   // Each has scores that she gave while she stood at it.
   claim every plot in first..sheet.settled.size {
@@ -63,18 +68,15 @@ pub fn repair_a_detour(edit sheet: Sheet, detour: Detour, standing_at: Size, loo
     invariant if sheet.recent is :held(doubt) {
       sheet.settled.size == first
         and doubt.held_scores() == entries
-        and doubt.kind() == (if detour.shift == 1 { Slip.skipped } else { :repeated })
+        and doubt.kind() == (if is_same_row { slip } else { :unknown })
     }
 
-    invariant if sheet.recent is :held(doubt) { doubt.is_steady(detour.slip_at) }
+    invariant if sheet.recent is :held(doubt) and is_same_row { doubt.is_steady(detour.slip_at) }
     invariant every plot in first..sheet.route.size {
       if sheet.rating(plot).status is :redone { sheet.rating(plot).scores == looks[plot] }
     }
 
-    invariant if sheet.recent is :unchecked(_) {
-      sheet.settled.size == max(standing_at + 1, first + entries.size)
-    }
-
+    invariant if sheet.recent is :unchecked(_) { sheet.settled.size == last + 1 }
     invariant every plot in first..sheet.settled.size {
       sheet.rating(plot).status is :redone or any entry in 0..entries.size {
         detour.plot_of(first, entry) == plot and sheet.rating(plot).scores == entries[entry]

@@ -54,9 +54,10 @@ const moves_in_a_walk = 80
 // she `goes_back`, she also flags plots and takes second looks.
 pub fn wander(seed: u64, slips: [Int], goes_back: Bool = false) -> List<Move> {
   var rng = random.new(seed), tablet = Tablet.new(Sheet.new(two_rows())), moves = List<Move>()
+  usual = [any_scores(edit rng), any_scores(edit rng)]
   while moves.size < moves_in_a_walk and tablet.form.can_keep_rating() {
     aside = if goes_back { choose_to_go_back(tablet.form, edit rng) } else { none }
-    move = aside else choose_move(tablet.form, slips, edit rng)
+    move = aside else choose_move(tablet.form, slips, usual, edit rng)
     _ = tablet.play(move)
     moves.push(move)
   }
@@ -69,12 +70,22 @@ fn choose_to_go_back(form: Form, edit rng: random.Rng) -> Move? {
   if form.has_quit or rng.below(3) > 0 { return none }
   match form.prompt {
     :score(_) | :find_plot => :keys(if rng.below(2) == 0 { "x" } else { "f" })
+    :check_stake(:finishing) => :keys("\x1b")
     :confirm_finish => :keys(if rng.below(3) == 0 { "x" } else { "g" })
     else => none
   }
 }
 
-fn choose_move(form: Form, slips: [Int], edit rng: random.Rng) -> Move {
+fn any_scores(edit rng: random.Rng) -> Scores {
+  Scores {
+    color: Score.of(rng.below(10)),
+    density: Score.of(rng.below(10)),
+    disease: Score.of(rng.below(10)),
+  }
+}
+
+// She often gives one of her `usual` scores, so that a recheck finds some that are alike.
+fn choose_move(form: Form, slips: [Int], usual: [Scores], edit rng: random.Rng) -> Move {
   if form.has_quit or rng.below(15) == 0 { return :restart }
   if rng.below(5) == 0 {
     stray =
@@ -86,11 +97,8 @@ fn choose_move(form: Form, slips: [Int], edit rng: random.Rng) -> Move {
   if sheet.recheck_plan() is not none and rng.below(20) == 0 { return :keys("r") }
   erase = "\x7f".repeat(form.digits.size)
   at = match form.prompt {
-    :score(_) | :score_due(_) => return :enter(Scores {
-      color: Score.of(rng.below(10)),
-      density: Score.of(rng.below(10)),
-      disease: Score.of(rng.below(10)),
-    })
+    :score(_) | :score_due(_) =>
+      return :enter(usual.get(rng.below(usual.size + 1)) else any_scores(edit rng))
     :confirm_row_end => return :keys("t")
     :confirm_finish | :finished => return :keys("n")
     :find_due(plot) => plot
