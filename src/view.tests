@@ -381,6 +381,32 @@ test "it takes one answer for each gap, and no more or fewer" {
   expect results_in_row(4, "{keys}6 9\x7f35 y").0 == "..8 5.4 7.6 6.3"
 }
 
+test "Enter saves nothing in a second look that was given too many scores" {
+  keys = "101 777 2.8 555 103 g102 298"
+  expect results_in_row(3, "{keys} 9 y") == ("777 298 555", "checked checked checked")
+  expect in_row(3, "{keys} 9 y").0.sheet == in_row(3, "101 777 2.8 555 103 g102 9 y").0.sheet
+  expect screen_in_row(3, keys).contains("Too many scores")
+  refused = screen_in_row(3, "{keys} ")
+  expect refused.contains("Second look at row 1, column 2") and empty_boxes(refused) == "density"
+}
+
+test "nor on the route, where it keeps the flag, and Backspace takes back an extra score" {
+  keys = "101 x7785 "
+  expect results_in_row(2, "{keys}785 666.\x7f 102 y") == ("x785 666", "checked checked")
+  refused = screen_in_row(2, keys)
+  expect refused.contains("0 of 2 plots scored") and refused.contains("Flagged")
+  expect empty_boxes(refused) == "color density disease"
+}
+
+// "Go on to the next plot" would now make her skip one.
+test "she's then sent back to that plot, and nowhere else, until she has entered it" {
+  keys = each("101 ", "101 555 ", "101 555 b", "{skip_in_seven}104 ", "101 x555 f101 g101 ")
+  refused = screen_in_row(7, "{keys}555666 {each("", "5", "555", "0", " ")}")
+  expect refused.contains("Score this plot again. If you walked on without Enter, go back to it.")
+  expect not refused.contains("Go on") and not refused.contains("that you're at")
+  expect in_row(7, "{keys}555666 555 ") == in_row(7, "{keys}555 ")
+}
+
 const three_flags = "101 x888 x444 x666 222 104 "
 
 test "Esc passes over a plot and f ends the second look, and both leave it as it was" {
