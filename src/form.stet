@@ -90,6 +90,9 @@ pub fn Form.type_digit(edit self, digit: Char) {
 }
 
 pub fn Form.type_score(edit self, score: Score?) {
+  // No score that she types is dropped, so Enter knows how many there were.
+  claim @draft == old @draft + [score]
+
   if @draft.size == @asked_traits().size {
     return @warn("Press Enter before you score the next plot.")
   }
@@ -110,6 +113,11 @@ pub fn Form.erase(edit self) {
 }
 
 pub fn Form.enter(edit self) {
+  // A plot is saved only if she has typed exactly as many scores as it asks for.
+  claim if old @prompt is :score(_) | :score_due(_) {
+    (old @draft).size == (old self).asked_traits().size or @sheet == old @sheet
+  }
+
   if @prompt is :score(_) { return @enter_scores() }
   if @prompt is :score_due(plot) { return @enter_second_look(plot) }
   if @digits.is_empty() { return }

@@ -407,6 +407,63 @@ test "she's then sent back to that plot, and nowhere else, until she has entered
   expect in_row(7, "{keys}555666 555 ") == in_row(7, "{keys}555 ")
 }
 
+type BoxKey = score(Score?) | zero | flag | backspace
+
+fn BoxKey.typed(self) -> Text {
+  match self {
+    :score(some(score)) => "{score}"
+    :score(none) => "."
+    :zero => "0"
+    :flag => "x"
+    :backspace => "\x7f"
+  }
+}
+
+// The keys before one Enter.
+type Attempt = List<BoxKey> where it.size <= 12
+
+// The keys that lead to some boxes, the plot that they're for, and the scores that it keeps.
+table Boxes  | keys: Str                | plot: Size | kept: Str {
+  on_route   | "101 555 "               | 1          | ""
+  in_recheck | "101 555 s?101 "         | 0          | ""
+  flagged    | "101 x555 f101 g101 "    | 0          | ""
+  two_gaps   | "101 555 ..4 f102 g102 " | 1          | "4"
+  one_gap    | "101 555 .44 f102 g102 " | 1          | "44"
+}
+
+test "a plot is saved just when she has typed a score for each box, and gets those" (
+  boxes: Boxes,
+  attempts: [Attempt; 4],
+) {
+  set_time_limit(120s)
+  var tablet = Tablet.new(Sheet.new(two_rows())), typed = "", is_flagged = false
+  _ = tablet.play(:keys(boxes.keys.replace(" ", "\r")))
+  (before, wanted) = (copy tablet.form.sheet, 3 - boxes.kept.size)
+  for attempt in attempts {
+    for key in attempt {
+      if key is :score(_) { typed.add(key.typed()) }
+      if key is :backspace { _ = typed.pop() }
+      if key is :flag and boxes is :on_route | :in_recheck { is_flagged = not is_flagged }
+      screen = tablet.play(:keys(key.typed())).text()
+      expect screen.contains("Too many scores") == (typed.size > wanted)
+      expect screen.contains("Press Enter") == (typed.size == wanted)
+    }
+
+    _ = tablet.play(:keys("\r"))
+    if typed.size == wanted {
+      var sheet = copy tablet.form.sheet
+      sheet.finish()
+      ratings = sheet.reveal_ratings() else panic("it's finished")
+      saved = ratings[boxes.plot].scores
+      expect keys_for(saved.without_flag()) == typed + boxes.kept and saved.is_flagged == is_flagged
+      return
+    }
+
+    expect tablet.form.sheet == before
+    if typed.size > wanted { typed.clear() }
+  }
+}
+
 const three_flags = "101 x888 x444 x666 222 104 "
 
 test "Esc passes over a plot and f ends the second look, and both leave it as it was" {
