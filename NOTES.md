@@ -37,6 +37,7 @@ The owner has settled these:
 13. A note changes no score, status or flag, and neither the route nor when a stake is asked for.
 14. A wrong stake from another row never lets a score in doubt count, unless I retype it and it matches.
     The one exception is a short recheck that an earlier version saved, which carries on.
+15. A plot is saved only when I've typed exactly as many scores as it asks for.
 
 ## Other rules
 - After a wrong stake she may retype it once, before the form says where she should be. If it then
@@ -53,6 +54,8 @@ The owner has settled these:
 - A check that she skips with Esc is asked for again after the next plot, if it was due.
 - Stepping back stops at the last matching stake, and isn't possible in a recheck.
 - Scores that were typed without Enter are dropped when the form asks for something else.
+- A 0 is refused with a warning, and doesn't count toward too many scores.
+- Once Enter has emptied a plot's boxes, "Score this plot again" takes the place of the directions to it.
 - A recheck shows no earlier score, but where it sends her, and the marks on its map, depend on which
   scores are missing or within a point of each other.
 - `r` works only while it's listed, which also depends on which earlier scores are the same. It's

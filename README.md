@@ -67,6 +67,10 @@ and disease, and then Enter. Scores run from 1 to 9, and 9 is the best.
 | `q` | Quits for now |
 | `f` | Finishes, even early, and reveals the varieties |
 
+If you type more scores than there are boxes, here or in a second look, the form says `Too many scores`.
+Backspace takes back the extra ones first. While any remains, Enter saves nothing: it empties the boxes,
+keeps the flag, and has you score that plot again. If you had walked on without Enter, go back to it.
+
 The form asks for the stake of **the plot that you scored last**: after 10 plots (or `--every N`),
 on both sides of each turn, and before you stop. A plot that you erased, or left without Enter,
 doesn't count as scored. If you have walked on when you press `s`, `q` or `f`, go back to the plot
@@ -184,6 +188,9 @@ results. These parts are only tested, whichever rule they serve:
     and when names are hidden. That its names are hidden, and its other words kept, is only tested.
 13. **Notes change nothing.** This is only tested.
 14. **A stake from another row.** See 3.
+15. **Too many scores.** Each score that you type is added to those before it, even if it has no box.
+    Enter at a plot's boxes leaves the record as it was unless there are exactly as many scores as
+    boxes. That it then saves them is only tested, as are Backspace and emptying the boxes.
 
 A plot has one place for each trait, and a score can't be zero. The build refuses any code but the
 results' that asks the field for a plot's variety, and any but main's that gives a record a field's
@@ -209,6 +216,7 @@ isn't noticed.
   other scores are as close to one another as the first were, since the search depends on that. The
   screens that say what's due are compared only when the gaps match.
 - Every pair of a wrong stake and its retyping is tried at each plot of a field of three rows.
+- Generated scores, flags and Backspaces are typed at each kind of boxes, beside a plain model.
 - Generated flags and second looks are typed at the form, and compared with a plain model.
 - Such walks are also made with and without notes. The form has to be the same after each move, and
   show a note just when it asks for that plot's scores. Hiding names is compared with a plain model.

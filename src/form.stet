@@ -27,7 +27,8 @@ pub type Occasion = walking | doubting | resuming | quitting | finishing
 // The form's reply to the last key.
 pub type Notice = good(Text) | warning(Text)
 
-// `digits` is a stake that's being typed, and `draft` has the scores of the plot that she's at.
+// `digits` is a stake that's being typed, and `draft` has the scores of the plot that she's at,
+// even those that have no box.
 pub type Form {
   pub readonly sheet: Sheet,
   interval: Interval,
@@ -36,6 +37,8 @@ pub type Form {
   pub readonly digits: Text = "",
   pub readonly draft: List<Score?> = [],
   pub readonly is_draft_flagged: Bool = false,
+  // Enter has emptied this plot's boxes, since it had too many scores.
+  pub readonly was_draft_refused: Bool = false,
   // She has erased the target's scores, or begun them, so she has moved past the last entered plot.
   pub readonly has_reached_target: Bool = false,
   // The first stake that she typed at the latest check was from another row.
@@ -62,6 +65,7 @@ pub fn Form.new(take sheet: Sheet, interval: Interval, take empty_plots: List<Pl
 
 fn Form.ask(edit self, prompt: Prompt) {
   (@prompt, @digits, @draft, @is_draft_flagged, @notice) = (prompt, "", [], false, none)
+  @was_draft_refused = false
 }
 
 // Asks for `next`, unless the route has ended.
@@ -92,10 +96,6 @@ pub fn Form.type_digit(edit self, digit: Char) {
 pub fn Form.type_score(edit self, score: Score?) {
   // No score that she types is dropped, so Enter knows how many there were.
   claim @draft == old @draft + [score]
-
-  if @draft.size == @asked_traits().size {
-    return @warn("Press Enter before you score the next plot.")
-  }
 
   @draft.push(score)
   @has_reached_target = true
@@ -160,17 +160,26 @@ fn Form.refuse_stake(edit self, stake: Stake?, advice: Str) {
   )
 }
 
-const unfinished_draft = "Give every trait a score, or press . to leave it missing."
-
-// Returns none until she has answered for each trait that's asked.
+// Returns none unless she has typed one score for each trait that's asked, and no more.
 fn Form.drafted_scores(self) -> Scores? {
+  asked = @asked_traits()
+  if @draft.size != asked.size { return none }
   var scores = Scores { is_flagged: @is_draft_flagged }
-  for at, which in @asked_traits() { scores.set(which, try @draft.get(at)) }
+  for at, which in asked { scores.set(which, @draft[at]) }
   scores
 }
 
+fn Form.refuse_draft(edit self) {
+  if @draft.size < @asked_traits().size {
+    return @warn("Give every trait a score, or press . to leave it missing.")
+  }
+
+  (@draft, @was_draft_refused) = ([], true)
+  @warn("You typed more scores than there are boxes, so nothing was saved.")
+}
+
 fn Form.enter_scores(edit self) {
-  scores = @drafted_scores() else return @warn(unfinished_draft)
+  scores = @drafted_scores() else return @refuse_draft()
   was_rechecking = @sheet.recheck_plan() is not none
   first_in_doubt = @sheet.settled_count()
   @sheet.record(scores)
@@ -312,7 +321,7 @@ fn Form.go_to_due(edit self, from: Size) {
 }
 
 fn Form.enter_second_look(edit self, plot: Size) {
-  scores = @drafted_scores() else return @warn(unfinished_draft)
+  scores = @drafted_scores() else return @refuse_draft()
   @sheet.look_again(plot, scores)  // allow(slow-guard): it runs once for each plot that she enters.
   @go_to_due(plot + 1)
 }

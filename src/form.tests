@@ -36,7 +36,8 @@ test "rating begins once she's at the first stake" {
 
 test "a plot takes exactly three scores, and zero isn't one" {
   expect after("100 75").draft == [7, 5] and after("100 705").draft == [7, 5]
-  var form = after("100 7.59")
+  expect after("100 7.59").sheet.target() == 0
+  var form = after("100 7.59 7.50")
   expect form.sheet.target() == 1 and form.draft.is_empty()
   form.finish()
   expect form.sheet.reveal_ratings() is some(ratings)

@@ -9,6 +9,7 @@ import ./scores { Status, Trait }
 
 const strong = Style { bold: true }
 const faint = Style { dim: true }
+const warning_style = Style { color: :red, bold: true }
 const flag_style = Style { color: :magenta, bold: true }
 
 // Each has its own mark, since colors wash out in the sun.
@@ -250,10 +251,16 @@ fn score_panel(state: Form, approach: Approach, is_recheck: Bool, notes: [Text])
       :abandoned => "Score the plot that you erased, or left without Enter."
     }
 
-    ui.label(instruction, strong)
-    note_line(notes[at])
-    score_boxes(state)
+    ask_for_scores(state, instruction, notes[at])
   })
+}
+
+const score_again = "Score this plot again. If you walked on without Enter, go back to it."
+
+fn ask_for_scores(state: Form, instruction: Str, note: Str) {
+  ui.label(if state.was_draft_refused { score_again } else { instruction }, strong)
+  note_line(note)
+  score_boxes(state)
 }
 
 // A label that's too long for its line is cut, and ends in an ellipsis.
@@ -285,8 +292,16 @@ fn score_boxes(state: Form) {
       text: if state.is_draft_flagged { "Flagged for a second look. " } else { "" },
       style: flag_style,
     },
-    Run { text: if state.draft.size == asked.size { "Press Enter." } else { "" } },
+    draft_hint(state.draft.size, asked.size),
   ])
+}
+
+fn draft_hint(typed: Size, boxes: Size) -> Run {
+  if typed > boxes {
+    return Run { text: "Too many scores: {typed - boxes} extra.", style: warning_style }
+  }
+
+  Run { text: if typed == boxes { "Press Enter." } else { "" } }
 }
 
 // How to get to a plot from the one before it.
@@ -379,16 +394,14 @@ fn second_look_panel(state: Form, at: Size, due: [Bool], notes: [Text]) {
   prompt_panel("Second look at {place(plot)}", :magenta, () => {
     ui.text("{left.with_noun("plot is", "plots are")} left, counting this one.")
     if state.prompt is :find_due(_) { return send_to(state, plot) }
-    ui.label("Score the plot that you're at.", strong)
-    note_line(notes[at])
-    score_boxes(state)
+    ask_for_scores(state, "Score the plot that you're at.", notes[at])
   })
 }
 
 fn notice_line(state: Form) {
   match state.notice {
     some(:good(text)) => ui.text(text, Style { color: :green })
-    some(:warning(text)) => ui.text(text, Style { color: :red, bold: true })
+    some(:warning(text)) => ui.text(text, warning_style)
     none => ui.label("")
   }
 }

@@ -378,7 +378,8 @@ test "a trait that fewer than half of the plots have isn't asked for" {
 test "it takes one answer for each gap, and no more or fewer" {
   keys = "101 ..8 5.4 7.6 ... 104 g\x1b104 "
   expect screen_in_row(4, "{keys}6 ").contains("Give every trait a score")
-  expect results_in_row(4, "{keys}6 9\x7f35 y").0 == "..8 5.4 7.6 6.3"
+  expect results_in_row(4, "{keys}6 9\x7f35 fy").0 == "..8 5.4 7.6 ..."
+  expect results_in_row(4, "{keys}6 9\x7f35\x7f y").0 == "..8 5.4 7.6 6.3"
 }
 
 test "Enter saves nothing in a second look that was given too many scores" {
@@ -602,6 +603,8 @@ test "those walks reach each screen, and resume in the middle of a recheck" {
     "The record is repaired",
     "Those scores are erased",
     "Press Enter.",
+    "Too many scores",
+    "Score this plot again",
     "Wrong stake",
     "Keep looking",
     "Before you go",

@@ -20,6 +20,7 @@ type Walker {
   at: Size = 0,
   entered: List<Size> = [],
   has_slipped: Bool = false,
+  forgot_enter_at: Size = 0,
 }
 
 fn Walker.one_in(edit self, odds: Int) -> Bool { @rng.below(odds) == 0 }
@@ -77,6 +78,7 @@ fn Walker.look_for_row_end(self, screen: Str) -> Move {
 }
 
 fn Walker.score(edit self, screen: Str) -> Move {
+  if screen.contains("If you walked on without Enter, go back") { @at = @forgot_enter_at }
   if @one_in(10) { return :keys(@interruption()) }
   if not @entered.is_empty() and @one_in(8) { return @step_back() }
   if screen.contains("Turn into") {
@@ -92,8 +94,16 @@ fn Walker.score(edit self, screen: Str) -> Move {
   // The form can't tell that she has walked on until she types something.
   if @one_in(10) { return :keys(@interruption()) }
   if @one_in(10) { return :keys(keys_for(looks(@at)) + @interruption()) }
+  if @at + 1 < @route.size and @one_in(15) { return @forget_enter() }
   @entered.push(@at)
   :enter(looks(@at))
+}
+
+// She types this plot's scores and the next one's, with one Enter.
+fn Walker.forget_enter(edit self) -> Move {
+  @forgot_enter_at = @at
+  @at += 1
+  :keys("{keys_for(looks(@at - 1).without_flag())}{keys_for(looks(@at).without_flag())}\r")
 }
 
 fn Walker.step_back(edit self) -> Move {

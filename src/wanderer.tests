@@ -88,11 +88,12 @@ fn any_scores(edit rng: random.Rng) -> Scores {
 fn choose_move(form: Form, slips: [Int], usual: [Scores], edit rng: random.Rng) -> Move {
   if form.has_quit or rng.below(15) == 0 { return :restart }
   if rng.below(5) == 0 {
-    stray =
-      rng.choice(["s", "b", "f", "q", "?", "\x1b", "0", "7", "7.2"]) else panic("it's not empty")
+    stray = rng.choice(["s", "b", "f", "q", "?", "\x1b", "0", "7", "7.2", "7.29"])
+      else panic("it's not empty")
     return :keys(stray)
   }
 
+  if form.draft.size > form.asked_traits().size { return :keys("\r") }
   sheet = form.sheet
   if sheet.recheck_plan() is not none and rng.below(20) == 0 { return :keys("r") }
   erase = "\x7f".repeat(form.digits.size)
