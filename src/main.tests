@@ -934,3 +934,23 @@ test "a note can't show a variety, or send the terminal a command" with scenario
     expect ["Baron", "Midnight"].all(name => not form.terminal_output().contains(name))
   })
 }
+
+test "nor can it show one whose punctuation differs" with scenarios {
+  with_field(() => {
+    form = open_with("""
+      row,column,stake,variety,note
+      1,1,101,King's Blue,King’s Blue edge
+      1,2,102,TX-4417,"TX 4417, tx4417 or TX–4417"
+      1,3,103,Tifway 419,Tifway419 runners
+      1,4,104,Baron®,Baron and Award creeping in
+      1,5,105,'Award',"Baron® by Barons, TX-44170"
+      1,6,106,Midnight II,Midnight edge
+      """)
+    expect_note(form, "101 ", "column 1", "[variety] edge")
+    expect_note(form, "555 ", "column 2", "[variety], [variety] or [variety]")
+    expect_note(form, "555 ", "column 3", "[variety] runners")
+    expect_note(form, "555 ", "column 4", "[variety] and [variety] creeping in")
+    expect_note(form, "555 ", "column 5", "[variety] by Barons, TX-44170")
+    expect_note(form, "555 ", "column 6", "Midnight edge")
+  })
+}
