@@ -45,3 +45,84 @@ test "the words that are left are just those that are in no name" (
   expect shown.words().filter(word => word != "[variety]").join(" ")
     == spelled(kept.filter_map(word => word))
 }
+
+fn any_mark() -> Str { each(" ", "-", " – ", "’", "ʼ", "™", "Ⓡ", "_", "\x01") }
+
+test "a name is hidden whatever is between or around its runs, in the note or the field" {
+  (first, second) =
+    each(("Blue", "Moon"), ("TX", "4417"), ("4", "17"), ("Zé", "Ω"), ("高麗", "１２"))
+  (in_name, in_note) = (any_mark(), any_mark())
+  name = "{in_name}{first}{in_name}{second}{in_name}"
+  shown = hidden("({unicode.upper(first)}{in_note}{unicode.lower(second)})", [name])
+  expect shown == "([variety])"
+}
+
+// Two of these in a row may make one run.
+table Bit    | text: Str {
+  small      | "a"
+  capital    | "A"
+  one        | "1"
+  space      | " "
+  hyphen     | "-"
+  registered | "®"
+}
+
+type NameBits = List<Bit> where 1 <= it.size <= 4
+type NoteBits = List<Bit> where it.size <= 10
+
+fn written(bits: [Bit]) -> Text { bits.map(bit => bit.text).join("").words().list().join(" ") }
+
+// The runs, with a space between them.
+fn plain_runs(text: Str) -> Text {
+  spaced = text.lower_ascii().replace("-", " ").replace("®", " ")
+  spaced.replace("a1", "a 1").replace("1a", "1 a").words().list().join(" ")
+}
+
+// Tries each stretch of the note that cuts no run in two.
+fn plainly_hidden(note: Str, names: [Text]) -> Text {
+  chars = note.char_list().map(char => "{char}")
+  runs = chars.map(char => plain_runs(char))
+  var is_hidden = List.filled(chars.size, false), is_continued = List.filled(chars.size, false)
+  for start in 0..chars.size {
+    for end in start + 1..=chars.size {
+      if [start, end].any(
+        at => 0 < at < runs.size and runs[at] != "" and runs[at - 1] == runs[at]
+      ) {
+        continue
+      }
+
+      stretch = chars[start..end].join("")
+      has_bare_ends = runs[start] != "" and runs[end - 1] != ""
+      is_name = names.any(name => {
+        stretch.equals_no_case_ascii(name)
+          or (has_bare_ends and plain_runs(stretch) == plain_runs(name))
+      })
+
+      if not is_name { continue }
+      for at in start..end { is_hidden[at] = true }
+      for at in start + 1..end { is_continued[at] = true }
+    }
+  }
+
+  var shown = ""
+  for at, char in chars {
+    if not is_continued[at] {
+      shown.add(if is_hidden[at] { "[variety]" } else { char })
+    }
+  }
+
+  shown
+}
+
+test "just a name's runs, or the name as it's written, are hidden" (
+  before: NoteBits,
+  after: NoteBits,
+  names: [NameBits; 3],
+) {
+  set_time_limit(120s)
+  varieties = names.map(name => written(name))
+  remarked: List<Bit> =
+    names[0].map(bit => if bit is :hyphen | :registered { Bit.space } else { bit })
+  note = written(before + remarked + after)
+  expect hidden(note, varieties) == plainly_hidden(note, varieties)
+}
