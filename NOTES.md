@@ -1,9 +1,7 @@
 # Notes
 
 ## Open questions about the spec
-- Should a note that names a variety be shown in full? That would break rule 1, so the form shows
-  "Baron creeping in" as "[variety] creeping in". It does so even where the name is meant as an
-  ordinary word or number, as "a" may be in a field that has a variety A.
+None.
 
 The owner has settled these:
 - The scale of 1 to 9, with 9 the best, is right.
@@ -11,6 +9,7 @@ The owner has settled these:
 - Scores with no stake after them count. Their mark in the list of plots is enough.
 - A record that can't be saved is still printed when she quits (rule 1).
 - The CSV files are for a statistics program, so 007 and 4-17 are written as they are.
+- A note shows a name as `[variety]`, even if it's an ordinary word or number.
 
 ## Rules that must always hold
 1. I see no variety name and no earlier score until I finish, though I may learn that a score is
@@ -82,6 +81,8 @@ The owner has settled these:
 - A walk begins when its record is first saved. Until then, any field may use the folder.
 - Names that differ only in capitals, or in spaces around them, are one variety.
 - In a note, any kind of space counts as one, even a no-break space. A control character shows as `?`.
+- The marks around a name are hidden with it only where a note has the whole name as it's written.
+- In a script with no capitals, each letter is a run, so a name is hidden even inside a longer word.
 - In the CSV files, a name that could run as a formula, such as =A1, gets a ' in front.
 - The results screen lists a variety's first six plots, and plot-scores.csv has them all.
 - The two CSV files are written afresh whenever a finished record is opened and closed.

@@ -43,9 +43,14 @@ Notes aren't kept in the record. You may add, change or remove them partway thro
 `--new-names`, and the form has them the next time that you open it.
 
 To keep the rating blind, the name of any variety in the field shows as `[variety]`, so "Baron
-creeping in" becomes "[variety] creeping in". A name is found in any capitals, but not inside a longer
-word or number, or if it's spelled another way, as in "Barons" or "TX4417" for TX-4417. Any other hint
-that you write, such as last month's score, is shown.
+creeping in" becomes "[variety] creeping in". A name is taken as its runs of letters and its runs of
+digits. It's hidden wherever a note has those whole runs one after another, in any capitals, whatever
+spaces or marks are between or around them. So "TX 4417" and "tx4417" are hidden for TX-4417, and
+"Award" for 'Award'. That goes even for a name that's an ordinary word or number: the varieties 5, 2
+and T are hidden in "1.5", "2nd" and "Don't".
+
+Part of a name, or a misspelling, still shows, as in "Midnight" for Midnight II, "Barons" for Baron, or
+"BlueMoon" for Blue Moon. So does any other hint that you write, such as last month's score.
 
 If a note doesn't fit the plot that you're at, press `s`, and do as the form says.
 

@@ -57,6 +57,17 @@ test "a name is hidden whatever is between or around its runs, in the note or th
   expect shown == "([variety])"
 }
 
+test "a run has to be whole, and a letter of any script is no mark" {
+  note = each("BlueMoon", "Kings Blue", "Bar on", "417", "TX 44 17", "TX 北 4417", "北 2", "１２３")
+  expect hidden(note, ["Blue Moon", "King's Blue", "Baron", "4-17", "TX-4417", "高麗 2", "#１２"])
+    == note
+}
+
+test "a character that she can't see doesn't split a run, unless it's a space" {
+  expect hidden("Blue\u{200b}Moon", ["Blue Moon"]) == "[variety]"
+  expect hidden("Baron, A\u{200e}ward", ["Ba\u{ad}ron®", "'Award'"]) == "[variety], [variety]"
+}
+
 // Two of these in a row may make one run.
 table Bit    | text: Str {
   small      | "a"
