@@ -401,8 +401,10 @@ fn open_with(file: Str, options: Str = "") -> HostProcess {
   start_command("field.csv june {options}", has_terminal: true)
 }
 
-fn folder_contents() -> List<Text?> {
-  ["record.json", "plot-scores.csv", "variety-summary.csv"].map(name => read_file("june/{name}"))
+const walk_files = ["record.json", "plot-scores.csv", "variety-summary.csv"]
+
+fn folder_contents(folder: Str = "june") -> List<Text?> {
+  walk_files.map(name => read_file("{folder}/{name}"))
 }
 
 fn expect_other_varieties(file: Str) {
@@ -792,6 +794,34 @@ test "after the finish, nothing can be flagged or changed" with scenarios {
     finished = folder_contents()
     _ = plots_after(each("x102 ", "g101 111 "))
     expect folder_contents() == finished
+  })
+}
+
+const row_of_eight = row_of(["A", "B", "C", "D", "E", "F", "G", "H"])
+
+fn rename(from: Path, to: Path) {
+  main_host().run_function(() => io.rename(from, to) catch e { panic("can't rename: {e}") })
+}
+
+// The scores of a record's first three plots.
+fn first_scores(record: Str) -> Text {
+  var sheet = json.decode_saved<Sheet>(record)
+  sheet.finish()
+  ratings = sheet.reveal_ratings() else panic("it's finished")
+  ratings[..3].map(rating => keys_for(rating.scores)).join(" ")
+}
+
+test "a form whose folder is renamed saves there, and leaves a new walk alone" with scenarios {
+  with_field(() => {
+    (second_ending, first_ending) = each(("q104\r", "q103\r"), ("f104\ryq", "f103\ryq"))
+    first = open_with(row_of_eight)
+    press(first, "101\r111\r222\r", "2 of 8")
+    rename("june", "old")
+    close(open_form(), "101\r999\r888\r777\r666\r{second_ending}", 0)
+    second_walk = folder_contents()
+    close(first, "333\r{first_ending}", 0)
+    expect folder_contents() == second_walk
+    expect first_scores(read_file("old/record.json") else "") == "111 222 333"
   })
 }
 
