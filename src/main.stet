@@ -204,6 +204,16 @@ fn run(options: Options) -> ui.Ending {
 }
 
 fn main() -> u8 {
+  // It writes only through the one folder that it opened, since a path may come to name another.
+  claim never uses files except [
+    files.read,
+    io.Folder.open_or_create,
+    io.Folder.lock,
+    io.Folder.save,
+  ]
+  claim io.Folder.open_or_create.calls.size <= 1
+  claim before io.Folder.save(folder, _, _, _, _) { io.Folder.lock(folder, _, _) returned _ }
+
   options = cli.read<Options>("turfrate") catch e { return cli.report(e) }
   ending = run(options) catch failure { return io.report(1, "turfrate: {failure.message}") }
   match ending {

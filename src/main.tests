@@ -825,6 +825,71 @@ test "a form whose folder is renamed saves there, and leaves a new walk alone" w
   })
 }
 
+// How another walk comes to be at the name that an open form was given.
+type Takeover = after_rename | after_removal | moved_in | copied_in
+
+fn take_over(how: Takeover, keys: Str) {
+  if how is :after_rename | :moved_in { rename("june", "old") }
+  if how is :after_removal {
+    main_host().run_function(() => io.remove_tree("june") catch e { panic("can't remove: {e}") })
+  }
+
+  folder = if how is :moved_in | :copied_in { "other" } else { "june" }
+  close(start_command("field.csv {folder}", has_terminal: true), keys, 0)
+  if how is :moved_in { rename("other", "june") }
+  if how is :copied_in {
+    for name in walk_files {
+      if read_file("other/{name}") is some(text) { write_file("june/{name}", text) }
+    }
+  }
+}
+
+test "however and whenever another walk takes its place, a form changes none of its files"
+    with scenarios {
+  set_time_limit(120s)
+  with_field(() => {
+    steps = [("", "Go to stake"), ("101\r111\r222\r", "2 of 8"), ("333\rf103\ry", "Varieties by")]
+    (how, done) = (each(Takeover.all), each(1..=3))
+    form = open_with(row_of_eight)
+    for (keys, shown) in steps[..done] { press(form, keys, shown) }
+    take_over(how, "101\r999\r888\r" + each("q102\r", "f102\ryq"))
+    other_walk = folder_contents()
+
+    // Its own walk goes on in the renamed folder, or else she's told what wasn't saved.
+    is_renamed = how is :after_rename | :moved_in
+    for (keys, shown) in steps[done..] {
+      press(form, keys, if is_renamed { shown } else { "NOT SAVED" })
+    }
+
+    wait(3 * retry_interval)
+    close(form, "q", if is_renamed { 0 } else { 1 })
+    expect folder_contents() == other_walk and not form.terminal_output().contains("Wrote june/")
+    if not is_renamed and done == steps.size {
+      expect form.terminal_output().contains("can't write the results")
+      return
+    }
+
+    record = if is_renamed { read_file("old/record.json") } else { printed_record(form) }
+    expect record is some(text) and first_scores(text) == "111 222 333"
+    expect folder_contents("old").all(file => (file is not none) == is_renamed)
+  })
+}
+
+fn printed_record(form: HostProcess) -> Text? {
+  output = form.terminal_output()
+  copy output[try output.find_bytes(`{"route"`)..].cut('\n').0.trim()
+}
+
+test "a new walk is refused where another's results have outlasted their record" with scenarios {
+  with_field(() => {
+    close(open_with(bluegrass), whole_walk, 0)
+    rename("june/record.json", "kept.json")
+    before = folder_contents()
+    close(open_form(), "fyq", 1)
+    expect folder_contents() == before
+  })
+}
+
 const sprinkler = "Sprinkler head in the corner"
 const mower = "Mower scalp, north edge"
 
