@@ -37,6 +37,7 @@ The owner has settled these:
 14. A wrong stake from another row never lets a score in doubt count, unless I retype it and it matches.
     The one exception is a short recheck that an earlier version saved, which carries on.
 15. A plot is saved only when I've typed exactly as many scores as it asks for.
+16. No form ever overwrites another walk.
 
 ## Other rules
 - After a wrong stake she may retype it once, before the form says where she should be. If it then
@@ -73,12 +74,16 @@ The owner has settled these:
 - The varieties are shown only once the finish is saved.
 - If a save fails, the form says so at the top of the screen and keeps trying. If it still fails when
   she quits, the record is printed, scores and all, so that it isn't lost.
-- One form at a time may use a folder.
+- One form at a time may use a folder, even if it's renamed.
+- A record.json that's changed while its form is open counts as another walk's. The form saves again
+  once it's put back or moved away.
+- record.json may be a link to a file that's already in the same folder, but to no other.
 - A record is refused if the field's planted plots or their stakes have changed.
 - A record is refused if the field gives any plot another variety. One from before records kept their
   varieties takes those of the first file that opens it, and that's saved before any key is pressed.
 - With `--new-names`, the results are shown only once the record has saved those varieties.
-- A walk begins when its record is first saved. Until then, any field may use the folder.
+- A walk begins when its record is first saved. Until then, any field may use the folder, unless it
+  has another walk's CSV files.
 - Names that differ only in capitals, or in spaces around them, are one variety.
 - In a note, any kind of space counts as one, even a no-break space. A control character shows as `?`.
 - The marks around a name are hidden with it only where a note has the whole name as it's written.

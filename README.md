@@ -10,6 +10,11 @@ varieties are revealed when you finish.
 The second name is a folder for this walk. Each plot is saved there as you enter it, and the same
 command carries on from where you stopped. The form is laid out for 80 columns and 24 rows.
 
+A form never writes over another walk. If you rename its folder while it's open, it goes on saving in
+the renamed one. If you remove the folder, or put another record.json in it, the form says NOT SAVED at
+its next save, and prints its record when you quit. A new walk is refused in a folder that still has
+another's CSV files.
+
 ## The field file
 It's a CSV file with a line for each plot, in any order. The `note` column is optional, and a
 heading's capitals or surrounding spaces make no difference. Other columns are ignored, but no two may
@@ -196,6 +201,8 @@ results. These parts are only tested, whichever rule they serve:
 15. **Too many scores.** Each score that you type is added to those before it, even if it has no box.
     Enter at a plot's boxes leaves the record as it was unless there are exactly as many scores as
     boxes. That it then saves them is only tested, as are Backspace and emptying the boxes.
+16. **Other walks.** A form writes only in the one folder that it opened and locked, whatever that's
+    called by then. That it leaves alone another walk's files in that same folder is only tested.
 
 A plot has one place for each trait, and a score can't be zero. The build refuses any code but the
 results' that asks the field for a plot's variety, and any but main's that gives a record a field's
@@ -210,6 +217,10 @@ A saved record has to have the right shape, and no plot left unrated, unchecked 
 settled ones. If it has a recheck, the next plot to score has to be one that's still in doubt. That
 the form saves no other kind of recheck is only tested. An edit by hand that keeps to those rules
 isn't noticed.
+
+Before it writes any file, the form checks that record.json is missing, or as it last read or wrote it.
+A record that's copied in during that very save isn't noticed. CSV files that are beside a record are
+taken to be that walk's.
 
 ## How the rest is tested
 - A simulated walker skips and repeats plots in generated fields, and has to end with each plot's own
@@ -229,8 +240,11 @@ isn't noticed.
   look the same as a form that has none, and end with the same record.
 - A short walk is run with kills, power cuts and disk faults in the middle of its saves. No plot that
   was accepted without a warning may be lost, and once the names are seen, the record stays finished.
+- An open form's folder is renamed, removed or copied over, before, during and after its walk. The
+  walk that takes its place has to keep every file as it was.
 - Generated field files are followed to the two CSV files, and compared with a plain model.
 - Generated fields are reopened with a plot respelled or two swapped, and have to be refused just when
   a plot's variety has changed.
 - Examples cover when stakes are asked for, how short a recheck is, and files that are refused.
-- test/walk.py runs the built program on 20,000 plots, whose notes name their varieties.
+- test/walk.py runs the built program on 20,000 plots, whose notes name their varieties, and renames
+  a folder under it.

@@ -17,6 +17,7 @@ import ./results { Variety }
 import ./results_view { Browser }
 import ./sheet { Sheet }
 import ./view
+import ./walk_folder { OwnRecords, Record, WalkFolder }
 
 // Rates turf plots blind. Run it again with the same FOLDER to carry on.
 data Options {
@@ -34,10 +35,19 @@ Options is cli.Cli {
 const time_to_stop = 5s
 const retry_interval = 1s
 
+const plots_file = "plot-scores.csv"
+const varieties_file = "variety-summary.csv"
+
 type Failure { message: LogLine }
 
 // `saved` is the sheet that the folder holds.
-data State { form: Form, saved: Sheet, save_error: Text? = none, browser: Browser? = none }
+data State {
+  form: Form,
+  saved: Sheet,
+  own_records: OwnRecords,
+  save_error: Text? = none,
+  browser: Browser? = none,
+}
 
 fn read_field(path: Path) -> Field {
   Field.parse(io.read_text(path)) catch e {
@@ -51,12 +61,8 @@ fn read_field(path: Path) -> Field {
   }
 }
 
-// Two forms in one folder would overwrite each other's scores.
-fn lock_folder(folder: Path) -> io.Lock {
-  {
-    io.make_folders(folder)
-    io.lock("{folder}/", 0s)
-  } catch e {
+fn open_folder(path: Path) -> WalkFolder {
+  WalkFolder.open(path) catch e {
     if e.reason is :busy {
       fail Failure { message: "another form is open in that folder" }
     }
@@ -65,9 +71,28 @@ fn lock_folder(folder: Path) -> io.Lock {
   }
 }
 
-fn record_path(folder: Path) -> Path { "{folder}/record.json" }
+// Refuses results that have lost their record, since a new walk's would replace them. A file of
+// such a name may instead be the field file, and then this returns the name.
+fn check_result_files(folder: WalkFolder, field_path: Path) -> Text? {
+  var field_name: Text? = none
+  for name in [plots_file, varieties_file] {
+    {
+      if folder.is_at(name, field_path) {
+        field_name = name
+      } else if folder.has(name) and not folder.has("record.json") {
+        fail Failure {
+          message: "that folder has another walk's {name}, so move it or use a new folder",
+        }
+      }
+    } catch io.Error(e) {
+      fail Failure { message: "can't use the folder: {e}" }
+    }
+  }
 
-fn load(folder: Path, trial: Field, allows_new_names: Bool) -> Sheet {
+  field_name
+}
+
+fn load(record: Record?, trial: Field, allows_new_names: Bool) -> Sheet {
   // A record never opens with other plots or stakes, nor with other varieties unless she asks.
   claim if succeeds { result.route == trial.route }
   claim if succeeds and result.varieties is some(own) {
@@ -79,11 +104,7 @@ fn load(folder: Path, trial: Field, allows_new_names: Bool) -> Sheet {
     json.decode_saved<Sheet>(_) never called or json.decode_saved<Sheet>(_) returned result
   }
 
-  bytes = io.read(record_path(folder)) catch e {
-    if e.reason is :missing { return Sheet.new(trial.route).with_varieties_of(trial) }
-    fail Failure { message: "can't read the record: {e}" }
-  }
-
+  bytes = record else return Sheet.new(trial.route).with_varieties_of(trial)
   saved = json.decode_saved<Sheet>(bytes) catch e {
     fail Failure { message: "record.json is damaged: {e}" }
   }
@@ -105,21 +126,21 @@ fn load(folder: Path, trial: Field, allows_new_names: Bool) -> Sheet {
   saved
 }
 
-fn save_changes(folder: Path, edit state: State) {
+fn save_changes(folder: WalkFolder, edit state: State) {
   // After a failed save, the folder may hold either sheet.
   if state.form.sheet == state.saved and state.save_error is none { return }
-  io.save(record_path(folder), json.encode(state.form.sheet))
+  folder.save_record(edit state.own_records, json.encode(state.form.sheet))
   (state.saved, state.save_error) = (state.form.sheet, none)
 }
 
 // She can go on rating while the disk fails, and the save is tried again.
-fn autosave(folder: Path, edit state: State) {
+fn autosave(folder: WalkFolder, edit state: State) {
   if state.save_error is none or ui.every("retry", retry_interval) {
     save_changes(folder, edit state) catch e { state.save_error = "NOT SAVED: {e}" }
   }
 }
 
-fn show(edit state: State, trial: Field, notes: [Text], folder: Path) {
+fn show(edit state: State, trial: Field, notes: [Text], folder: WalkFolder) {
   // This is at the top because after a panic, term_ui covers the last row with its own message.
   if state.save_error is some(message) {
     ui.text(message, Style { color: :red, bold: true, reverse: true })
@@ -139,7 +160,7 @@ fn show(edit state: State, trial: Field, notes: [Text], folder: Path) {
 }
 
 // Takes over the terminal, runs the view until it ends, and then puts the terminal back.
-fn run_on_screen(edit state: State, trial: Field, folder: Path) -> ui.Ending {
+fn run_on_screen(edit state: State, trial: Field, folder: WalkFolder) -> ui.Ending {
   notes = trial.blind_notes()
 
   // The mouse has no use here, and a quick key after Esc mustn't be read as Alt.
@@ -157,47 +178,48 @@ fn run_on_screen(edit state: State, trial: Field, folder: Path) -> ui.Ending {
   ending
 }
 
-fn write_results(folder: Path, varieties: [Variety], field_path: Path) {
+fn write_results(folder: WalkFolder, own: OwnRecords, varieties: [Variety], field_name: Text?) {
   for (name, text) in [
-    ("plot-scores.csv", export.plots_csv(varieties)),
-    ("variety-summary.csv", export.varieties_csv(varieties)),
+    (plots_file, export.plots_csv(varieties)),
+    (varieties_file, export.varieties_csv(varieties)),
   ] {
-    path: Path = "{folder}/{name}"
-    {
-      if io.is_same_file(path, field_path) {
-        fail Failure { message: "the results would overwrite the field file, so rename it" }
-      }
+    if field_name == name {
+      fail Failure { message: "the results would overwrite the field file, so rename it" }
+    }
 
-      // Excel needs the byte-order mark to read accented names.
-      io.save(path, "\u{feff}{text}")
-    } catch io.Error(e) {
+    // Excel needs the byte-order mark to read accented names.
+    folder.save_beside_record(own, name, "\u{feff}{text}") catch e {
       fail Failure { message: "can't write the results: {e}" }
     }
 
-    Console.print("Wrote {path.display()}")
+    Console.print("Wrote {folder.describe(name)}")
   }
 }
 
 fn run(options: Options) -> ui.Ending {
   trial = read_field(options.field.path())
-  folder = options.folder.path()
-  _lock = lock_folder(folder)
-  saved = load(folder, trial, options.new_names)
+  folder = open_folder(options.folder.path())
+  field_name = check_result_files(folder, options.field.path())
+  record = folder.read_record() catch e { fail Failure { message: "can't read the record: {e}" } }
+  saved = load(record, trial, options.new_names)
 
   // If this changes the record's varieties, the form saves that as it opens.
   var state = State {
     form: Form.new(saved.with_varieties_of(trial), options.interval, trial.empty_plots),
     saved,
+    own_records: OwnRecords { found: record },
   }
 
   ending = run_on_screen(edit state, trial, folder)
   save_changes(folder, edit state) catch e {
     Console.print(json.encode(state.form.sheet))
-    fail Failure { message: "can't save, so copy the text above into record.json: {e}" }
+    fail Failure {
+      message: "can't save, so copy the text above into record.json in a new folder: {e}",
+    }
   }
 
   if results.reveal_varieties(trial, state.saved) is some(varieties) {
-    write_results(folder, varieties, options.field.path())
+    write_results(folder, state.own_records, varieties, field_name)
   }
 
   ending
@@ -212,7 +234,14 @@ fn main() -> u8 {
     io.Folder.save,
   ]
   claim io.Folder.open_or_create.calls.size <= 1
-  claim before io.Folder.save(folder, _, _, _, _) { io.Folder.lock(folder, _, _) returned _ }
+
+  // Nothing gets around WalkFolder, which holds that folder's lock.
+  claim never uses files except [
+    files.read,
+    WalkFolder.open,
+    WalkFolder.save_record,
+    WalkFolder.save_beside_record,
+  ]
 
   options = cli.read<Options>("turfrate") catch e { return cli.report(e) }
   ending = run(options) catch failure { return io.report(1, "turfrate: {failure.message}") }

@@ -1,4 +1,5 @@
 // These tests run the real main on a simulated machine.
+import file_details
 import unicode
 import extra/tui
 import server/scenarios {
@@ -880,6 +881,18 @@ fn printed_record(form: HostProcess) -> Text? {
   copy output[try output.find_bytes(`{"route"`)..].cut('\n').0.trim()
 }
 
+test "a form saves again once the other walk's record is moved away" with scenarios {
+  with_field(() => {
+    form = open_with(row_of_eight)
+    press(form, "101\r111\r222\r", "2 of 8")
+    take_over(:copied_in, "101\r999\rq101\r")
+    press(form, "333\r", "NOT SAVED")
+    rename("june/record.json", "theirs.json")
+    expect is_accepted(form, "", "3 of 8")
+    expect first_scores(read_file("june/record.json") else "") == "111 222 333"
+  })
+}
+
 test "a new walk is refused where another's results have outlasted their record" with scenarios {
   with_field(() => {
     close(open_with(bluegrass), whole_walk, 0)
@@ -887,6 +900,34 @@ test "a new walk is refused where another's results have outlasted their record"
     before = folder_contents()
     close(open_form(), "fyq", 1)
     expect folder_contents() == before
+  })
+}
+
+test "a renamed folder is still locked, and a field file in it still isn't overwritten"
+    with scenarios {
+  with_field(() => {
+    write_file("june/plot-scores.csv", field_file)
+    form = start_command("june/plot-scores.csv june", has_terminal: true)
+    press(form, "11\r123\r", "1 of 4")
+    rename("june", "old")
+    expect run_command("field.csv old").stderr == "turfrate: another form is open in that folder\n"
+    close(form, "f11\ryq", 1)
+    expect read_file("old/plot-scores.csv") == field_file
+  })
+}
+
+test "record.json may be a link to another file in its folder" with scenarios {
+  with_field(() => {
+    close(open_with(bluegrass), half_walk, 0)
+    rename("june/record.json", "june/kept.json")
+    main_host().run_function(() => {
+      file_details.make_symlink("kept.json", "june/record.json") catch e {
+        panic("can't link: {e}")
+      }
+    })
+
+    close(open_form(), "103\r666\rq103\r", 0)
+    expect first_scores(read_file("june/kept.json") else "") == "888 444 666"
   })
 }
 

@@ -2,6 +2,7 @@
 """Walks the built program, $PROGRAM, through a large field on a pseudo-terminal."""
 import csv
 import fcntl
+import json
 import os
 import pty
 import select
@@ -98,3 +99,20 @@ assert {plot["stake"]: plot["second_look"] for plot in plots if plot["second_loo
     "3": "done",
     "9": "done",
 }
+
+# The folder is renamed while its form is open, and a new walk takes the name.
+os.rename("june", "finished")
+moved = Form()
+moved.press("", "Go to stake 1,")
+moved.press("1 111 ", "1 of 20000")
+os.rename("june", "old")
+newcomer = Form()
+newcomer.press("", "Go to stake 1,")
+newcomer.press("1 999 f1 yq", "Wrote june/variety-summary.csv")
+moved.press("222 f2 yq", "Wrote variety-summary.csv in the folder that used to be june")
+assert newcomer.program.wait(30) == 0 and moved.program.wait(30) == 0
+for folder, colors in [("old", [1, 2]), ("june", [9])]:
+    with open(f"{folder}/record.json") as file:
+        assert [plot["scores"]["color"] for plot in json.load(file)["settled"]] == colors
+    with open(f"{folder}/plot-scores.csv", encoding="utf-8-sig") as file:
+        assert [int(plot["color"]) for plot in csv.DictReader(file) if plot["color"]] == colors
