@@ -28,6 +28,10 @@ have the same heading, and each line needs a cell for every column.
 A plot that has no variety, or no line, is empty. The route starts at the lowest planted row and
 column, and turns around for each row that has something planted.
 
+`NA` is a variety like any other, so leave an empty plot's cell blank. Don't use ditto marks (`"`) in a
+file that you type by hand. A pair of them is read as one quoted cell, which can swallow a plot's line,
+and that plot is then taken to be empty.
+
 A folder's record belongs to the plots, stakes and varieties that its walk began with. A file that has
 others is refused, and the folder is left as it is. The file's name, the order of its lines, its other
 columns, and a variety's capitals or surrounding spaces make no difference. A record from an earlier
@@ -77,6 +81,8 @@ and disease, and then Enter. Scores run from 1 to 9, and 9 is the best.
 | `q` | Quits for now |
 | `f` | Finishes, even early, and reveals the varieties |
 
+Letter keys are lower case, so they do nothing while Caps Lock is on.
+
 If you type more scores than there are boxes, here or in a second look, the form says `Too many scores`.
 Backspace takes back the extra ones first. While any remains, Enter saves nothing: it empties the boxes,
 keeps the flag, and has you score that plot again. If you had walked on without Enter, go back to it.
@@ -109,6 +115,9 @@ confirmed or moved. The choice is saved at once, can't be taken back, and covers
 Slips that cancel out between two stakes, such as a skip and a repeat, can't be noticed. So if you
 find that you're off the route, press `s` before you step back onto it. Several slips that
 leave you one plot off can be taken for one, and repaired wrongly.
+
+Going without a row's first stake can let a backward row pass. If you enter from the wrong end, the
+stake in the row's middle still matches, and vouches for the scores before it.
 
 ## A second look
 Before you finish, you can go back, still blind, to the plots that are *due*: those that you flagged,
