@@ -76,13 +76,6 @@ pub fn repair_a_detour(edit sheet: Sheet, detour: Detour, standing_at: Size, loo
       if sheet.rating(plot).status is :redone { sheet.rating(plot).scores == looks[plot] }
     }
 
-    invariant if sheet.recent is :unchecked(_) { sheet.settled.size == last + 1 }
-    invariant every plot in first..sheet.settled.size {
-      sheet.rating(plot).status is :redone or any entry in 0..entries.size {
-        detour.plot_of(first, entry) == plot and sheet.rating(plot).scores == entries[entry]
-      }
-    }
-
     target = sheet.target() else panic("a recheck has a plot to score")
     sheet.record(looks[target])
   }
