@@ -1,6 +1,9 @@
 import ./field { Plot }
 import ./scores { Score, Scores, Trait }
 
+// In every test's keys, a space stands for Enter. This gives what the terminal would send.
+pub fn keystrokes(keys: Str) -> Text { keys.replace(" ", "\r") }
+
 // A row of plots whose stakes are 100, 101 and so on.
 pub fn one_row(size: Size) -> List<Plot> {
   List.filled_by(size, at => Plot { row: 1, column: at + 1, stake: 100 + at })

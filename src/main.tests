@@ -6,7 +6,7 @@ import server/scenarios {
   HostProcess, becomes_true, main_host, power_loss, read_file, run_command, set_disk_fault,
   start_command, wait, write_file,
 }
-import ./helpers { flat, keys_for, notes_on }
+import ./helpers { flat, keys_for, keystrokes, notes_on }
 import ./scores { Scores }
 import ./wanderer { Tablet, two_rows, wander }
 
@@ -21,9 +21,11 @@ fn frame(program: HostProcess) -> tui.Frame {
 
 fn screen(program: HostProcess) -> Text { frame(program).text() }
 
+fn type_keys(program: HostProcess, keys: Str) { program.type_text(keystrokes(keys)) }
+
 // Types the keys, and waits for the screen to show the text.
 fn press(program: HostProcess, keys: Str, expected: Str) {
-  program.type_text(keys)
+  type_keys(program, keys)
   expect becomes_true(5s, () => screen(program).contains(expected))
 }
 
@@ -37,7 +39,7 @@ test "the field is drawn, and q quits" with scenarios {
   with_field(() => {
     form = open_form()
     press(form, "", "row 2")
-    form.type_text("q")
+    type_keys(form, "q")
     expect form.wait_for_exit(5s) == 0
   })
 }
@@ -47,7 +49,7 @@ test "--every sets how often a stake is asked for" with scenarios {
     write_file("field.csv", field_file + "1,3,13,Cello\n")
     press(
       start_command("field.csv june --every 2", has_terminal: true),
-      "11\r123\r456\r",
+      "11 123 456 ",
       "Stake check",
     )
   })
@@ -83,8 +85,8 @@ test "it says so if there's no terminal" with scenarios {
 test "no variety is sent to the terminal until she finishes" with scenarios {
   with_field(() => {
     form = open_form()
-    press(form, "11\r123\r456\r12\r78.\r21\r21\r", "Recheck")
-    press(form, "22\r78.\r21\r999\r", "Finish?")
+    press(form, "11 123 456 12 78. 21 21 ", "Recheck")
+    press(form, "22 78. 21 999 ", "Finish?")
     expect not form.terminal_output().contains("Baron")
     expect not form.terminal_output().contains("Award")
     press(form, "y", "4.00  1–7 (2)")
@@ -93,7 +95,7 @@ test "no variety is sent to the terminal until she finishes" with scenarios {
 }
 
 fn close(form: HostProcess, keys: Str, exit_code: Int) {
-  form.type_text(keys)
+  type_keys(form, keys)
   expect form.wait_for_exit(10s) == exit_code
 }
 
@@ -104,7 +106,7 @@ fn set_disk_full(is_full: Bool) {
 test "no entered plot is lost, however the program is stopped" with scenarios {
   with_field(() => {
     first = open_form()
-    press(first, "11\r123\r456\r7", "2 of 4 plots scored")
+    press(first, "11 123 456 7", "2 of 4 plots scored")
     match each(0..4) {
       0 => power_loss()
       1 => first.signal(:kill)
@@ -115,7 +117,7 @@ test "no entered plot is lost, however the program is stopped" with scenarios {
     expect first.wait_for_exit(10s) is not none
     second = open_form()
     press(second, "", "Your last scores aren't checked")
-    press(second, "12\r", "Go to stake 22")
+    press(second, "12 ", "Go to stake 22")
     press(second, "fy", "5.00  5–5 (1)")
   })
 }
@@ -145,7 +147,7 @@ test "through kills and power cuts, it looks like a form that has no varieties" 
       }
 
       expected = tablet.play(move)
-      form.type_text(move.typed())
+      type_keys(form, move.typed())
       wait(200ms)
       if tablet.form.has_quit {
         expect form.exit_code() == 0
@@ -162,14 +164,14 @@ test "through kills and power cuts, it looks like a form that has no varieties" 
 
 // Whether the form took the keys, and showed the text with no warning about the disk.
 fn is_accepted(form: HostProcess, keys: Str, expected: Str) -> Bool {
-  form.type_text(keys)
+  type_keys(form, keys)
   becomes_true(5s, () => screen(form).contains(expected) and not screen(form).contains("NOT SAVED"))
 }
 
 // Scores two plots and finishes, with faults. Whatever the form accepted has to be in the record.
 fn rate_through_faults(replay: Str) {
   with_field(() => {
-    steps = [("11\r123\r", "1 of 4"), ("456\r", "2 of 4"), ("12\rfy", "Varieties by name")]
+    steps = [("11 123 ", "1 of 4"), ("456 ", "2 of 4"), ("12 fy", "Varieties by name")]
     var accepted = 0, has_seen_names = false
     simulate(replay: replay, () => {
       form = open_form()
@@ -210,10 +212,10 @@ test "a panic while it tries the save again doesn't hide the warning" with scena
 test "a plot that she erases after a save failed partway stays erased" with scenarios {
   with_field(() => {
     form = open_form()
-    press(form, "11\r123\r", "1 of 4")
+    press(form, "11 123 ", "1 of 4")
     before = read_file("june/record.json")
     set_disk_fault(:error_after(1))  // The new file is put in place, and then a sync fails.
-    press(form, "456\r", "NOT SAVED")
+    press(form, "456 ", "NOT SAVED")
     expect read_file("june/record.json") != before
     press(form, "b", "1 of 4")
     set_disk_fault(:ok)
@@ -232,7 +234,7 @@ test "a record that can't be read isn't taken for a new walk" with scenarios {
 test "excluded scores are still excluded after a restart" with scenarios {
   with_field(() => {
     first = open_form()
-    press(first, "11\r123\r456\r22\r", "Wrong stake")
+    press(first, "11 123 456 22 ", "Wrong stake")
     close(first, "q", 0)
     second = open_form()
     press(second, "", "Scores may have shifted from stake 11 to 12")
@@ -243,11 +245,11 @@ test "excluded scores are still excluded after a restart" with scenarios {
 
 test "a finished record opens at its results" with scenarios {
   with_field(() => {
-    close(open_form(), "11\r123\rf11\ryq", 0)
+    close(open_form(), "11 123 f11 yq", 0)
     finished = read_file("june/record.json")
     again = open_form()
     press(again, "", "Baron")
-    close(again, "12\r999\rbq", 0)
+    close(again, "12 999 bq", 0)
     expect read_file("june/record.json") == finished
   })
 }
@@ -257,7 +259,7 @@ test "of two forms that are opened in one folder at once, one is refused" with s
     forms = [open_form(), open_form()]
     expect becomes_true(5s, () => forms.any(form => form.exit_code() == 1))
     running = forms.first_where(form => form.exit_code() is none) else panic("both ended")
-    press(running, "11\r123\r", "1 of 4")
+    press(running, "11 123 ", "1 of 4")
     expect run_command("field.csv june").stderr == "turfrate: another form is open in that folder\n"
   })
 }
@@ -265,9 +267,9 @@ test "of two forms that are opened in one folder at once, one is refused" with s
 test "the varieties stay hidden until the finish is saved" with scenarios {
   with_field(() => {
     form = open_form()
-    press(form, "11\r123\r", "1 of 4")
+    press(form, "11 123 ", "1 of 4")
     set_disk_full(true)
-    press(form, "f11\ry", "once the record is saved")
+    press(form, "f11 y", "once the record is saved")
     expect screen(form).contains("NOT SAVED") and not form.terminal_output().contains("Baron")
     set_disk_full(false)
     press(form, "", "Baron")
@@ -277,9 +279,9 @@ test "the varieties stay hidden until the finish is saved" with scenarios {
 test "a record that can't be saved is printed at the end" with scenarios {
   with_field(() => {
     form = open_form()
-    press(form, "11\r", "Color")
+    press(form, "11 ", "Color")
     set_disk_full(true)
-    press(form, "123\r", "NOT SAVED")
+    press(form, "123 ", "NOT SAVED")
     close(form, "qq", 1)
     expect form.terminal_output().contains(`{"color":1,"density":2,"disease":3}`)
   })
@@ -287,7 +289,7 @@ test "a record that can't be saved is printed at the end" with scenarios {
 
 test "a damaged record, or another field's, is refused and left alone" with scenarios {
   with_field(() => {
-    close(open_form(), "11\r123\rq11\r", 0)
+    close(open_form(), "11 123 q11 ", 0)
     good = read_file("june/record.json") else panic("it was saved")
     (bad, complaint) = each(
       (good.replace(`"color":1`, `"color":0`), "damaged"),
@@ -354,7 +356,7 @@ fn csv_lines(path: Str) -> List<Text> {
 
 test "the results are written after the finish, with what's missing left empty" with scenarios {
   with_field(() => {
-    close(open_form(), "11\r12.\r4..\r12\r78.\r22\r999\r?q", 0)
+    close(open_form(), "11 12. 4.. 12 78. 22 999 ?q", 0)
     expect read_file("june/plot-scores.csv") is none
     close(open_form(), "fyq", 0)
     expect csv_lines("june/plot-scores.csv") == [
@@ -394,8 +396,8 @@ fn row_of(varieties: [Str]) -> Text {
 
 const bluegrass = row_of(["Midnight", "Baron", "Midnight", "Baron"])
 const fescue = row_of(["Rebel", "Rebel", "Falcon", "Falcon"])
-const whole_walk = "101\r888\r444\r666\r222\r104\ryq"
-const half_walk = "101\r888\r444\rq102\r"
+const whole_walk = "101 888 444 666 222 104 yq"
+const half_walk = "101 888 444 q102 "
 
 fn open_with(file: Str, options: Str = "") -> HostProcess {
   write_file("field.csv", file)
@@ -493,7 +495,7 @@ test "a record opens only with files that give each plot its own variety" (
       if is_finished { expect_whole_walk_under(own) }
     }
 
-    if not is_finished { close(open_with(file_of(own)), "103\r666\r222\r104\ryq", 0) }
+    if not is_finished { close(open_with(file_of(own)), "103 666 222 104 yq", 0) }
     expect_whole_walk_under(own)
   })
 }
@@ -525,7 +527,7 @@ test "an old record belongs to the first file that opens it, with no key pressed
     write_file("june/record.json", record)
     form = open_with(bluegrass)
     press(form, "", shown)
-    if each(true, false) { form.type_text("q") } else { power_loss() }
+    if each(true, false) { type_keys(form, "q") } else { power_loss() }
     expect form.wait_for_exit(10s) is not none
     expect_other_varieties(fescue)
     press(open_with(bluegrass), "", shown)
@@ -573,7 +575,7 @@ fn saved_record() -> Sheet {
 
 test "new names are saved at once, change nothing else, and stay hidden" with scenarios {
   with_field(() => {
-    keys = each("101\r888\r444\rq102\r", "101\r888\rqq", "101\r888\r444\rs103\r103\r102\r111\rq")
+    keys = each("101 888 444 q102 ", "101 888 qq", "101 888 444 s103 103 102 111 q")
     close(open_with(bluegrass), keys, 0)
     before = saved_record()
     secrets = row_of(["Secret", "Secret", "Secret 2", "Secret 2"])
@@ -602,7 +604,7 @@ test "the results have no new names until the record does" with scenarios {
 test "the choice to redo all outlasts a kill" with scenarios {
   with_field(() => {
     first = open_with(row_of(["A", "B", "C", "D", "E", "F", "G"]))
-    press(first, "101 777 888 666 866 555 333 s107 107 104 866 r".replace(" ", "\r"), "6 plots")
+    press(first, "101 777 888 666 866 555 333 s107 107 104 866 r", "6 plots")
     first.signal(:kill)
     expect first.wait_for_exit(10s) is not none
 
@@ -610,7 +612,7 @@ test "the choice to redo all outlasts a kill" with scenarios {
     for stake in [101, 102, 103, 105, 106, 107] {
       press(second, "", "Go to stake {stake},")
       expect not screen(second).contains("redo all")
-      second.type_text("{stake}\r555\r")
+      type_keys(second, "{stake} 555 ")
     }
 
     close(second, "yq", 0)
@@ -629,10 +631,9 @@ test "a recheck from an old record is a short one, and offers to redo all" with 
   })
 }
 
-// Types these keys, with Enter for each space, and leaves the results. Returns the plots' lines in
-// the order of their stakes.
+// Types these keys, and leaves the results. Returns the plots' lines in the order of their stakes.
 fn plots_after(keys: Str, file: Str = bluegrass) -> List<Text> {
-  close(open_with(file), "{keys.replace(" ", "\r")}q", 0)
+  close(open_with(file), "{keys}q", 0)
   csv_lines("june/plot-scores.csv")[1..].sorted_by(line => copy line.split(',').list()[1])
 }
 
@@ -641,16 +642,16 @@ const two_rows_of_four =
   bluegrass + "2,1,201,Baron\n2,2,202,Midnight\n2,3,203,Baron\n2,4,204,Midnight\n2,5,205,\n"
 
 // She scores 101, drifts across, and scores 202 to 204.
-const drift = "101\r777\r555\r222\r444\r"
+const drift = "101 777 555 222 444 "
 
 test "after a stake from the next row, every plot since the last match is redone" with scenarios {
   with_field(() => {
     form = open_with(two_rows_of_four)
-    tries = each("204\r204\r", "204\r\x1b", "204\r103\r", "205\r103\r")
+    tries = each("204 204 ", "204 \x1b", "204 103 ", "205 103 ")
     press(form, drift + tries, "Go to stake 101,")
     expect screen(form).contains("row 1 [@]  ?   ?   ?")
     expect screen(form).contains("row 2  ·   ·   ·   ·") and not screen(form).contains("redo all")
-    press(form, "101 777 102 555 103 555 104 999 ".replace(" ", "\r"), "Go to stake 204,")
+    press(form, "101 777 102 555 103 555 104 999 ", "Go to stake 204,")
     close(form, "fyq", 0)
     plots = csv_lines("june/plot-scores.csv")
     expect plots.filter(line => line.ends_with(",redone,")) == [
@@ -668,8 +669,8 @@ test "unless it was a typo, and a skip within the row still has a short recheck"
   with_field(() => {
     form = open_with(two_rows_of_four)
     (keys, shown, also_shown) = each(
-      (drift + "204\r104\r", "The stake matches.", "row 1  ●   ●   ●   ●"),
-      (copy "101\r777\r222\r444\rs104\r104\r", "Go to stake 102,", "r redo all"),
+      (drift + "204 104 ", "The stake matches.", "row 1  ●   ●   ●   ●"),
+      (copy "101 777 222 444 s104 104 ", "Go to stake 102,", "r redo all"),
     )
     press(form, keys, shown)
     expect screen(form).contains(also_shown)
@@ -753,15 +754,11 @@ test "flagged scores that a repair moved are due under their own plot" with scen
 test "if a second look is cut short, the remaining plots are still due" with scenarios {
   with_field(() => {
     first = open_with(bluegrass)
-    press(
-      first,
-      "101 x888 x444 x666 222 104 g\x1b102 555 103 11".replace(" ", "\r"),
-      "Density  [1]",
-    )
+    press(first, "101 x888 x444 x666 222 104 g\x1b102 555 103 11", "Density  [1]")
     match each(0..3) {
       0 => first.signal(:kill)
       1 => power_loss()
-      else => first.type_text("q")
+      else => type_keys(first, "q")
     }
 
     expect first.wait_for_exit(10s) is not none
@@ -814,13 +811,13 @@ fn first_scores(record: Str) -> Text {
 
 test "a form whose folder is renamed saves there, and leaves a new walk alone" with scenarios {
   with_field(() => {
-    (second_ending, first_ending) = each(("q104\r", "q103\r"), ("f104\ryq", "f103\ryq"))
+    (second_ending, first_ending) = each(("q104 ", "q103 "), ("f104 yq", "f103 yq"))
     first = open_with(row_of_eight)
-    press(first, "101\r111\r222\r", "2 of 8")
+    press(first, "101 111 222 ", "2 of 8")
     rename("june", "old")
-    close(open_form(), "101\r999\r888\r777\r666\r{second_ending}", 0)
+    close(open_form(), "101 999 888 777 666 {second_ending}", 0)
     second_walk = folder_contents()
-    close(first, "333\r{first_ending}", 0)
+    close(first, "333 {first_ending}", 0)
     expect folder_contents() == second_walk
     expect first_scores(read_file("old/record.json") else "") == "111 222 333"
   })
@@ -849,11 +846,11 @@ test "however and whenever another walk takes its place, a form changes none of 
     with scenarios {
   set_time_limit(120s)
   with_field(() => {
-    steps = [("", "Go to stake"), ("101\r111\r222\r", "2 of 8"), ("333\rf103\ry", "Varieties by")]
+    steps = [("", "Go to stake"), ("101 111 222 ", "2 of 8"), ("333 f103 y", "Varieties by")]
     (how, done) = (each(Takeover.all), each(1..=3))
     form = open_with(row_of_eight)
     for (keys, shown) in steps[..done] { press(form, keys, shown) }
-    take_over(how, "101\r999\r888\r" + each("q102\r", "f102\ryq"))
+    take_over(how, "101 999 888 " + each("q102 ", "f102 yq"))
     other_walk = folder_contents()
 
     // Its own walk goes on in the renamed folder, or else she's told what wasn't saved.
@@ -884,9 +881,9 @@ fn printed_record(form: HostProcess) -> Text? {
 test "a form saves again once the other walk's record is moved away" with scenarios {
   with_field(() => {
     form = open_with(row_of_eight)
-    press(form, "101\r111\r222\r", "2 of 8")
-    take_over(:copied_in, "101\r999\rq101\r")
-    press(form, "333\r", "NOT SAVED")
+    press(form, "101 111 222 ", "2 of 8")
+    take_over(:copied_in, "101 999 q101 ")
+    press(form, "333 ", "NOT SAVED")
     rename("june/record.json", "theirs.json")
     expect is_accepted(form, "", "3 of 8")
     expect first_scores(read_file("june/record.json") else "") == "111 222 333"
@@ -908,10 +905,10 @@ test "a renamed folder is still locked, and a field file in it still isn't overw
   with_field(() => {
     write_file("june/plot-scores.csv", field_file)
     form = start_command("june/plot-scores.csv june", has_terminal: true)
-    press(form, "11\r123\r", "1 of 4")
+    press(form, "11 123 ", "1 of 4")
     rename("june", "old")
     expect run_command("field.csv old").stderr == "turfrate: another form is open in that folder\n"
-    close(form, "f11\ryq", 1)
+    close(form, "f11 yq", 1)
     expect read_file("old/plot-scores.csv") == field_file
   })
 }
@@ -926,7 +923,7 @@ test "record.json may be a link to another file in its folder" with scenarios {
       }
     })
 
-    close(open_form(), "103\r666\rq103\r", 0)
+    close(open_form(), "103 666 q103 ", 0)
     expect first_scores(read_file("june/kept.json") else "") == "888 444 666"
   })
 }
@@ -949,10 +946,10 @@ fn noted(
     """
 }
 
-// Types the keys, with Enter for each space. The screen then has to show the text, and this note
-// just above its boxes, or no note if it's none.
+// Types the keys. The screen then has to show the text, and this note just above its boxes, or no
+// note if it's none.
 fn expect_note(form: HostProcess, keys: Str, expected: Str, note: Str?) {
-  press(form, keys.replace(" ", "\r"), expected)
+  press(form, keys, expected)
   text = note else {
     expect notes_on(screen(form)) == []
     return
@@ -1015,7 +1012,7 @@ test "notes can be added, changed or removed partway, and aren't in the record" 
     has_notes = each(true, false)
     form = open_with(if has_notes { noted(third: "Ant hill") } else { bluegrass })
     expect_note(form, "103 ", "Score row 1, column 3", if has_notes { "Ant hill" } else { none })
-    close(form, "666\rq103\r", 0)
+    close(form, "666 q103 ", 0)
     record = read_file("june/record.json") else panic("it was saved")
     expect ["Sprinkler", "Mower", "Ant hill"].all(word => not record.contains(word))
   })

@@ -1,6 +1,6 @@
 // A Session runs the view with no terminal.
 import ./field { Field }
-import ./helpers { keys_for, no_notes, notes_on }
+import ./helpers { keys_for, keystrokes, no_notes, notes_on }
 import ./scores { Score, Scores }
 import ./sheet { Sheet }
 import ./wanderer { Move, Tablet, two_rows, wander }
@@ -24,10 +24,9 @@ fn render(edit session: ui.Session, edit state: Form) -> Text {
   session.render((edit provider) => with ui.View = edit provider { show(edit state, notes) }).text()
 }
 
-// A space stands for Enter.
 fn screen_after(keys: Str) -> Text {
   var state = new_form(), session = ui.Session.new((80, 24))
-  session.send_keys(keys.replace(" ", "\r"), uses_alt: false)
+  session.send_keys(keystrokes(keys), uses_alt: false)
   render(edit session, edit state)
 }
 
@@ -40,7 +39,7 @@ test "the form gives directions" {
 
 test "and on the way back" {
   var tablet = Tablet.new(Sheet.new(two_rows()[11..]))
-  screen = tablet.play(:keys("212\r" + "555\r".repeat(6))).text()
+  screen = tablet.play(:keys("212 " + "555 ".repeat(6))).text()
   expect screen.contains("Score row 2, column 5") and screen.contains("[←]")
   expect screen.contains("Walk past 1 empty plot.")
 }
@@ -103,7 +102,7 @@ test "a wrong stake shows where the scores could have shifted" {
 fn in_row(size: Size, keys: Str) -> (Form, Text) {
   route = List.filled_by(size, at => Plot { row: 1, column: at + 1, stake: 101 + at })
   var state = Form.new(Sheet.new(route), 10), session = ui.Session.new((80, 24))
-  session.send_keys(keys.replace(" ", "\r"), uses_alt: false)
+  session.send_keys(keystrokes(keys), uses_alt: false)
   screen = render(edit session, edit state)
   (state, screen)
 }
@@ -438,7 +437,7 @@ test "a plot is saved just when she has typed a score for each box, and gets tho
 ) {
   set_time_limit(120s)
   var tablet = Tablet.new(Sheet.new(two_rows())), typed = "", is_flagged = false
-  _ = tablet.play(:keys(boxes.keys.replace(" ", "\r")))
+  _ = tablet.play(:keys(boxes.keys))
   (before, wanted) = (copy tablet.form.sheet, 3 - boxes.kept.size)
   for attempt in attempts {
     for key in attempt {
@@ -450,7 +449,7 @@ test "a plot is saved just when she has typed a score for each box, and gets tho
       expect screen.contains("Press Enter") == (typed.size == wanted)
     }
 
-    _ = tablet.play(:keys("\r"))
+    _ = tablet.play(:keys(" "))
     if typed.size == wanted {
       var sheet = copy tablet.form.sheet
       sheet.finish()
@@ -700,8 +699,8 @@ test "a note is shown just when its own plot has boxes, and changes nothing in t
 }
 
 const key_groups = [
-  "11\r", "12\r", "14\r", "15\r", "16\r", "26\r", "25\r", "111\r", "555\r", "9.9\r", "0", "\x7f",
-  "\r", "\x1b", "s", "b", "?", "f", "n", "q", "t", "r", "x", "g", "11\r555\r999\r",
+  "11 ", "12 ", "14 ", "15 ", "16 ", "26 ", "25 ", "111 ", "555 ", "9.9 ", "0", "\x7f",
+  " ", "\x1b", "s", "b", "?", "f", "n", "q", "t", "r", "x", "g", "11 555 999 ",
 ]
 
 test "no keys make the form panic, on a screen of any size" (
@@ -711,7 +710,7 @@ test "no keys make the form panic, on a screen of any size" (
 ) {
   var state = new_form(), session = ui.Session.new((Int(columns % 100), Int(rows % 30)))
   for choice in choices {
-    session.send_keys(key_groups[choice % key_groups.size], uses_alt: false)
+    session.send_keys(keystrokes(key_groups[choice % key_groups.size]), uses_alt: false)
     _ = render(edit session, edit state)
   }
 }

@@ -55,7 +55,7 @@ fn Walker.go_to(edit self, is_named: fn(Plot) -> Bool) {
 
 fn Walker.read_stake(edit self) -> Move {
   (@entered, @has_slipped) = ([], false)
-  :keys("{@route[@at].stake}\r")
+  :keys("{@route[@at].stake} ")
 }
 
 fn Walker.check_stake(edit self, screen: Str) -> Move {
@@ -103,7 +103,7 @@ fn Walker.score(edit self, screen: Str) -> Move {
 fn Walker.forget_enter(edit self) -> Move {
   @forgot_enter_at = @at
   @at += 1
-  :keys("{keys_for(looks(@at - 1).without_flag())}{keys_for(looks(@at).without_flag())}\r")
+  :keys("{keys_for(looks(@at - 1).without_flag())}{keys_for(looks(@at).without_flag())} ")
 }
 
 fn Walker.step_back(edit self) -> Move {

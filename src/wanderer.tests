@@ -5,7 +5,7 @@ import extra/term_ui as ui
 import extra/tui { Frame }
 import ./field { Plot }
 import ./form { Form }
-import ./helpers { keys_for, no_notes }
+import ./helpers { keys_for, keystrokes, no_notes }
 import ./scores { Score, Scores }
 import ./sheet { Sheet }
 import ./view
@@ -18,7 +18,7 @@ pub type Move =
 pub fn Move.typed(self) -> Text {
   match self {
     :keys(keys) => keys
-    :enter(scores) => "\x7f\x7f\x7f{keys_for(scores)}\r"
+    :enter(scores) => "\x7f\x7f\x7f{keys_for(scores)} "
     :restart => ""
   }
 }
@@ -37,7 +37,7 @@ pub fn Tablet.new(sheet: Sheet) -> Tablet {
 // Returns the screen after the move.
 pub fn Tablet.play(edit self, move: Move) -> Frame {
   if move is :restart { self = Tablet { ..Tablet.new(@form.sheet), notes: @notes } }
-  @session.send_keys(move.typed(), uses_alt: false)
+  @session.send_keys(keystrokes(move.typed()), uses_alt: false)
   @session.render((edit provider) => with ui.View = edit provider { view.show(edit @form, @notes) })
 }
 
@@ -93,7 +93,7 @@ fn choose_move(form: Form, slips: [Int], usual: [Scores], edit rng: random.Rng) 
     return :keys(stray)
   }
 
-  if form.draft.size > form.asked_traits().size { return :keys("\r") }
+  if form.draft.size > form.asked_traits().size { return :keys(" ") }
   sheet = form.sheet
   if sheet.recheck_plan() is not none and rng.below(20) == 0 { return :keys("r") }
   erase = "\x7f".repeat(form.digits.size)
@@ -110,7 +110,7 @@ fn choose_move(form: Form, slips: [Int], usual: [Scores], edit rng: random.Rng) 
 
   is_wrong = rng.below(if form.prompt is :find_plot { 10 } else { 3 }) < 2
   slip = if is_wrong { rng.choice(slips) else panic("there's no way to slip") } else { 0 }
-  :keys("{erase}{sheet.route.get(at + slip)?.stake else 999}\r")
+  :keys("{erase}{sheet.route.get(at + slip)?.stake else 999} ")
 }
 
 // The plot whose stake would match.
