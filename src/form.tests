@@ -28,16 +28,16 @@ fn Form.statuses(self) -> Text {
 }
 
 test "rating begins once she's at the first stake" {
-  expect after("102").prompt == :find_plot
-  expect after("102").notice == :warning("That's row 1, column 3. Keep looking.")
+  expect after("103").prompt == :find_plot
+  expect after("103").notice == :warning("That's row 1, column 3. Keep looking.")
   expect after("99999999999999999999").notice == :warning("No planted plot has that stake.")
-  expect after("102 100").prompt == :score(:here)
+  expect after("103 101").prompt == :score(:here)
 }
 
 test "a plot takes exactly three scores, and zero isn't one" {
-  expect after("100 75").draft == [7, 5] and after("100 705").draft == [7, 5]
-  expect after("100 7.59").sheet.target() == 0
-  var form = after("100 7.59 7.50")
+  expect after("101 75").draft == [7, 5] and after("101 705").draft == [7, 5]
+  expect after("101 7.59").sheet.target() == 0
+  var form = after("101 7.59 7.50")
   expect form.sheet.target() == 1 and form.draft.is_empty()
   form.finish()
   expect form.sheet.reveal_ratings() is some(ratings)
@@ -45,13 +45,13 @@ test "a plot takes exactly three scores, and zero isn't one" {
 }
 
 test "a stake is asked for at each interval, and at the end" {
-  expect after("100 111 222").prompt == :score(:ahead)
-  expect after("100 111 222 333").prompt == :check_stake(:walking)
-  var form = after("100 111")
+  expect after("101 111 222").prompt == :score(:ahead)
+  expect after("101 111 222 333").prompt == :check_stake(:walking)
+  var form = after("101 111")
   form.offer_stake()
-  form.answer("100 222 333 444 103 555 666")
+  form.answer("101 222 333 444 104 555 666")
   expect form.prompt == :check_stake(:walking)
-  form.answer("105")
+  form.answer("106")
   expect form.prompt == :confirm_finish and not form.can_keep_rating()
 }
 
@@ -71,35 +71,35 @@ test "and on both sides of a turn, until one is given" {
 }
 
 test "a wrong stake excludes the scores at once, and can be retyped once" {
-  expect after("100 111 555 999 120").statuses()
+  expect after("101 111 555 999 120").statuses()
     == "excluded excluded excluded unrated unrated unrated"
-  expect after("100 111 555 999 120 102").statuses()
+  expect after("101 111 555 999 120 103").statuses()
     == "checked checked checked unrated unrated unrated"
-  expect after("100 111 555 999 120 120 102").statuses()
+  expect after("101 111 555 999 120 120 103").statuses()
     == "excluded excluded excluded unrated unrated unrated"
 }
 
 test "after a recheck she's sent to the next plot that has no scores" {
   // The plots look like 111, 333, 555 and 999, and she skips the second.
-  var form = after("100 111 555 999 103 103 101 333 102 555 100 111")
+  var form = after("101 111 555 999 104 104 102 333 103 555 101 111")
   expect form.notice == :good("The record is repaired: 3 redone, 0 confirmed, 1 moved.")
   expect form.prompt == :find_plot and form.sheet.target() == 4
 }
 
 test "in a recheck, she can't score until she's at the right plot" {
-  sent = after("100 111 555 999 103 103")
-  astray = after("100 111 555 999 103 103 {each(100, 102, 103, 999)}")
+  sent = after("101 111 555 999 104 104")
+  astray = after("101 111 555 999 104 104 {each(101, 103, 104, 999)}")
   expect astray.prompt == :find_plot and astray.sheet == sent.sheet
 }
 
 test "stepping back drops what she had typed for the plot ahead" {
-  var form = after("100 111 75")
+  var form = after("101 111 75")
   form.take_back()
   expect form.draft.is_empty() and form.sheet.target() == 0
 }
 
 test "stepping back stops at the last stake" {
-  var form = after("100 111 222 333 102 444")
+  var form = after("101 111 222 333 103 444")
   form.take_back()
   form.take_back()
   expect form.sheet.target() == 3
@@ -107,17 +107,17 @@ test "stepping back stops at the last stake" {
 }
 
 test "quitting and finishing ask for a stake if there are unchecked scores" {
-  var leaving = after("100 111"), finishing = after("100 111")
+  var leaving = after("101 111"), finishing = after("101 111")
   leaving.quit()
   finishing.ask_to_finish()
   expect not leaving.has_quit and finishing.prompt == :check_stake(:finishing)
-  leaving.answer("100")
-  finishing.answer("100")
+  leaving.answer("101")
+  finishing.answer("101")
   expect leaving.has_quit and finishing.prompt == :confirm_finish
 }
 
 test "a resumed walk can't go on until its unchecked scores are accounted for" {
-  var form = Form.new(after("100 111 222").sheet, 3)
+  var form = Form.new(after("101 111 222").sheet, 3)
   form.skip_stake()
   expect form.prompt == :check_stake(:resuming)
   form.give_up_place()
@@ -186,7 +186,7 @@ test "a walker who loses her place ends up with every plot's own scores" (
 ) {
   if plots.is_empty() { return }
   route = List.filled_by(plots.size, at => {
-    Plot { row: at / (width % 12 + 1) + 1, column: at + 1, stake: 100 + at }
+    Plot { row: at / (width % 12 + 1) + 1, column: at + 1, stake: 101 + at }
   })
 
   var form = Form.new(Sheet.new(route), interval % 12 + 1), steps = plots.map(plot => plot.1)
@@ -198,7 +198,7 @@ test "a walker who loses her place ends up with every plot's own scores" (
       :find_plot => {
         at = form.sheet.target() else panic("she was sent nowhere")
         has_slipped = false
-        form.answer("{100 + at}")
+        form.answer("{101 + at}")
       }
       :score(approach) => {
         target = form.sheet.target() else panic("there's nothing to score")
@@ -233,7 +233,7 @@ test "a walker who loses her place ends up with every plot's own scores" (
         form.answer(keys_for(plots[at].0))
       }
       else => {
-        form.answer("{100 + at}")
+        form.answer("{101 + at}")
         has_slipped = false
       }
     }

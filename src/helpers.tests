@@ -4,9 +4,9 @@ import ./scores { Score, Scores, Trait }
 // In every test's keys, a space stands for Enter. This gives what the terminal would send.
 pub fn keystrokes(keys: Str) -> Text { keys.replace(" ", "\r") }
 
-// A row of plots whose stakes are 100, 101 and so on.
+// A row of plots whose stakes are 101, 102 and so on.
 pub fn one_row(size: Size) -> List<Plot> {
-  List.filled_by(size, at => Plot { row: 1, column: at + 1, stake: 100 + at })
+  List.filled_by(size, at => Plot { row: 1, column: at + 1, stake: 101 + at })
 }
 
 pub fn no_notes(route: [Plot]) -> List<Text> { List.filled(route.size, "") }

@@ -6,7 +6,7 @@ import server/scenarios {
   HostProcess, becomes_true, main_host, power_loss, read_file, run_command, set_disk_fault,
   start_command, wait, write_file,
 }
-import ./helpers { flat, keys_for, keystrokes, notes_on }
+import ./helpers { flat, keys_for, keystrokes, notes_on, one_row }
 import ./scores { Scores }
 import ./wanderer { Tablet, two_rows, wander }
 
@@ -387,10 +387,13 @@ test "the results don't overwrite the field file" with scenarios {
   })
 }
 
-// A field of one row, with stakes from 101.
+// The field file of `one_row`, with these varieties.
 fn row_of(varieties: [Str]) -> Text {
   var file = "row,column,stake,variety\n"
-  for at, variety in varieties { file.add("1,{at + 1},{101 + at},{variety}\n") }
+  for at, plot in one_row(varieties.size) {
+    file.add("{plot.row},{plot.column},{plot.stake},{varieties[at]}\n")
+  }
+
   file
 }
 

@@ -41,10 +41,10 @@ fn Tablet.press(edit self, keys: Str) -> Text { @play(:keys(keys)).text() }
 // She types another plot's stake first, unless that happens to be the right one.
 fn Model.look(edit self, edit tablet: Tablet, at: Size, first_try: Position, given: [Score?]) {
   if first_try != at {
-    expect tablet.press("{100 + first_try} ").contains("That's row 1, column {first_try + 1}.")
+    expect tablet.press("{101 + first_try} ").contains("That's row 1, column {first_try + 1}.")
   }
 
-  screen = tablet.press("{100 + at} ")
+  screen = tablet.press("{101 + at} ")
   asked = @asks(at)
   for which, title in ["Color    [ ]", "Density  [ ]", "Disease  [ ]"] {
     expect screen.contains(title) == asked.has(which)
@@ -70,7 +70,7 @@ fn Model.take_step(edit self, edit tablet: Tablet, step: Step) {
 
   match step {
     :flag(at) => {
-      _ = tablet.press("fx{100 + at} \x1b")
+      _ = tablet.press("fx{101 + at} \x1b")
       if at < @plots.size { @plots[at].is_flagged = not @plots[at].is_flagged }
       @sent_to = none
     }
@@ -100,7 +100,7 @@ fn Model.expect_screen(self, screen: Str) {
 
   expect screen.contains("row 1 {marks.join(" ")}")
   if @sent_to is some(at) {
-    expect screen.contains("Go to stake {100 + at},")
+    expect screen.contains("Go to stake {101 + at},")
     expect screen.contains("{@due_from(at).size.with_noun("plot is", "plots are")} left")
   } else {
     expect screen.contains("Finish?") and screen.contains("g second look") == (due.size > 0)
@@ -115,14 +115,14 @@ test "flags and second looks agree with a plain model" (
 ) {
   set_time_limit(120s)
   var tablet = Tablet.new(Sheet.new(one_row(route_size))), model = Model { plots: [] }
-  _ = tablet.press("100 ")
+  _ = tablet.press("101 ")
   for scores in entries[..last + 1] {
     _ = tablet.press("{keys_for(scores)} ")
     three: List<Score?> = [scores.color, scores.density, scores.disease]
     model.plots.push(ModelPlot { scores: three, is_flagged: scores.is_flagged })
   }
 
-  model.expect_screen(tablet.press("f{100 + last} "))
+  model.expect_screen(tablet.press("f{101 + last} "))
   for step in steps {
     model.take_step(edit tablet, step)
     model.expect_screen(tablet.press(""))

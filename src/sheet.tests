@@ -5,7 +5,7 @@ import ./scores { Score }
 fn under_way() -> Sheet {
   var sheet = Sheet.new(one_row(5))
   sheet.record(flat(1))
-  expect sheet.check_stake(100)
+  expect sheet.check_stake(101)
   sheet.record(flat(2))
   sheet.record(flat(3))
   sheet
@@ -29,20 +29,20 @@ test "no score comes out before the finish, and none goes in after it" {
 
 test "a matching stake settles the scores before it" {
   var sheet = under_way()
-  expect sheet.check_stake(102) and sheet.unchecked_count() == 0 and sheet.target() == 3
+  expect sheet.check_stake(103) and sheet.unchecked_count() == 0 and sheet.target() == 3
   expect outcome(sheet)[..3] == [(:checked, 1), (:checked, 2), (:checked, 3)]
 }
 
 test "any other answer excludes them" {
   var sheet = under_way()
-  expect not sheet.check_stake(each(some(100), some(101), some(103), some(104), some(7), none))
+  expect not sheet.check_stake(each(some(101), some(102), some(104), some(105), some(7), none))
   expect outcome(sheet)[..3] == [(:checked, 1), (:excluded, none), (:excluded, none)]
 }
 
 test "the stake tells a skip from a repeat" {
   route = one_row(5)
-  expect slip_from(route, 2, 103) == :skipped and slip_from(route, 2, 101) == :repeated
-  expect slip_from(route, 2, 104) == :unknown and slip_from(route, 2, 100) == :unknown
+  expect slip_from(route, 2, 104) == :skipped and slip_from(route, 2, 102) == :repeated
+  expect slip_from(route, 2, 105) == :unknown and slip_from(route, 2, 101) == :unknown
   expect slip_from(route, 0, none) == :unknown and slip_from(route, 4, none) == :unknown
 }
 
@@ -52,12 +52,12 @@ test "a mistyped stake can be given again, until the recheck begins" {
   var begun = copy sheet
   begun.record(flat(9))
   expect not begun.can_check_stake()
-  expect sheet.check_stake(102) and outcome(sheet)[2] == (:checked, 3)
+  expect sheet.check_stake(103) and outcome(sheet)[2] == (:checked, 3)
 }
 
 test "or until she chooses to redo all" {
   var sheet = under_way()
-  expect not sheet.check_stake(103)
+  expect not sheet.check_stake(104)
   sheet.redo_all()
   expect not sheet.can_check_stake()
 }
@@ -98,7 +98,7 @@ test "a skip or a repeat after a checked plot is repaired in the record" {
   looks = [1, 5, 9, 3, 7, 2, 6, 9].map(score => flat(score))
   var sheet = Sheet.new(one_row(8))
   sheet.record(looks[0])
-  expect sheet.check_stake(100)
+  expect sheet.check_stake(101)
   for score in entered { sheet.record(flat(score)) }
   repair_a_detour(edit sheet, detour, standing_at, looks)
   expect sheet.settled.map(rating => rating.status.name).join(" ") == expected
@@ -109,7 +109,7 @@ test "a skip or a repeat after a checked plot is repaired in the record" {
 fn checked(entered: [Scores]) -> Sheet {
   var sheet = Sheet.new(one_row(entered.size))
   for scores in entered { sheet.record(scores) }
-  expect sheet.check_stake(99 + entered.size)
+  expect sheet.check_stake(100 + entered.size)
   sheet
 }
 

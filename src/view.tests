@@ -1,6 +1,6 @@
 // A Session runs the view with no terminal.
 import ./field { Field }
-import ./helpers { keys_for, keystrokes, no_notes, notes_on }
+import ./helpers { keys_for, keystrokes, no_notes, notes_on, one_row }
 import ./scores { Score, Scores }
 import ./sheet { Sheet }
 import ./wanderer { Move, Tablet, two_rows, wander }
@@ -100,8 +100,7 @@ test "a wrong stake shows where the scores could have shifted" {
 
 // The form and its screen after these keys, in a row whose stakes run from 101.
 fn in_row(size: Size, keys: Str) -> (Form, Text) {
-  route = List.filled_by(size, at => Plot { row: 1, column: at + 1, stake: 101 + at })
-  var state = Form.new(Sheet.new(route), 10), session = ui.Session.new((80, 24))
+  var state = Form.new(Sheet.new(one_row(size)), 10), session = ui.Session.new((80, 24))
   session.send_keys(keystrokes(keys), uses_alt: false)
   screen = render(edit session, edit state)
   (state, screen)
