@@ -9,7 +9,12 @@ pub fn one_row(size: Size) -> List<Plot> {
   List.filled_by(size, at => Plot { row: 1, column: at + 1, stake: 101 + at })
 }
 
-pub fn no_notes(route: [Plot]) -> List<Text> { List.filled(route.size, "") }
+// Two rows of twelve, with an empty plot in each.
+pub fn two_rows() -> List<Plot> {
+  columns = [1, 2, 3, 4, 5, 7, 8, 9, 10, 11, 12]
+  columns.map(column => Plot { row: 1, column, stake: 100 + column })
+    + columns.reversed().map(column => Plot { row: 2, column, stake: 200 + column })
+}
 
 // What follows "Note:" on each line of a screen that has it.
 pub fn notes_on(screen: Str) -> List<Text> {

@@ -6,9 +6,10 @@ import server/scenarios {
   HostProcess, becomes_true, main_host, power_loss, read_file, run_command, set_disk_fault,
   start_command, wait, write_file,
 }
-import ./helpers { flat, keys_for, keystrokes, notes_on, one_row }
+import ./helpers { flat, keys_for, keystrokes, notes_on, one_row, two_rows }
 import ./scores { Scores }
-import ./wanderer { Tablet, two_rows, wander }
+import ./tablet { Tablet }
+import ./wanderer { wander }
 
 const field_file =
   "row,column,stake,variety\n1,1,11,Baron\n1,2,12,Award\n2,1,21,Award\n2,2,22,Baron\n"

@@ -2,7 +2,7 @@
 import ./helpers { keys_for, one_row }
 import ./scores { Score }
 import ./sheet { Sheet }
-import ./wanderer { Tablet }
+import ./tablet { Tablet }
 
 data ModelPlot {
   scores: List<Score?>,
@@ -35,8 +35,6 @@ const route_size = 6
 type Position = Int where 0 <= it < route_size
 
 type Step = flag(Position) | look(Position, [Score?; 3]) | pass_over | stop | restart
-
-fn Tablet.press(edit self, keys: Str) -> Text { @play(:keys(keys)).text() }
 
 // She types another plot's stake first, unless that happens to be the right one.
 fn Model.look(edit self, edit tablet: Tablet, at: Size, first_try: Position, given: [Score?]) {

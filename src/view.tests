@@ -1,9 +1,9 @@
-// A Session runs the view with no terminal.
 import ./field { Field }
-import ./helpers { keys_for, keystrokes, no_notes, notes_on, one_row }
+import ./helpers { keys_for, notes_on, two_rows }
 import ./scores { Score, Scores }
 import ./sheet { Sheet }
-import ./wanderer { Move, Tablet, two_rows, wander }
+import ./tablet { Move, Tablet, in_row, screen_in_row, sheet_in_row }
+import ./wanderer { wander }
 
 // The route is 11, 12, 14, 15, 16, 26, 25.
 const field_file = """
@@ -19,15 +19,9 @@ const field_file = """
 
 fn new_form() -> Form { Form.new(Sheet.new(Field.parse(field_file).route), 4) }
 
-fn render(edit session: ui.Session, edit state: Form) -> Text {
-  notes = no_notes(state.sheet.route)
-  session.render((edit provider) => with ui.View = edit provider { show(edit state, notes) }).text()
-}
-
 fn screen_after(keys: Str) -> Text {
-  var state = new_form(), session = ui.Session.new((80, 24))
-  session.send_keys(keystrokes(keys), uses_alt: false)
-  render(edit session, edit state)
+  var tablet = Tablet.showing(new_form())
+  tablet.press(keys)
 }
 
 test "the form gives directions" {
@@ -39,7 +33,7 @@ test "the form gives directions" {
 
 test "and on the way back" {
   var tablet = Tablet.new(Sheet.new(two_rows()[11..]))
-  screen = tablet.play(:keys("212 " + "555 ".repeat(6))).text()
+  screen = tablet.press("212 " + "555 ".repeat(6))
   expect screen.contains("Score row 2, column 5") and screen.contains("[←]")
   expect screen.contains("Walk past 1 empty plot.")
 }
@@ -97,16 +91,6 @@ test "a wrong stake shows where the scores could have shifted" {
   expect screen_after("11 111 555 999 333 14 \x1b").contains("you may have scored one twice")
   expect screen_after("11 111 555 999 333 ?").contains("That leaves 4 plots to score again.")
 }
-
-// The form and its screen after these keys, in a row whose stakes run from 101.
-fn in_row(size: Size, keys: Str) -> (Form, Text) {
-  var state = Form.new(Sheet.new(one_row(size)), 10), session = ui.Session.new((80, 24))
-  session.send_keys(keystrokes(keys), uses_alt: false)
-  screen = render(edit session, edit state)
-  (state, screen)
-}
-
-fn screen_in_row(size: Size, keys: Str) -> Text { in_row(size, keys).1 }
 
 // The scores and the statuses that these keys finish with.
 fn results_in_row(size: Size, keys: Str) -> (Text, Text) {
@@ -301,7 +285,7 @@ test "it takes only a scored plot's stake, and Esc cancels" {
   )
   screen = screen_in_row(4, two_checked + keys)
   expect screen.contains("Flag a plot") and screen.contains(reply)
-  expect in_row(4, "{two_checked}{keys}\x1b").0.sheet == in_row(4, two_checked).0.sheet
+  expect sheet_in_row(4, "{two_checked}{keys}\x1b") == sheet_in_row(4, two_checked)
   expect screen_in_row(4, "{two_checked}{keys}\x1b").contains("No plot is due")
 }
 
@@ -349,7 +333,7 @@ test "a flagged plot is scored afresh, once she has typed its stake" {
   keys = "101 x188 444 666 222 104 g"
   (state, astray) = in_row(4, "{keys}103 ")
   expect astray.contains("Go to stake 101,") and astray.contains("That's row 1, column 3.")
-  expect state.sheet == in_row(4, keys).0.sheet
+  expect state.sheet == sheet_in_row(4, keys)
   expect empty_boxes(screen_in_row(4, "{keys}103 101 ")) == "color density disease"
   expect screen_in_row(4, "{keys}103 101 88. ").contains("No plot is due")
   expect results_in_row(4, "{keys}103 101 88. y")
@@ -383,7 +367,7 @@ test "it takes one answer for each gap, and no more or fewer" {
 test "Enter saves nothing in a second look that was given too many scores" {
   keys = "101 777 2.8 555 103 g102 298"
   expect results_in_row(3, "{keys} 9 y") == ("777 298 555", "checked checked checked")
-  expect in_row(3, "{keys} 9 y").0.sheet == in_row(3, "101 777 2.8 555 103 g102 9 y").0.sheet
+  expect sheet_in_row(3, "{keys} 9 y") == sheet_in_row(3, "101 777 2.8 555 103 g102 9 y")
   expect screen_in_row(3, keys).contains("Too many scores")
   refused = screen_in_row(3, "{keys} ")
   expect refused.contains("Second look at row 1, column 2") and empty_boxes(refused) == "density"
@@ -436,19 +420,19 @@ test "a plot is saved just when she has typed a score for each box, and gets tho
 ) {
   set_time_limit(120s)
   var tablet = Tablet.new(Sheet.new(two_rows())), typed = "", is_flagged = false
-  _ = tablet.play(:keys(boxes.keys))
+  _ = tablet.press(boxes.keys)
   (before, wanted) = (copy tablet.form.sheet, 3 - boxes.kept.size)
   for attempt in attempts {
     for key in attempt {
       if key is :score(_) { typed.add(key.typed()) }
       if key is :backspace { _ = typed.pop() }
       if key is :flag and boxes is :on_route | :in_recheck { is_flagged = not is_flagged }
-      screen = tablet.play(:keys(key.typed())).text()
+      screen = tablet.press(key.typed())
       expect screen.contains("Too many scores") == (typed.size > wanted)
       expect screen.contains("Press Enter") == (typed.size == wanted)
     }
 
-    _ = tablet.play(:keys(" "))
+    _ = tablet.press(" ")
     if typed.size == wanted {
       var sheet = copy tablet.form.sheet
       sheet.finish()
@@ -473,7 +457,7 @@ test "Esc passes over a plot and f ends the second look, and both leave it as it
   expect screen.contains("row 1  x  [x]  x   ●")
   (ended, last) = in_row(4, keys + each("f", "\x1b\x1b\x1b"))
   expect last.contains("Finish?") and last.contains("3 plots are due")
-  expect passed.sheet == ended.sheet and ended.sheet == in_row(4, three_flags).0.sheet
+  expect passed.sheet == ended.sheet and ended.sheet == sheet_in_row(4, three_flags)
 }
 
 test "x, b, s and r do nothing in a second look" {
@@ -656,10 +640,11 @@ test "when it asks whether to finish, the map shows what the results will have" 
   var tablet = Tablet.new(Sheet.new(two_rows()))
   for move in wander(u64(each(0..12)), [-1, 1]) {
     _ = tablet.play(move)
-    var finishing = copy tablet.form, session = ui.Session.new((80, 24))
+    var finishing = copy tablet.form
     finishing.ask_to_finish()
     finishing.skip_stake()
-    screen = render(edit session, edit finishing)
+    var asking = Tablet.showing(finishing)
+    screen = asking.press("")
     expect screen.contains("Finish?")
     finishing.finish()
     ratings = finishing.sheet.reveal_ratings() else panic("it's finished")
@@ -707,9 +692,6 @@ test "no keys make the form panic, on a screen of any size" (
   columns: u8,
   rows: u8,
 ) {
-  var state = new_form(), session = ui.Session.new((Int(columns % 100), Int(rows % 30)))
-  for choice in choices {
-    session.send_keys(keystrokes(key_groups[choice % key_groups.size]), uses_alt: false)
-    _ = render(edit session, edit state)
-  }
+  var tablet = Tablet.showing(new_form(), (Int(columns % 100), Int(rows % 30)))
+  for choice in choices { _ = tablet.press(key_groups[choice % key_groups.size]) }
 }

@@ -2,10 +2,10 @@
 // off the route, or back on it unnoticed, leaves a plot with another's scores.
 import random
 import ./field { Plot }
-import ./helpers { keys_for }
+import ./helpers { keys_for, two_rows }
 import ./scores { Scores }
 import ./sheet { Sheet }
-import ./wanderer { Move, Tablet, two_rows }
+import ./tablet { Move, Tablet }
 
 // No two plots look the same, and she flags every third.
 fn looks(plot: Size) -> Scores {

@@ -1,52 +1,11 @@
 // Long, erratic walks for the tests to replay. She mistypes, loses her place, steps back and stops
 // the program, but never finishes.
 import random
-import extra/term_ui as ui
-import extra/tui { Frame }
-import ./field { Plot }
 import ./form { Form }
-import ./helpers { keys_for, keystrokes, no_notes }
+import ./helpers { two_rows }
 import ./scores { Score, Scores }
 import ./sheet { Sheet }
-import ./view
-
-pub type Move =
-  | keys(Text)     // These enter no scores.
-  | enter(Scores)  // She erases what she has typed, and enters these.
-  | restart
-
-pub fn Move.typed(self) -> Text {
-  match self {
-    :keys(keys) => keys
-    :enter(scores) => "\x7f\x7f\x7f{keys_for(scores)} "
-    :restart => ""
-  }
-}
-
-// The form on a screen, with no disk and no varieties behind it.
-pub type Tablet { pub readonly form: Form, pub notes: List<Text>, session: ui.Session }
-
-pub fn Tablet.new(sheet: Sheet) -> Tablet {
-  Tablet {
-    form: Form.new(sheet, 10),
-    notes: no_notes(sheet.route),
-    session: ui.Session.new((80, 24)),
-  }
-}
-
-// Returns the screen after the move.
-pub fn Tablet.play(edit self, move: Move) -> Frame {
-  if move is :restart { self = Tablet { ..Tablet.new(@form.sheet), notes: @notes } }
-  @session.send_keys(keystrokes(move.typed()), uses_alt: false)
-  @session.render((edit provider) => with ui.View = edit provider { view.show(edit @form, @notes) })
-}
-
-// Two rows of twelve, with an empty plot in each.
-pub fn two_rows() -> List<Plot> {
-  columns = [1, 2, 3, 4, 5, 7, 8, 9, 10, 11, 12]
-  columns.map(column => Plot { row: 1, column, stake: 100 + column })
-    + columns.reversed().map(column => Plot { row: 2, column, stake: 200 + column })
-}
+import ./tablet { Move, Tablet }
 
 const moves_in_a_walk = 80
 
