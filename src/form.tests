@@ -1,5 +1,5 @@
 import ./field { Field }
-import ./helpers { flat, keys_for, one_row }
+import ./helpers { final_ratings, flat, keys_for, one_row }
 
 // Each word is typed, and followed by Enter.
 fn Form.answer(edit self, words: Str) {
@@ -40,8 +40,7 @@ test "a plot takes exactly three scores, and zero isn't one" {
   var form = after("101 7.59 7.50")
   expect form.sheet.target() == 1 and form.draft.is_empty()
   form.finish()
-  expect form.sheet.reveal_ratings() is some(ratings)
-    and ratings[0].scores == Scores { color: 7, disease: 5 }
+  expect final_ratings(form.sheet)[0].scores == Scores { color: 7, disease: 5 }
 }
 
 test "a stake is asked for at each interval, and at the end" {
@@ -240,7 +239,7 @@ test "a walker who loses her place ends up with every plot's own scores" (
   }
 
   form.finish()
-  ratings = form.sheet.reveal_ratings() else panic("it's finished")
+  ratings = final_ratings(form.sheet)
   expect ratings.map(rating => rating.scores) == plots.map(plot => plot.0)
   expect ratings.all(rating => rating.status is :checked | :redone | :confirmed | :moved)
 }

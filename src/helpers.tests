@@ -1,5 +1,6 @@
 import ./field { Plot }
-import ./scores { Score, Scores, Trait }
+import ./scores { Rating, Score, Scores, Trait }
+import ./sheet { Sheet }
 
 // In every test's keys, a space stands for Enter. This gives what the terminal would send.
 pub fn keystrokes(keys: Str) -> Text { keys.replace(" ", "\r") }
@@ -29,4 +30,14 @@ pub fn flat(score: Score) -> Scores { Scores { color: score, density: score, dis
 pub fn keys_for(scores: Scores) -> Text {
   digits = Trait.all.map(which => if scores.get(which) is some(score) { "{score}" } else { "." })
   "{if scores.is_flagged { "x" } else { "" }}{digits.join("")}"
+}
+
+// The test fails unless she has finished.
+pub fn final_ratings(sheet: Sheet) -> List<Rating> {
+  sheet.reveal_ratings() else panic("the walk isn't finished")
+}
+
+pub fn ratings_if_finished_now(take sheet: Sheet) -> List<Rating> {
+  sheet.finish()
+  final_ratings(sheet)
 }

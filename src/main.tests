@@ -6,7 +6,9 @@ import server/scenarios {
   HostProcess, becomes_true, main_host, power_loss, read_file, run_command, set_disk_fault,
   start_command, wait, write_file,
 }
-import ./helpers { flat, keys_for, keystrokes, notes_on, one_row, two_rows }
+import ./helpers {
+  flat, keys_for, keystrokes, notes_on, one_row, ratings_if_finished_now, two_rows,
+}
 import ./scores { Scores }
 import ./tablet { Tablet }
 import ./wanderer { wander }
@@ -190,10 +192,9 @@ fn rate_through_faults(replay: Str) {
       return
     }
 
-    var record = json.decode_saved<Sheet>(text)
+    record = json.decode_saved<Sheet>(text)
     expect record.is_finished or not has_seen_names
-    record.finish()
-    ratings = record.reveal_ratings() else panic("it's finished")
+    ratings = ratings_if_finished_now(record)
     for at, keys in ["123", "456"].first_items(accepted) {
       expect keys_for(ratings[at].scores) == keys
     }
@@ -807,9 +808,7 @@ fn rename(from: Path, to: Path) {
 
 // The scores of a record's first three plots.
 fn first_scores(record: Str) -> Text {
-  var sheet = json.decode_saved<Sheet>(record)
-  sheet.finish()
-  ratings = sheet.reveal_ratings() else panic("it's finished")
+  ratings = ratings_if_finished_now(json.decode_saved<Sheet>(record))
   ratings[..3].map(rating => keys_for(rating.scores)).join(" ")
 }
 

@@ -1,5 +1,5 @@
 // Flags plots and takes second looks by their keys, beside a plain model of the ticket's rules.
-import ./helpers { keys_for, one_row }
+import ./helpers { final_ratings, keys_for, one_row }
 import ./scores { Score }
 import ./sheet { Sheet }
 import ./tablet { Tablet }
@@ -127,7 +127,7 @@ test "flags and second looks agree with a plain model" (
   }
 
   _ = tablet.press("fy")
-  ratings = tablet.form.sheet.reveal_ratings() else panic("it's finished")
+  ratings = final_ratings(tablet.form.sheet)
   for at, plot in model.plots {
     scores = ratings[at].scores
     expect plot == ModelPlot {

@@ -1,4 +1,4 @@
-import ./helpers { flat, one_row }
+import ./helpers { flat, one_row, ratings_if_finished_now }
 import ./scores { Score }
 
 // Five plots, of which the first is checked and the next two are scored.
@@ -12,10 +12,8 @@ fn under_way() -> Sheet {
 }
 
 // The status and the color of each plot, if she were to finish now.
-fn outcome(take sheet: Sheet) -> List<(Status, Score?)> {
-  sheet.finish()
-  ratings = sheet.reveal_ratings() else panic("it's finished")
-  ratings.map(rating => (rating.status, rating.scores.color))
+fn outcome(sheet: Sheet) -> List<(Status, Score?)> {
+  ratings_if_finished_now(sheet).map(rating => (rating.status, rating.scores.color))
 }
 
 test "no score comes out before the finish, and none goes in after it" {

@@ -1,5 +1,5 @@
 import ./field { Field }
-import ./helpers { keys_for, notes_on, two_rows }
+import ./helpers { final_ratings, keys_for, notes_on, ratings_if_finished_now, two_rows }
 import ./scores { Score, Scores }
 import ./sheet { Sheet }
 import ./tablet { Move, Tablet, in_row, screen_in_row, sheet_in_row }
@@ -94,8 +94,7 @@ test "a wrong stake shows where the scores could have shifted" {
 
 // The scores and the statuses that these keys finish with.
 fn results_in_row(size: Size, keys: Str) -> (Text, Text) {
-  (state, _) = in_row(size, keys)
-  ratings = state.sheet.reveal_ratings() else panic("it's finished")
+  ratings = final_ratings(sheet_in_row(size, keys))
   (
     ratings.map(rating => keys_for(rating.scores)).join(" "),
     ratings.map(rating => rating.status.name).join(" "),
@@ -434,10 +433,7 @@ test "a plot is saved just when she has typed a score for each box, and gets tho
 
     _ = tablet.press(" ")
     if typed.size == wanted {
-      var sheet = copy tablet.form.sheet
-      sheet.finish()
-      ratings = sheet.reveal_ratings() else panic("it's finished")
-      saved = ratings[boxes.plot].scores
+      saved = ratings_if_finished_now(tablet.form.sheet)[boxes.plot].scores
       expect keys_for(saved.without_flag()) == typed + boxes.kept and saved.is_flagged == is_flagged
       return
     }
@@ -647,7 +643,7 @@ test "when it asks whether to finish, the map shows what the results will have" 
     screen = asking.press("")
     expect screen.contains("Finish?")
     finishing.finish()
-    ratings = finishing.sheet.reveal_ratings() else panic("it's finished")
+    ratings = final_ratings(finishing.sheet)
     map = screen.lines().filter(line => line.starts_with("│ row ")).join("")
     due = finishing.sheet.due_marks()
     marks =

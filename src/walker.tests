@@ -2,7 +2,7 @@
 // off the route, or back on it unnoticed, leaves a plot with another's scores.
 import random
 import ./field { Plot }
-import ./helpers { keys_for, two_rows }
+import ./helpers { final_ratings, keys_for, two_rows }
 import ./scores { Scores }
 import ./sheet { Sheet }
 import ./tablet { Move, Tablet }
@@ -129,8 +129,7 @@ test "a walker who does what the screen says ends with each plot's own scores" (
     move = if tablet.form.has_quit or walker.one_in(40) { :restart } else { walker.answer(screen) }
   }
 
-  ratings = tablet.form.sheet.reveal_ratings() else panic("the walk didn't end")
-  for plot, rating in ratings {
+  for plot, rating in final_ratings(tablet.form.sheet) {
     expect rating.scores
       == if rating.has_second_look { looks(plot).without_flag() } else { looks(plot) }
     expect looks(plot).is_flagged or not rating.has_second_look
