@@ -1,42 +1,19 @@
 // These tests run the real main on a simulated machine.
 import file_details
 import unicode
-import extra/tui
 import server/scenarios {
   HostProcess, becomes_true, main_host, power_loss, read_file, run_command, set_disk_fault,
   start_command, wait, write_file,
 }
-import ./helpers {
-  flat, keys_for, keystrokes, notes_on, one_row, ratings_if_finished_now, two_rows,
+import ./helpers { flat, keys_for, notes_on, ratings_if_finished_now, two_rows }
+import ./program {
+  bluegrass, close, csv_lines, expect_no_secret, folder_contents, frame, half_walk, is_accepted,
+  open_form, open_with, plots_after, press, row_of, screen, set_disk_full, two_by_two, type_keys,
+  walk_files, whole_walk, with_field, write_recheck,
 }
 import ./scores { Scores }
 import ./tablet { Tablet }
 import ./wanderer { wander }
-
-const field_file =
-  "row,column,stake,variety\n1,1,11,Baron\n1,2,12,Award\n2,1,21,Award\n2,2,22,Baron\n"
-
-fn frame(program: HostProcess) -> tui.Frame {
-  var pane = tui.Pane.new(80, 24, 0)
-  _ = pane.push(program.terminal_output().bytes)
-  pane.frame(0)
-}
-
-fn screen(program: HostProcess) -> Text { frame(program).text() }
-
-fn type_keys(program: HostProcess, keys: Str) { program.type_text(keystrokes(keys)) }
-
-// Types the keys, and waits for the screen to show the text.
-fn press(program: HostProcess, keys: Str, expected: Str) {
-  type_keys(program, keys)
-  expect becomes_true(5s, () => screen(program).contains(expected))
-}
-
-fn open_form() -> HostProcess { start_command("field.csv june", has_terminal: true) }
-
-fn with_field(scene: fn()) {
-  scenarios.run(main, autostart: false, files: [("field.csv", field_file.bytes)], () => scene())
-}
 
 test "the field is drawn, and q quits" with scenarios {
   with_field(() => {
@@ -49,7 +26,7 @@ test "the field is drawn, and q quits" with scenarios {
 
 test "--every sets how often a stake is asked for" with scenarios {
   with_field(() => {
-    write_file("field.csv", field_file + "1,3,13,Cello\n")
+    write_file("field.csv", two_by_two + "1,3,13,Cello\n")
     press(
       start_command("field.csv june --every 2", has_terminal: true),
       "11 123 456 ",
@@ -97,15 +74,6 @@ test "no variety is sent to the terminal until she finishes" with scenarios {
   })
 }
 
-fn close(form: HostProcess, keys: Str, exit_code: Int) {
-  type_keys(form, keys)
-  expect form.wait_for_exit(10s) == exit_code
-}
-
-fn set_disk_full(is_full: Bool) {
-  main_host().edit_disk(disk => disk.free_bytes = if is_full { 0 } else { 1 << 30 })
-}
-
 test "no entered plot is lost, however the program is stopped" with scenarios {
   with_field(() => {
     first = open_form()
@@ -123,10 +91,6 @@ test "no entered plot is lost, however the program is stopped" with scenarios {
     press(second, "12 ", "Go to stake 22")
     press(second, "fy", "5.00  5–5 (1)")
   })
-}
-
-fn expect_no_secret(form: HostProcess) {
-  expect not (form.terminal_output() + form.stdout() + form.stderr()).contains("Secret")
 }
 
 // The tablet has no varieties to show, and its restarts lose nothing. So a program that looks the
@@ -163,12 +127,6 @@ test "through kills and power cuts, it looks like a form that has no varieties" 
     expect read_file("june/record.json")
       == json.encode(tablet.form.sheet.with_varieties_of(Field.parse(file)))
   })
-}
-
-// Whether the form took the keys, and showed the text with no warning about the disk.
-fn is_accepted(form: HostProcess, keys: Str, expected: Str) -> Bool {
-  type_keys(form, keys)
-  becomes_true(5s, () => screen(form).contains(expected) and not screen(form).contains("NOT SAVED"))
 }
 
 // Scores two plots and finishes, with faults. Whatever the form accepted has to be in the record.
@@ -307,23 +265,6 @@ test "a damaged record, or another field's, is refused and left alone" with scen
   })
 }
 
-// Writes a record in which 111 and 999 are held, as if it had been edited by hand.
-fn write_recheck(slip: Str, redone: List<Scores?>, target: Size) {
-  held: List<Scores> = [flat(1), flat(9)]
-  fields = [
-    `"slip":"` + slip + `"`,
-    `"held":` + json.encode(held),
-    `"redone":` + json.encode(redone),
-    `"target":` + "{target}",
-  ]
-
-  record = json.encode(Sheet.new(Field.parse(field_file).route))
-  write_file(
-    "june/record.json",
-    record.replace(`"unchecked":[]`, `"held":{` + fields.join(",") + `}`),
-  )
-}
-
 test "so is a record whose recheck has nothing left to redo" with scenarios {
   with_field(() => {
     write_recheck("unknown", [flat(1), flat(9)], 0)
@@ -349,11 +290,6 @@ test "any small recheck is refused, or resumes at a plot that she hasn't redone"
       expect redone[target] is none and screen(form).contains("Go to stake {[11, 12, 22][target]},")
     }
   })
-}
-
-fn csv_lines(path: Str) -> List<Text> {
-  text = read_file(path) else panic("it wasn't written")
-  text.trim_prefix("\u{feff}").lines().map(line => copy line)
 }
 
 test "the results are written after the finish, with what's missing left empty" with scenarios {
@@ -383,37 +319,13 @@ test "the results are written after the finish, with what's missing left empty" 
 
 test "the results don't overwrite the field file" with scenarios {
   with_field(() => {
-    write_file("plot-scores.csv", field_file)
+    write_file("plot-scores.csv", two_by_two)
     close(start_command("plot-scores.csv .", has_terminal: true), "fyq", 1)
-    expect read_file("plot-scores.csv") == field_file
+    expect read_file("plot-scores.csv") == two_by_two
   })
 }
 
-// The field file of `one_row`, with these varieties.
-fn row_of(varieties: [Str]) -> Text {
-  var file = "row,column,stake,variety\n"
-  for at, plot in one_row(varieties.size) {
-    file.add("{plot.row},{plot.column},{plot.stake},{varieties[at]}\n")
-  }
-
-  file
-}
-
-const bluegrass = row_of(["Midnight", "Baron", "Midnight", "Baron"])
 const fescue = row_of(["Rebel", "Rebel", "Falcon", "Falcon"])
-const whole_walk = "101 888 444 666 222 104 yq"
-const half_walk = "101 888 444 q102 "
-
-fn open_with(file: Str, options: Str = "") -> HostProcess {
-  write_file("field.csv", file)
-  start_command("field.csv june {options}", has_terminal: true)
-}
-
-const walk_files = ["record.json", "plot-scores.csv", "variety-summary.csv"]
-
-fn folder_contents(folder: Str = "june") -> List<Text?> {
-  walk_files.map(name => read_file("{folder}/{name}"))
-}
 
 fn expect_other_varieties(file: Str) {
   before = folder_contents()
@@ -636,12 +548,6 @@ test "a recheck from an old record is a short one, and offers to redo all" with 
   })
 }
 
-// Types these keys, and leaves the results. Returns the plots' lines in the order of their stakes.
-fn plots_after(keys: Str, file: Str = bluegrass) -> List<Text> {
-  close(open_with(file), "{keys}q", 0)
-  csv_lines("june/plot-scores.csv")[1..].sorted_by(line => copy line.split(',').list()[1])
-}
-
 // The route is 101 to 104, and then 204 to 201. 205 is empty.
 const two_rows_of_four =
   bluegrass + "2,1,201,Baron\n2,2,202,Midnight\n2,3,203,Baron\n2,4,204,Midnight\n2,5,205,\n"
@@ -685,7 +591,7 @@ test "unless it was a typo, and a skip within the row still has a short recheck"
 test "a short recheck that was saved after a stake from the next row carries on" with scenarios {
   with_field(() => {
     write_recheck("skipped", [none, none, none], 1)
-    expect plots_after("12 111 11 555 fy", field_file) == [
+    expect plots_after("12 111 11 555 fy", two_by_two) == [
       "Baron,11,1,1,5,5,5,redone,",
       "Award,12,1,2,1,1,1,redone,",
       "Award,21,2,1,,,,unrated,",
@@ -906,13 +812,13 @@ test "a new walk is refused where another's results have outlasted their record"
 test "a renamed folder is still locked, and a field file in it still isn't overwritten"
     with scenarios {
   with_field(() => {
-    write_file("june/plot-scores.csv", field_file)
+    write_file("june/plot-scores.csv", two_by_two)
     form = start_command("june/plot-scores.csv june", has_terminal: true)
     press(form, "11 123 ", "1 of 4")
     rename("june", "old")
     expect run_command("field.csv old").stderr == "turfrate: another form is open in that folder\n"
     close(form, "f11 yq", 1)
-    expect read_file("old/plot-scores.csv") == field_file
+    expect read_file("old/plot-scores.csv") == two_by_two
   })
 }
 
