@@ -33,7 +33,7 @@ Options is cli.Cli {
 
 // How long the program has to finish after a signal such as SIGTERM.
 const time_to_stop = 5s
-const retry_interval = 1s
+pub const retry_interval = 1s
 
 const plots_file = "plot-scores.csv"
 const varieties_file = "variety-summary.csv"
