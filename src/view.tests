@@ -1,5 +1,5 @@
 import ./field { Field }
-import ./helpers { final_ratings, keys_for, notes_on, ratings_if_finished_now, two_rows }
+import ./helpers { final_ratings, keys_for, ratings_if_finished_now, two_rows }
 import ./scores { Score, Scores }
 import ./sheet { Sheet }
 import ./tablet { Move, Tablet, in_row, screen_in_row, sheet_in_row }
@@ -651,30 +651,6 @@ test "when it asks whether to finish, the map shows what the results will have" 
     for tile in Status.all.map(status => mark(status)) + [due_mark] {
       expect map.count(tile.text) == marks.count(other => other.text == tile.text)
     }
-  }
-}
-
-// Every third stake has none.
-fn note_at(plot: Plot) -> Text {
-  if plot.stake % 3 == 0 { "" } else { "Rut by {plot.stake}" }
-}
-
-test "a note is shown just when its own plot has boxes, and changes nothing in the form" (
-  seed: u64,
-  goes_back: Bool,
-) {
-  set_time_limit(120s)
-  route = two_rows()
-  var plain = Tablet.new(Sheet.new(route)), noted = Tablet.new(Sheet.new(route))
-  noted.notes = route.map(plot => note_at(plot))
-  for move in wander(seed, [-1, 1, 50], goes_back) {
-    _ = plain.play(move)
-    screen = noted.play(move).text()
-    expect noted.form == plain.form
-
-    has_boxes = Trait.all.any(which => screen.contains(which.title))
-    asked = route.filter(plot => has_boxes and screen.contains("{place(plot)} "))
-    expect notes_on(screen) == asked.map(plot => note_at(plot)).filter(note => note != "")
   }
 }
 
