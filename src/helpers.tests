@@ -41,3 +41,9 @@ pub fn ratings_if_finished_now(take sheet: Sheet) -> List<Rating> {
   sheet.finish()
   final_ratings(sheet)
 }
+
+// The traits that have an empty box on this screen.
+pub fn empty_boxes(screen: Str) -> Text {
+  asked = Trait.all.filter(which => screen.contains("{which.title.pad_end(9)}[ ]"))
+  asked.map(which => which.name).join(" ")
+}

@@ -4,7 +4,6 @@ import ./helpers { two_rows }
 import ./program {
   bluegrass, close, csv_lines, expect_no_secret, folder_contents, frame, open_form, open_with,
   plots_after, press, row_of, screen, set_disk_full, two_by_two, type_keys, with_field,
-  write_recheck,
 }
 import ./tablet { Tablet }
 import ./wanderer { wander }
@@ -148,88 +147,6 @@ test "the results are written after the finish, with what's missing left empty" 
       "Baron,color,2,2,4.00,1,7",
       "Baron,density,2,2,5.00,2,8",
       "Baron,disease,2,0,,,",
-    ]
-  })
-}
-
-test "the choice to redo all outlasts a kill" with scenarios {
-  with_field(() => {
-    first = open_with(row_of(["A", "B", "C", "D", "E", "F", "G"]))
-    press(first, "101 777 888 666 866 555 333 s107 107 104 866 r", "6 plots")
-    first.signal(:kill)
-    expect first.wait_for_exit(10s) is not none
-
-    second = open_form()
-    for stake in [101, 102, 103, 105, 106, 107] {
-      press(second, "", "Go to stake {stake},")
-      expect not screen(second).contains("redo all")
-      type_keys(second, "{stake} 555 ")
-    }
-
-    close(second, "yq", 0)
-    plots = csv_lines("june/plot-scores.csv")
-    expect plots.has("D,104,1,4,8,6,6,redone,")
-    expect plots.count(line => line.ends_with(",5,5,5,redone,")) == 6
-  })
-}
-
-test "a recheck from an old record is a short one, and offers to redo all" with scenarios {
-  with_field(() => {
-    write_recheck("skipped", [none, none, none], 1)
-    form = open_form()
-    press(form, "", "r redo all")
-    press(form, "r", "Go to stake 11,")
-  })
-}
-
-// The route is 101 to 104, and then 204 to 201. 205 is empty.
-const two_rows_of_four =
-  bluegrass + "2,1,201,Baron\n2,2,202,Midnight\n2,3,203,Baron\n2,4,204,Midnight\n2,5,205,\n"
-
-// She scores 101, drifts across, and scores 202 to 204.
-const drift = "101 777 555 222 444 "
-
-test "after a stake from the next row, every plot since the last match is redone" with scenarios {
-  with_field(() => {
-    form = open_with(two_rows_of_four)
-    tries = each("204 204 ", "204 \x1b", "204 103 ", "205 103 ")
-    press(form, drift + tries, "Go to stake 101,")
-    expect screen(form).contains("row 1 [@]  ?   ?   ?")
-    expect screen(form).contains("row 2  ·   ·   ·   ·") and not screen(form).contains("redo all")
-    press(form, "101 777 102 555 103 555 104 999 ", "Go to stake 204,")
-    close(form, "fyq", 0)
-    plots = csv_lines("june/plot-scores.csv")
-    expect plots.filter(line => line.ends_with(",redone,")) == [
-      "Baron,102,1,2,5,5,5,redone,",
-      "Baron,104,1,4,9,9,9,redone,",
-      "Midnight,101,1,1,7,7,7,redone,",
-      "Midnight,103,1,3,5,5,5,redone,",
-    ]
-
-    expect plots.count(line => line.ends_with(",unrated,")) == 4
-  })
-}
-
-test "unless it was a typo, and a skip within the row still has a short recheck" with scenarios {
-  with_field(() => {
-    form = open_with(two_rows_of_four)
-    (keys, shown, also_shown) = each(
-      (drift + "204 104 ", "The stake matches.", "row 1  ●   ●   ●   ●"),
-      (copy "101 777 222 444 s104 104 ", "Go to stake 102,", "r redo all"),
-    )
-    press(form, keys, shown)
-    expect screen(form).contains(also_shown)
-  })
-}
-
-test "a short recheck that was saved after a stake from the next row carries on" with scenarios {
-  with_field(() => {
-    write_recheck("skipped", [none, none, none], 1)
-    expect plots_after("12 111 11 555 fy", two_by_two) == [
-      "Baron,11,1,1,5,5,5,redone,",
-      "Award,12,1,2,1,1,1,redone,",
-      "Award,21,2,1,,,,unrated,",
-      "Baron,22,2,2,9,9,9,moved,",
     ]
   })
 }

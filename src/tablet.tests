@@ -1,8 +1,9 @@
 // Helpers that run the form on a screen, with no terminal, disk or varieties behind it.
 import extra/term_ui as ui
 import extra/tui { Frame }
+import ./field { Field }
 import ./form { Form }
-import ./helpers { keys_for, keystrokes, one_row }
+import ./helpers { final_ratings, keys_for, keystrokes, one_row }
 import ./scores { Scores }
 import ./sheet { Sheet }
 import ./view
@@ -49,3 +50,36 @@ pub fn in_row(size: Size, keys: Str) -> (Form, Text) {
 pub fn screen_in_row(size: Size, keys: Str) -> Text { in_row(size, keys).1 }
 
 pub fn sheet_in_row(size: Size, keys: Str) -> Sheet { in_row(size, keys).0.sheet }
+
+// The scores and the statuses that these keys finish with, in a new walk of `one_row`.
+pub fn results_in_row(size: Size, keys: Str) -> (Text, Text) {
+  ratings = final_ratings(sheet_in_row(size, keys))
+  (
+    ratings.map(rating => keys_for(rating.scores)).join(" "),
+    ratings.map(rating => rating.status.name).join(" "),
+  )
+}
+
+// In a row of seven, she skips a plot, and is sent to 104 for a recheck.
+pub const skip_in_seven = "101 777 888 666 866 555 333 s107 107 "
+
+// The route is 11, 12, 14, 15, 16, 26, 25.
+const seven_plots = """
+  row,column,stake,variety
+  1,1,11,A
+  1,2,12,B
+  1,4,14,A
+  1,5,15,B
+  1,6,16,A
+  2,5,25,B
+  2,6,26,A
+  """
+
+// It asks for a stake after every four plots.
+pub fn seven_plot_form() -> Form { Form.new(Sheet.new(Field.parse(seven_plots).route), 4) }
+
+// The screen after these keys, in a new walk of `seven_plots`.
+pub fn screen_after(keys: Str) -> Text {
+  var tablet = Tablet.showing(seven_plot_form())
+  tablet.press(keys)
+}

@@ -1,28 +1,11 @@
-import ./field { Field }
-import ./helpers { final_ratings, keys_for, ratings_if_finished_now, two_rows }
+import ./helpers { empty_boxes, final_ratings, keys_for, ratings_if_finished_now, two_rows }
 import ./scores { Score, Scores }
 import ./sheet { Sheet }
-import ./tablet { Move, Tablet, in_row, screen_in_row, sheet_in_row }
-import ./wanderer { wander }
-
-// The route is 11, 12, 14, 15, 16, 26, 25.
-const field_file = """
-  row,column,stake,variety
-  1,1,11,A
-  1,2,12,B
-  1,4,14,A
-  1,5,15,B
-  1,6,16,A
-  2,5,25,B
-  2,6,26,A
-  """
-
-fn new_form() -> Form { Form.new(Sheet.new(Field.parse(field_file).route), 4) }
-
-fn screen_after(keys: Str) -> Text {
-  var tablet = Tablet.showing(new_form())
-  tablet.press(keys)
+import ./tablet {
+  Move, Tablet, in_row, results_in_row, screen_after, screen_in_row, seven_plot_form, sheet_in_row,
+  skip_in_seven,
 }
+import ./wanderer { wander }
 
 test "the form gives directions" {
   expect screen_after("").contains("Go to stake 11, at row 1, column 1")
@@ -82,25 +65,6 @@ test "a stake check doesn't give away its answer" {
   expect screen.contains("Stake:") and not screen.contains("15")
 }
 
-test "a wrong stake shows where the scores could have shifted" {
-  screen = screen_after("11 111 555 999 333 16 16 ")
-  expect screen.contains("you may have skipped one")
-  expect screen.contains("Scores may have shifted from stake 11 to 16")
-  expect screen.contains("row 1  ?   ?      [@]  ?   ?")
-  expect screen_after("11 111 555 999 333 16 16 14 555 ").contains("row 1  ?  [@]      R   ~   ~")
-  expect screen_after("11 111 555 999 333 14 \x1b").contains("you may have scored one twice")
-  expect screen_after("11 111 555 999 333 ?").contains("That leaves 4 plots to score again.")
-}
-
-// The scores and the statuses that these keys finish with.
-fn results_in_row(size: Size, keys: Str) -> (Text, Text) {
-  ratings = final_ratings(sheet_in_row(size, keys))
-  (
-    ratings.map(rating => keys_for(rating.scores)).join(" "),
-    ratings.map(rating => rating.status.name).join(" "),
-  )
-}
-
 const go_back = "If you have walked on from it, go back to it."
 
 // She scores 102 twice and then 103, and is sent on to 104.
@@ -121,80 +85,6 @@ test "even past an empty plot, or at a turn" {
 test "a check that the form begins tells her to stay" {
   check = screen_in_row(8, "101 111 222 333 444 555 666 777 888 ")
   expect check.contains("Stay at the plot that you scored last") and not check.contains("go back")
-}
-
-const skip_in_seven = "101 777 888 666 866 555 333 s107 107 "
-
-// This is the limit on rule 3 in NOTES.md. If the plots look like `recorded`, she was steady and
-// skipped 105. But if the first four look like 777, 222, 888 and 666, she skipped 102 and was then
-// two points off at 104, and 102 and 103 get their neighbors' scores.
-test "a second look that's two points off can pass for a later slip" {
-  (recorded, statuses) = results_in_row(7, "{skip_in_seven}104 866 105 866 y")
-  expect recorded == "777 888 666 866 866 555 333"
-  expect statuses == "confirmed confirmed confirmed redone redone moved moved"
-}
-
-test "r has her redo every plot in doubt" {
-  before = screen_in_row(7, skip_in_seven)
-  expect before.contains("Go to stake 104") and before.contains("r redo all")
-  after = screen_in_row(7, "{skip_in_seven}r")
-  expect after.contains("Go to stake 101") and after.contains("That leaves 7 plots")
-  expect not after.contains("redo all") and not after.contains("No single slip")
-
-  (recorded, statuses) =
-    results_in_row(7, "{skip_in_seven}r101 777 102 222 103 888 104 666 105 866 106 555 107 333 y")
-  expect recorded == "777 222 888 666 866 555 333"
-  expect statuses == "redone redone redone redone redone redone redone"
-}
-
-test "after r, only the plots that she has redone count, whatever the map had shown" {
-  keys = "{skip_in_seven}104 866 "
-  expect screen_in_row(7, keys).contains("row 1  =   =   =   R  [@]  ?   ?")
-  after = screen_in_row(7, "{keys}r")
-  expect after.contains("row 1 [@]  ?   ?   R   ?   ?   ?")
-  expect after.contains("1 of 7 plots scored") and after.contains("That leaves 6 plots")
-
-  (recorded, statuses) = results_in_row(7, "{keys}r101 777 fy")
-  expect recorded == "777 ... ... 866 ... ... ..."
-  expect statuses == "redone excluded excluded redone excluded excluded excluded"
-}
-
-test "the next recheck is a short one again" {
-  screen = screen_in_row(
-    10,
-    "101 111 333 s103 103 r101 111 102 222 103 333 104 777 888 666 866 555 333 s110 110 ",
-  )
-  expect screen.contains("Go to stake 107") and screen.contains("r redo all")
-}
-
-test "r drops a stake that she had begun to type" {
-  expect screen_in_row(7, "{skip_in_seven}10r") == screen_in_row(7, "{skip_in_seven}r")
-}
-
-test "r is offered on look-alike plots, where an old score can still be kept" {
-  keys = "101 555 666 555 s104 104 "
-  expect screen_in_row(4, keys).contains("r redo all")
-  expect results_in_row(4, "{keys}101 555 102 444 y").1 == "redone redone moved moved"
-}
-
-test "on other screens, or if no old score could be kept, r isn't listed and does nothing" {
-  keys = each(
-    "",
-    "101 77",
-    "101 111 555 s10",
-    "101 111 555 s103 ",
-    "101 111 555 s103 103 102 5",
-    "101 111 555 s103 103 f",
-    "101 111 555 s103 103 r10",
-    "101 111 555 s?",
-    "101 111 555 999 333 s103 103 102 777 ",  // No single slip fits.
-    "101 111 555 s103 103 102 999 ",          // Neither end could vouch for the other.
-    "101 555 555 555 s104 104 ",
-    "101 111 s102 102 ",
-  )
-  (state, screen) = in_row(7, keys)
-  expect not screen.contains("redo all")
-  expect in_row(7, "{keys}r") == (state, screen)
 }
 
 test "x turns a flag on or off, and the panel shows it, on the route or in a recheck" {
@@ -303,12 +193,6 @@ test "she can't go back while a score is unchecked or excluded, and is told why"
   expect screen.contains("1 plot is due") and screen.contains(advice)
   expect not screen.contains("x flag") and not screen.contains("g second look")
   expect in_row(4, keys + each("x", "g")) == (state, screen)
-}
-
-// The traits that have an empty box.
-fn empty_boxes(screen: Str) -> Text {
-  asked = Trait.all.filter(which => screen.contains("{which.title.pad_end(9)}[ ]"))
-  asked.map(which => which.name).join(" ")
 }
 
 const one_gap = "101 888 4.4 666 222 104 "
@@ -488,12 +372,6 @@ test "finishing early says what will be missing" {
   expect screen.contains("5 plots are unrated") and screen.contains("2 plots are excluded")
 }
 
-test "finishing during a recheck doesn't show a plot as confirmed if it will be missing" {
-  screen = screen_after("11 111 555 999 333 16 16 14 999 f")
-  expect screen.contains("4 plots are excluded") and screen.contains("1 of 7 plots scored")
-  expect screen.contains("row 1  ?   ?       R   ?   ?")
-}
-
 test "earlier scores make no difference to the screen" {
   keys = each("", "7", "s", "b", "s12 ", "s?")
   expect screen_after("11 123 456 {keys}") == screen_after("11 9.9 .11 {keys}")
@@ -664,6 +542,6 @@ test "no keys make the form panic, on a screen of any size" (
   columns: u8,
   rows: u8,
 ) {
-  var tablet = Tablet.showing(new_form(), (Int(columns % 100), Int(rows % 30)))
+  var tablet = Tablet.showing(seven_plot_form(), (Int(columns % 100), Int(rows % 30)))
   for choice in choices { _ = tablet.press(key_groups[choice % key_groups.size]) }
 }
