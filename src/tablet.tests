@@ -63,6 +63,9 @@ pub fn results_in_row(size: Size, keys: Str) -> (Text, Text) {
 // In a row of seven, she skips a plot, and is sent to 104 for a recheck.
 pub const skip_in_seven = "101 777 888 666 866 555 333 s107 107 "
 
+// In a row of four, she scores two plots and gives their stake, and is asked whether to finish.
+pub const two_checked = "101 888 144 f102 "
+
 // The route is 11, 12, 14, 15, 16, 26, 25.
 const seven_plots = """
   row,column,stake,variety
