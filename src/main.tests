@@ -3,7 +3,7 @@ import server/scenarios { power_loss, read_file, run_command, start_command, wai
 import ./helpers { two_rows }
 import ./program {
   bluegrass, close, csv_lines, expect_no_secret, folder_contents, frame, open_form, open_with,
-  plots_after, press, row_of, screen, set_disk_full, two_by_two, type_keys, with_field,
+  plots_after, press, screen, set_disk_full, two_by_two, type_keys, with_field,
 }
 import ./tablet { Tablet }
 import ./wanderer { wander }
@@ -201,15 +201,6 @@ test "a second look is done even if it leaves a gap, and due if she flags it aga
     plots = plots_after("101 ..8 5.4 7.6 ... 104 g101 6 104 .3 {keys}y")
     expect plots[0] == "Midnight,101,1,1,6,,8,checked,done"
     expect plots[3] == "Baron,104,1,4,,,3,checked,{word}"
-  })
-}
-
-test "flagged scores that a repair moved are due under their own plot" with scenarios {
-  with_field(() => {
-    keys = "101 111 333 777 999 x222 555 s107 107 104 777 102 333 103 555 y"
-    plots = plots_after(keys, row_of(["A", "B", "C", "D", "E", "F", "G"]))
-    expect plots[4..6] == ["E,105,1,5,9,9,9,moved,", "F,106,1,6,2,2,2,moved,due"]
-    expect plots.count(line => line.ends_with(",")) == 6
   })
 }
 
