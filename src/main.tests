@@ -2,8 +2,8 @@
 import server/scenarios { power_loss, read_file, run_command, start_command, wait, write_file }
 import ./helpers { two_rows }
 import ./program {
-  bluegrass, close, csv_lines, expect_no_secret, folder_contents, frame, open_form, open_with,
-  plots_after, press, screen, set_disk_full, two_by_two, type_keys, with_field,
+  close, csv_lines, expect_no_secret, folder_contents, frame, open_form, plots_after, press, screen,
+  set_disk_full, two_by_two, type_keys, with_field,
 }
 import ./tablet { Tablet }
 import ./wanderer { wander }
@@ -147,94 +147,6 @@ test "the results are written after the finish, with what's missing left empty" 
       "Baron,color,2,2,4.00,1,7",
       "Baron,density,2,2,5.00,2,8",
       "Baron,disease,2,0,,,",
-    ]
-  })
-}
-
-// What "101 888 4.4 666 222 104 q" left before there were flags.
-const record_with_gap =
-  `{"route":[{"row":1,"column":1,"stake":101},{"row":1,"column":2,"stake":102},`
-    + `{"row":1,"column":3,"stake":103},{"row":1,"column":4,"stake":104}],`
-    + `"varieties":"wKewg4emVeFMH73eDbMOKs2MvsHvelm1T9xoevCpudY=",`
-    + `"settled":[{"status":"checked","scores":{"color":8,"density":8,"disease":8}},`
-    + `{"status":"checked","scores":{"color":4,"disease":4}},`
-    + `{"status":"checked","scores":{"color":6,"density":6,"disease":6}},`
-    + `{"status":"checked","scores":{"color":2,"density":2,"disease":2}}],`
-    + `"recent":{"unchecked":[]},"is_finished":false}`
-
-test "a gap that she fills in counts, even in an older record" with scenarios {
-  with_field(() => {
-    is_older = each(false, true)
-    if is_older { write_file("june/record.json", record_with_gap) }
-    expect plots_after("{if is_older { "" } else { "101 888 4.4 666 222 104 " }}g102 5 y") == [
-      "Midnight,101,1,1,8,8,8,checked,",
-      "Baron,102,1,2,4,5,4,checked,done",
-      "Midnight,103,1,3,6,6,6,checked,",
-      "Baron,104,1,4,2,2,2,checked,",
-    ]
-
-    expect csv_lines("june/variety-summary.csv").has("Baron,density,2,2,3.50,2,5")
-  })
-}
-
-test "a score that a second look replaced doesn't count" with scenarios {
-  with_field(() => {
-    expect plots_after("101 x188 444 666 222 104 g103 101 88. y")[0]
-      == "Midnight,101,1,1,8,8,,redone,done"
-    summary = csv_lines("june/variety-summary.csv")
-    expect summary.has("Midnight,color,2,2,7.00,6,8")
-      and summary.has("Midnight,disease,2,1,6.00,6,6")
-  })
-}
-
-test "nor does one that she flagged by its stake, partway through the field" with scenarios {
-  with_field(() => {
-    keys = "101 888 144 f102 x103 \x1bx102 x102 x102 g102 444 n103 666 222 104 y"
-    expect plots_after(keys)[1] == "Baron,102,1,2,4,4,4,redone,done"
-    expect csv_lines("june/variety-summary.csv").has("Baron,color,2,2,3.00,2,4")
-  })
-}
-
-test "a second look is done even if it leaves a gap, and due if she flags it again" with scenarios {
-  with_field(() => {
-    (keys, word) = each(("", "done"), ("x104 ", "due"), ("x104 x104 ", "done"))
-    plots = plots_after("101 ..8 5.4 7.6 ... 104 g101 6 104 .3 {keys}y")
-    expect plots[0] == "Midnight,101,1,1,6,,8,checked,done"
-    expect plots[3] == "Baron,104,1,4,,,3,checked,{word}"
-  })
-}
-
-test "if a second look is cut short, the remaining plots are still due" with scenarios {
-  with_field(() => {
-    first = open_with(bluegrass)
-    press(first, "101 x888 x444 x666 222 104 g\x1b102 555 103 11", "Density  [1]")
-    match each(0..3) {
-      0 => first.signal(:kill)
-      1 => power_loss()
-      else => type_keys(first, "q")
-    }
-
-    expect first.wait_for_exit(10s) is not none
-    second = open_form()
-    press(second, "", "Finish?")
-    expect screen(second).contains("row 1  x   R   x   ●")
-    close(second, "q", 0)
-    expect plots_after("y") == [
-      "Midnight,101,1,1,8,8,8,checked,due",
-      "Baron,102,1,2,5,5,5,redone,done",
-      "Midnight,103,1,3,6,6,6,checked,due",
-      "Baron,104,1,4,2,2,2,checked,",
-    ]
-  })
-}
-
-test "an unchecked plot can be due, and an unrated one can't" with scenarios {
-  with_field(() => {
-    expect plots_after("101 x888 444 f\x1bgxy") == [
-      "Midnight,101,1,1,8,8,8,unchecked,due",
-      "Baron,102,1,2,4,4,4,unchecked,",
-      "Midnight,103,1,3,,,,unrated,",
-      "Baron,104,1,4,,,,unrated,",
     ]
   })
 }

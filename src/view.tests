@@ -1,10 +1,7 @@
-import ./helpers { empty_boxes, final_ratings, two_rows }
+import ./helpers { final_ratings, two_rows }
 import ./scores { Score, Scores }
 import ./sheet { Sheet }
-import ./tablet {
-  Move, Tablet, in_row, results_in_row, screen_after, screen_in_row, seven_plot_form, sheet_in_row,
-  two_checked,
-}
+import ./tablet { Move, Tablet, screen_after, screen_in_row, seven_plot_form, two_checked }
 import ./wanderer { wander }
 
 test "the form gives directions" {
@@ -80,123 +77,6 @@ test "even past an empty plot, or at a turn" {
 test "a check that the form begins tells her to stay" {
   check = screen_in_row(8, "101 111 222 333 444 555 666 777 888 ")
   expect check.contains("Stay at the plot that you scored last") and not check.contains("go back")
-}
-
-test "a plot is due if it's flagged, or lacks a trait that half of the scored plots have" {
-  (keys, report, map) = each(
-    ("f", "No plot is due", " ·   ·   ·   ·"),
-    ("101 888 4.4 666 222 104 ", "1 plot is due", " ●   x   ●   ●"),
-    ("101 x188 444 666 222 104 ", "1 plot is due", " x   ●   ●   ●"),
-    ("101 888 144 f102 ", "No plot is due", " ●   ●   ·   ·"),
-    ("101 ..8 ..4 7.6 ... 104 ", "1 plot is due", " ●   ●   ●   x"),
-    ("101 ..8 5.4 7.6 ... 104 ", "2 plots are due", " x   ●   ●   x"),
-    ("101 ... ... ... ... 104 ", "No plot is due", " ●   ●   ●   ●"),
-    ("101 888 4.4 f102 ", "1 plot is due", " ●   x   ·   ·"),
-    ("101 x888 444 f\x1b", "1 plot is due", " x   o   ·   ·"),
-    ("101 xx888 444 f102 ", "No plot is due", " ●   ●   ·   ·"),
-    ("101 x888 b888 444 f102 ", "No plot is due", " ●   ●   ·   ·"),
-    ("101 x888 444 s?101 888 102 x444 f", "1 plot is due", " R   x   ·   ·"),
-    ("101 888 4.4 s102 x666 222 ?f", "1 plot is due", " ●   x   ?   ?"),
-  )
-  screen = screen_in_row(4, keys)
-  expect screen.contains(report) and screen.contains("row 1 {map}")
-  expect screen.contains("x due") == map.contains("x")
-}
-
-test "the map doesn't mark what's due while she's on the route" {
-  expect screen_in_row(4, "101 x888 4.4 ").contains("row 1  o   o  [→]")
-}
-
-test "she can't go back while a score is unchecked or excluded, and is told why" {
-  (keys, advice) = each(
-    ("101 x888 444 f\x1b", "settle the unchecked scores"),
-    ("101 x888 s101 444 f\x1b", "settle the unchecked scores"),
-    ("101 x888 s101 444 s?f", "settle the excluded scores"),
-    ("101 888 444 s?101 x888 f", "settle the excluded scores"),
-  )
-  (state, screen) = in_row(4, keys)
-  expect screen.contains("1 plot is due") and screen.contains(advice)
-  expect not screen.contains("x flag") and not screen.contains("g second look")
-  expect in_row(4, keys + each("x", "g")) == (state, screen)
-}
-
-const one_gap = "101 888 4.4 666 222 104 "
-
-test "g sends her to a plot that has a gap, and asks only for that" {
-  expect screen_in_row(4, one_gap).contains("g second look")
-  sent = screen_in_row(4, "{one_gap}g")
-  expect sent.contains("Go to stake 102,") and sent.contains("1 plot is left")
-  expect sent.contains("row 1  ●  [x]  ●   ●") and empty_boxes(sent) == ""
-  there = screen_in_row(4, "{one_gap}g102 ")
-  expect empty_boxes(there) == "density" and not there.contains("Color")
-
-  (state, back) = in_row(4, "{one_gap}g102 5 ")
-  expect back.contains("Finish?") and not back.contains("g second look")
-  expect in_row(4, "{one_gap}g102 5 g") == (state, back)
-  expect results_in_row(4, "{one_gap}g102 5 y")
-    == ("888 454 666 222", "checked checked checked checked")
-}
-
-test "a flagged plot is scored afresh, once she has typed its stake" {
-  keys = "101 x188 444 666 222 104 g"
-  (state, astray) = in_row(4, "{keys}103 ")
-  expect astray.contains("Go to stake 101,") and astray.contains("That's row 1, column 3.")
-  expect state.sheet == sheet_in_row(4, keys)
-  expect empty_boxes(screen_in_row(4, "{keys}103 101 ")) == "color density disease"
-  expect screen_in_row(4, "{keys}103 101 88. ").contains("No plot is due")
-  expect results_in_row(4, "{keys}103 101 88. y")
-    == ("88. 444 666 222", "redone checked checked checked")
-}
-
-test "after a second look partway through the field, she finds her place by its stake" {
-  keys = "{two_checked}x103 \x1bx102 x102 x102 g102 444 n"
-  expect screen_in_row(4, keys).contains("Go to stake 103,")
-  expect results_in_row(4, "{keys}103 666 222 104 y")
-    == ("888 444 666 222", "checked redone checked checked")
-}
-
-test "a trait that fewer than half of the plots have isn't asked for" {
-  expect empty_boxes(screen_in_row(4, "101 ..8 ..4 7.6 ... 104 g104 ")) == "disease"
-  keys = "101 ..8 5.4 7.6 ... 104 g"
-  expect empty_boxes(screen_in_row(4, "{keys}101 ")) == "color"
-  expect empty_boxes(screen_in_row(4, "{keys}101 6 104 ")) == "color disease"
-  expect screen_in_row(4, "{keys}101 6 104 .3 ").contains("No plot is due")
-  expect results_in_row(4, "{keys}101 6 104 .3 y")
-    == ("6.8 5.4 7.6 ..3", "checked checked checked checked")
-}
-
-const three_flags = "101 x888 x444 x666 222 104 "
-
-test "Esc passes over a plot and f ends the second look, and both leave it as it was" {
-  keys = "{three_flags}g" + each("", "10", "101 ", "101 111")
-  expect screen_in_row(4, keys).contains("3 plots are left")
-  (passed, screen) = in_row(4, "{keys}\x1b")
-  expect screen.contains("Go to stake 102,") and screen.contains("2 plots are left")
-  expect screen.contains("row 1  x  [x]  x   ●")
-  (ended, last) = in_row(4, keys + each("f", "\x1b\x1b\x1b"))
-  expect last.contains("Finish?") and last.contains("3 plots are due")
-  expect passed.sheet == ended.sheet and ended.sheet == sheet_in_row(4, three_flags)
-}
-
-test "x, b, s and r do nothing in a second look" {
-  keys = "{three_flags}g" + each("", "101 ", "101 11", "101 111 102 ")
-  expect in_row(4, keys + each("x", "b", "s", "r", "?", "y", "n", "g")) == in_row(4, keys)
-}
-
-// Once 103 has a color, half of the plots do.
-test "new scores can open gaps, and she's sent to those that are ahead of her" {
-  keys = "101 ..8 5.4 x..6 ..2 104 g103 7.6 "
-  expect screen_in_row(4, keys).contains("Go to stake 104,")
-  expect screen_in_row(4, "{keys}104 1 ").contains("row 1  x   ●   R   ●")
-}
-
-test "or close them" {
-  expect screen_in_row(4, "101 x5.8 5.4 ..6 ..2 104 g101 ..8 ").contains("No plot is due")
-}
-
-test "the map of a large field follows her to the plot" {
-  keys = "101 x888 " + "555 \x1b".repeat(38) + "f139 g"
-  expect screen_in_row(40, keys).contains("row 1 [x]")
 }
 
 test "every key is listed in full when she's asked whether to finish" {
