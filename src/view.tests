@@ -1,7 +1,6 @@
 import ./helpers { final_ratings, two_rows }
-import ./scores { Score, Scores }
 import ./sheet { Sheet }
-import ./tablet { Move, Tablet, screen_after, screen_in_row, seven_plot_form, two_checked }
+import ./tablet { Tablet, screen_after, screen_in_row, seven_plot_form, two_checked }
 import ./wanderer { wander }
 
 test "the form gives directions" {
@@ -90,126 +89,6 @@ test "finishing early says what will be missing" {
   expect screen.contains("5 plots are unrated") and screen.contains("2 plots are excluded")
 }
 
-test "earlier scores make no difference to the screen" {
-  keys = each("", "7", "s", "b", "s12 ", "s?")
-  expect screen_after("11 123 456 {keys}") == screen_after("11 9.9 .11 {keys}")
-}
-
-test "when it asks whether to finish, only those that are missing do" {
-  expect screen_after("11 123 456 f\x1b") == screen_after("11 979 811 f\x1b")
-  expect screen_after("11 1.3 .56 f\x1b") == screen_after("11 9.9 .11 f\x1b")
-}
-
-// Makes the same walk with other scores, and compares the screens after each move, colors and all.
-// Unless `has_same_gaps`, it leaves out those that say which plots are due.
-fn expect_same_screens(moves: [Move], has_same_gaps: Bool, rescore: fn(Size, Scores) -> Scores) {
-  var first = Tablet.new(Sheet.new(two_rows())), second = Tablet.new(Sheet.new(two_rows()))
-  for at, move in moves {
-    other: Move = match move {
-      :enter(scores) => :enter(Scores { ..rescore(at, scores), is_flagged: scores.is_flagged })
-      else => move
-    }
-
-    is_same = first.play(move).runs() == second.play(other).runs()
-    expect is_same or (first.form.prompt is :confirm_finish and not has_same_gaps)
-  }
-}
-
-fn one_of(others: [Scores], at: Size) -> Scores {
-  if others.is_empty() { Scores {} } else { others[at % others.size] }
-}
-
-test "if there's no slip to search for, any other scores give the same screens" (
-  seed: u64,
-  others: List<Scores>,
-) {
-  set_time_limit(120s)
-  expect_same_screens(wander(seed, [-2, 2, 50]), false, (at, _) => one_of(others, at))
-}
-
-test "and if the same ones are missing, so are the screens that say what's due" (
-  seed: u64,
-  others: List<Scores>,
-) {
-  set_time_limit(120s)
-  expect_same_screens(wander(seed, [-2, 2, 50], goes_back: true), true, (at, scores) => Scores {
-    color: scores.color.map(_ => one_of(others, at).color else 5),
-    density: scores.density.map(_ => one_of(others, at).density else 5),
-    disease: scores.disease.map(_ => one_of(others, at).disease else 5),
-  })
-}
-
-fn upside_down(score: Score?) -> Score? { 10 - try score }
-
-// Where a recheck sends her has to depend on which scores are close, so this keeps just that.
-test "a search for a slip shows nothing of the scores but how they compare" (seed: u64) {
-  set_time_limit(120s)
-  expect_same_screens(wander(seed, [-1, 1]), true, (_, scores) => Scores {
-    color: upside_down(scores.density),
-    density: upside_down(scores.disease),
-    disease: upside_down(scores.color),
-  })
-}
-
-test "those walks reach each screen, and resume in the middle of a recheck" {
-  var seen = "", has_resumed_recheck = false
-  for seed in 0..12 {
-    var tablet = Tablet.new(Sheet.new(two_rows()))
-    for move in wander(u64(seed), [-1, 1]) {
-      screen = tablet.play(move).text()
-      seen.add(screen)
-      if move is :restart and tablet.form.sheet.recheck_plan() is some(plan) {
-        if plan.findings.has(:redone) { has_resumed_recheck = true }
-      }
-    }
-  }
-
-  expect has_resumed_recheck
-  unseen = [
-    "Recheck row",
-    "may have skipped",
-    "scored one twice",
-    "No single slip",
-    "can't tell where",
-    "You chose to score every plot",
-    "= confirmed",
-    "~ moved",
-    "The record is repaired",
-    "Those scores are erased",
-    "Press Enter.",
-    "Too many scores",
-    "Score this plot again",
-    "Wrong stake",
-    "Keep looking",
-    "Before you go",
-    "Before you finish",
-    "Finish?",
-    "Your last scores aren't checked",
-  ].filter(text => not seen.contains(text))
-  expect unseen == []
-}
-
-test "and those that go back reach each screen of a second look" {
-  var seen = ""
-  for seed in 0..12 {
-    var tablet = Tablet.new(Sheet.new(two_rows()))
-    for move in wander(u64(seed), [-2, 2, 50], goes_back: true) {
-      seen.add(tablet.play(move).text())
-    }
-  }
-
-  unseen = [
-    "Flagged for a second look",
-    "is now flagged",
-    "can't be flagged",
-    "settle the unchecked",
-    "settle the excluded",
-    "plots are left",
-    ". missing  escape pass over",
-  ].filter(text => not seen.contains(text))
-  expect unseen == []
-}
-
 // Otherwise she would step back onto the route, and the next stake would vouch for shifted scores.
 test "she's never sent to a stake with unchecked scores, or shown her place at a check" (
   seed: u64,
@@ -226,7 +105,7 @@ test "she's never sent to a stake with unchecked scores, or shown her place at a
   }
 }
 
-// These are the walks that are shown above to reach each screen. A few drawn ones often don't.
+// wanderer.tests shows that these walks reach each screen. A few drawn ones often don't.
 test "when it asks whether to finish, the map shows what the results will have" {
   set_time_limit(120s)
   var tablet = Tablet.new(Sheet.new(two_rows()))

@@ -81,3 +81,62 @@ fn last_entered(sheet: Sheet) -> Int {
 
   sheet.settled_count() + entered - 1
 }
+
+test "the erratic walks reach each screen, and resume in the middle of a recheck" {
+  var seen = "", has_resumed_recheck = false
+  for seed in 0..12 {
+    var tablet = Tablet.new(Sheet.new(two_rows()))
+    for move in wander(u64(seed), [-1, 1]) {
+      screen = tablet.play(move).text()
+      seen.add(screen)
+      if move is :restart and tablet.form.sheet.recheck_plan() is some(plan) {
+        if plan.findings.has(:redone) { has_resumed_recheck = true }
+      }
+    }
+  }
+
+  expect has_resumed_recheck
+  unseen = [
+    "Recheck row",
+    "may have skipped",
+    "scored one twice",
+    "No single slip",
+    "can't tell where",
+    "You chose to score every plot",
+    "= confirmed",
+    "~ moved",
+    "The record is repaired",
+    "Those scores are erased",
+    "Press Enter.",
+    "Too many scores",
+    "Score this plot again",
+    "Wrong stake",
+    "Keep looking",
+    "Before you go",
+    "Before you finish",
+    "Finish?",
+    "Your last scores aren't checked",
+  ].filter(text => not seen.contains(text))
+  expect unseen == []
+}
+
+test "the erratic walks that go back reach each screen of a second look" {
+  var seen = ""
+  for seed in 0..12 {
+    var tablet = Tablet.new(Sheet.new(two_rows()))
+    for move in wander(u64(seed), [-2, 2, 50], goes_back: true) {
+      seen.add(tablet.play(move).text())
+    }
+  }
+
+  unseen = [
+    "Flagged for a second look",
+    "is now flagged",
+    "can't be flagged",
+    "settle the unchecked",
+    "settle the excluded",
+    "plots are left",
+    ". missing  escape pass over",
+  ].filter(text => not seen.contains(text))
+  expect unseen == []
+}
