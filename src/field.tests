@@ -68,7 +68,7 @@ test "each note stays with its own plot, and an empty plot's is ignored" {
   expect field.notes == ["", "Tire rut", "Dog spot"]
 }
 
-test "a file without the column has no notes" {
+test "a file with no note column has no notes" {
   expect Field.parse("row,column,stake,variety,notes\n1,1,11,A,Dog spot\n").notes == [""]
 }
 

@@ -54,7 +54,7 @@ test "a stake is asked for at each interval, and at the end" {
   expect form.prompt == :confirm_finish and not form.can_keep_rating()
 }
 
-test "and on both sides of a turn, until one is given" {
+test "a stake is asked for on both sides of a turn, until one is given" {
   route = [(1, 1), (1, 2), (2, 3), (2, 2), (2, 1)].map(((row, column)) => {
     Plot { row, column, stake: row * 10 + column }
   })

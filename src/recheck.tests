@@ -25,7 +25,7 @@ test "a skip anywhere in ten plots is repaired in five visits or fewer" {
   expect outcome.scores() == varied() and outcome.visits.size <= 5
 }
 
-test "so is a repeat" {
+test "a repeat anywhere in ten plots is repaired in five visits or fewer" {
   outcome = walk(:repeated, repeating(varied()[..9], each(0..9)), varied())
   expect outcome.scores() == varied()[..10] and outcome.visits.size <= 5
 }
@@ -47,17 +47,17 @@ test "plots that can't be told apart are all redone, in walking order" {
   expect walk(:skipped, alike[..3], alike).visits == [0, 1, 2, 3]
 }
 
-test "so are the plots before a stake that no one slip explains" {
+test "the plots before a stake that no one slip explains are all redone, in walking order" {
   expect walk(:unknown, varied()[..4], varied()).visits == [0, 1, 2, 3]
 }
 
-test "a look that fits neither side confirms nothing" {
+test "new scores that fit neither side of the slip confirm nothing" {
   var recheck = Recheck.new(:skipped, skipping(varied(), 1))
   _ = recheck.redo(each(flat(9), Scores {}))
   expect recheck.plan().findings.count(status => status is :excluded) == 10
 }
 
-test "looks that contradict each other take back what was found" {
+test "new scores that contradict each other take back what was found" {
   var recheck = Recheck.new(:repeated, repeating(varied()[..9], 1))
   _ = recheck.redo(varied()[recheck.target])
   expect recheck.plan().findings.has(:moved)
@@ -105,7 +105,7 @@ test "the plan estimates the visits" {
   expect Recheck.new(:unknown, varied()[..10]).plan().likely_visits == 10
 }
 
-// How her second look at a plot differs from her first.
+// How the score that she gives in the recheck differs from her first.
 type Drift = same | up | down | missing
 
 fn drifted(score: Score?, drift: Drift) -> Score? {
@@ -124,8 +124,8 @@ test "no plot gets another's scores, even if she drifts by a point" (
   is_skip: Bool,
 ) {
   if plots.size < 2 { return }
-  first_looks = plots.map(plot => plot.0)
-  second_looks = plots.map(((scores, drifts)) => Scores {
+  first_scores = plots.map(plot => plot.0)
+  new_scores = plots.map(((scores, drifts)) => Scores {
     color: drifted(scores.color, drifts[0]),
     density: drifted(scores.density, drifts[1]),
     disease: drifted(scores.disease, drifts[2]),
@@ -133,16 +133,16 @@ test "no plot gets another's scores, even if she drifts by a point" (
   })
 
   outcome = if is_skip {
-    walk(:skipped, skipping(first_looks, place % plots.size), second_looks)
+    walk(:skipped, skipping(first_scores, place % plots.size), new_scores)
   } else {
-    reached = first_looks[..plots.size - 1]
-    walk(:repeated, repeating(reached, place % reached.size), second_looks)
+    reached = first_scores[..plots.size - 1]
+    walk(:repeated, repeating(reached, place % reached.size), new_scores)
   }
 
   expect outcome.ratings.size == plots.size
   for plot, rating in outcome.ratings {
     is_redone = outcome.visits.has(plot)
-    expect rating.scores == if is_redone { second_looks[plot] } else { first_looks[plot] }
+    expect rating.scores == if is_redone { new_scores[plot] } else { first_scores[plot] }
     expect if is_redone { rating.status is :redone } else { rating.status is :confirmed | :moved }
   }
 }
@@ -162,8 +162,8 @@ fn fits_one_slip(shift: Int, held: [Score], looks: [Score], visits: [Size]) -> B
   false
 }
 
-// Each second look is like one of the entries near that plot, so it's often misleading.
-test "it keeps searching just as long as one slip fits her looks" (
+// Each new score is like one of the entries near that plot, so it's often misleading.
+test "a recheck keeps searching just as long as one slip fits her new scores" (
   entries: List<(Score, Bool)>,
   is_skip: Bool,
 ) {

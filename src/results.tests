@@ -27,7 +27,7 @@ fn revealed() -> List<Variety> {
 
 test "nothing is revealed before the finish" { expect reveal_varieties(trial(), walked()) is none }
 
-test "nor with another trial's field" {
+test "nothing is revealed with another trial's field" {
   var record = walked().with_varieties_of(trial())
   record.finish()
   other = each(field_file.replace("Cello", "Award"), field_file.replace(",31,", ",32,"))

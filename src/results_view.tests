@@ -38,7 +38,7 @@ test "each variety has a line, and the selected one's plots are listed" {
   expect screen.contains("11 1 2 . . . excluded")
 }
 
-test "Down or ranking by color selects the other" {
+test "Down, or ranking by color, lists another variety's plots" {
   expect screen_after(each("\x1b[B", "1")).contains("13 1 2 7 . . moved")
 }
 

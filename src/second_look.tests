@@ -122,7 +122,7 @@ test "a flagged plot is scored afresh, once she has typed its stake" {
     == ("88. 444 666 222", "redone checked checked checked")
 }
 
-test "a trait that fewer than half of the plots have isn't asked for" {
+test "a second look doesn't ask for a trait that fewer than half of the plots have" {
   expect empty_boxes(screen_in_row(4, "101 ..8 ..4 7.6 ... 104 g104 ")) == "disease"
   keys = "101 ..8 5.4 7.6 ... 104 g"
   expect empty_boxes(screen_in_row(4, "{keys}101 ")) == "color"
@@ -132,7 +132,7 @@ test "a trait that fewer than half of the plots have isn't asked for" {
     == ("6.8 5.4 7.6 ..3", "checked checked checked checked")
 }
 
-test "the map of a large field follows her to the plot" {
+test "the map of a large field follows her to a plot that's due" {
   keys = "101 x888 " + "555 \x1b".repeat(38) + "f139 g"
   expect screen_in_row(40, keys).contains("row 1 [x]")
 }

@@ -31,7 +31,7 @@ test "a matching stake settles the scores before it" {
   expect outcome(sheet)[..3] == [(:checked, 1), (:checked, 2), (:checked, 3)]
 }
 
-test "any other answer excludes them" {
+test "a wrong stake, or none, excludes the scores since the last match" {
   var sheet = under_way()
   expect not sheet.check_stake(each(some(101), some(102), some(104), some(105), some(7), none))
   expect outcome(sheet)[..3] == [(:checked, 1), (:excluded, none), (:excluded, none)]
@@ -53,7 +53,7 @@ test "a mistyped stake can be given again, until the recheck begins" {
   expect sheet.check_stake(103) and outcome(sheet)[2] == (:checked, 3)
 }
 
-test "or until she chooses to redo all" {
+test "a stake can't be given again once she has chosen to redo all" {
   var sheet = under_way()
   expect not sheet.check_stake(104)
   sheet.redo_all()
@@ -121,7 +121,7 @@ test "a second look at a flagged plot takes all three scores, even a missing one
   ]
 }
 
-test "at any other plot, it takes only the gaps" {
+test "a second look at a plot with no flag takes only its gaps" {
   var sheet = checked([Scores { color: 1, density: 1 }, Scores { color: 2 }])
   expect sheet.traits_to_ask(1) == [:density]
   sheet.look_again(1, flat(9))
@@ -129,7 +129,7 @@ test "at any other plot, it takes only the gaps" {
     == Rating { status: :checked, scores: Scores { color: 2, density: 9 }, has_second_look: true }
 }
 
-test "a plot that still has a gap is then due only while it's flagged" {
+test "after its second look, a plot that still has a gap is due only while it's flagged" {
   var sheet = checked([flat(1), Scores {}])
   sheet.look_again(1, Scores {})
   expect sheet.due_marks() == [false, false]
