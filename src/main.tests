@@ -1,6 +1,10 @@
 // The command line, and the field files that are refused.
-import server/scenarios { run_command, start_command, write_file }
+import server/scenarios { main_host, run_command, start_command, write_file }
 import ./program { open_form, press, two_by_two, type_keys, with_field }
+
+fn has_folder() -> Bool {
+  main_host().run_function(() => io.exists("june") catch e { panic("can't look: {e}") })
+}
 
 test "the field is drawn, and q quits" with scenarios {
   with_field(() => {
@@ -22,6 +26,14 @@ test "--every sets how often a stake is asked for" with scenarios {
   })
 }
 
+test "--every 0 is refused before the folder is made" with scenarios {
+  with_field(() => {
+    refused = run_command("field.csv june --every 0")
+    expect refused.exit_code == 2 and refused.stderr.contains("--every must be at least 1")
+    expect not has_folder()
+  })
+}
+
 test "a bad field is refused without naming a variety" with scenarios {
   with_field(() => {
     write_file("field.csv", "row,column,stake,variety\n1,1,Baron,11\n")
@@ -39,6 +51,15 @@ test "a field that isn't good CSV is refused without naming a variety" with scen
     refused = run_command("field.csv june")
     expect refused.exit_code == 1 and refused.stderr.contains("line 2")
     expect not refused.stderr.contains("Baron")
+  })
+}
+
+test "a field with a heading twice is refused before the folder is made" with scenarios {
+  with_field(() => {
+    write_file("field.csv", "row,column,stake,variety, Stake\n1,1,101,Baron,102\n")
+    refused = run_command("field.csv june")
+    expect refused.exit_code == 1 and refused.stderr.contains("two columns have the same name")
+    expect not (refused.stdout + refused.stderr).contains("Baron") and not has_folder()
   })
 }
 

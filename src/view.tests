@@ -1,7 +1,7 @@
 // What the screen tells her on the route, at a stake check and at the finish.
 import ./helpers { final_ratings, two_rows }
 import ./sheet { Sheet }
-import ./tablet { Tablet, screen_after, screen_in_row, seven_plot_form, two_checked }
+import ./tablet { Tablet, in_row, screen_after, screen_in_row, seven_plot_form, two_checked }
 import ./wanderer { wander }
 
 const go_back = "If you have walked on from it, go back to it."
@@ -45,6 +45,20 @@ test "going on without a stake at a row's end doesn't let the turn hide a slip" 
 }
 
 // Stake checks
+
+test "a field of one column asks for each stake, and 007 is 7" {
+  route = [1, 2, 3].map(row => Plot { row, column: 1, stake: 6 + row })
+  var tablet = Tablet.new(Sheet.new(route))
+  for (keys, shown) in [
+    ("007 555 ", "Stake check"),
+    ("07 ", "Turn into row 2, at column 1."),
+    ("666 ", "Stake check"),
+    ("8 777 ", "Stake check"),
+    ("9 ", "Finish?"),
+  ] {
+    expect tablet.press(keys).contains(shown)
+  }
+}
 
 test "a check that the form begins tells her to stay" {
   check = screen_in_row(8, "101 111 222 333 444 555 666 777 888 ")
@@ -142,6 +156,10 @@ test "if she decides not to finish, her unchecked scores still need their stake"
 }
 
 // Stray keys
+
+test "capital letters do nothing" {
+  expect in_row(2, "101 555 7" + each("X", "B", "S", "F", "Q")) == in_row(2, "101 555 7")
+}
 
 test "no keys make the form panic, on a screen of any size" (
   choices: List<u8>,

@@ -17,6 +17,16 @@ fn rename(from: Path, to: Path) {
   main_host().run_function(() => io.rename(from, to) catch e { panic("can't rename: {e}") })
 }
 
+fn link_record_to(target: Path) {
+  main_host().run_function(() => {
+    file_details.make_symlink(target, "june/record.json") catch e { panic("can't link: {e}") }
+  })
+}
+
+fn names_in_folder() -> List<Text> {
+  main_host().run_function(() => io.list_names("june") catch e { panic("can't list: {e}") })
+}
+
 // The scores of a record's first three plots.
 fn first_scores(record: Str) -> Text {
   ratings = ratings_if_finished_now(json.decode_saved<Sheet>(record))
@@ -137,6 +147,18 @@ test "a new walk is refused where another's results have outlasted their record"
   })
 }
 
+test "a folder that has only one of the results is refused, and left as it was" with scenarios {
+  with_field(() => {
+    name = each("variety-summary.csv", "plot-scores.csv")
+    write_file("june/{name}", "Kept\n")
+    refused = run_command("field.csv june")
+    expect refused.exit_code == 1
+    expect refused.stderr
+      == "turfrate: that folder has another walk's {name}, so move it or use a new folder\n"
+    expect names_in_folder() == [copy name] and read_file("june/{name}") == "Kept\n"
+  })
+}
+
 test "the results don't overwrite the field file" with scenarios {
   with_field(() => {
     write_file("plot-scores.csv", two_by_two)
@@ -149,13 +171,19 @@ test "record.json may be a link to another file in its folder" with scenarios {
   with_field(() => {
     close(open_with(bluegrass), half_walk, 0)
     rename("june/record.json", "june/kept.json")
-    main_host().run_function(() => {
-      file_details.make_symlink("kept.json", "june/record.json") catch e {
-        panic("can't link: {e}")
-      }
-    })
-
+    link_record_to("kept.json")
     close(open_form(), "103 666 q103 ", 0)
     expect first_scores(read_file("june/kept.json") else "") == "888 444 666"
+  })
+}
+
+test "record.json may not be a link to a file elsewhere, or to a missing one" with scenarios {
+  with_field(() => {
+    close(open_with(row_of(["A", "B"])), "101 555 q101 ", 0)
+    rename("june/record.json", "kept.json")
+    kept = read_file("kept.json") else panic("it was saved")
+    if each(true, false) { link_record_to("../kept.json") } else { link_record_to("missing.json") }
+    close(open_form(), "102 666 q102 ", 1)
+    expect read_file("kept.json") == kept and names_in_folder() == ["record.json"]
   })
 }
