@@ -1,6 +1,5 @@
 // Rule 15 in NOTES.md: a plot is saved only when she has typed as many scores as it has boxes.
 import ./helpers { empty_boxes, keys_for, ratings_if_finished_now, two_rows }
-import ./scores { Score }
 import ./sheet { Sheet }
 import ./tablet {
   Tablet, in_row, results_in_row, screen_after, screen_in_row, sheet_in_row, skip_in_seven,

@@ -1,6 +1,7 @@
 // What the form is asking for, and what each answer does. There are no ports here.
+import ./draft { Draft }
 import ./field { Plot, Stake }
-import ./scores { Score, Scores, Status, Trait }
+import ./scores { Score, Status, Trait }
 import ./sheet { Sheet }
 
 // The most plots that she scores before the form asks for a stake.
@@ -27,18 +28,14 @@ pub type Occasion = walking | doubting | resuming | quitting | finishing
 // The form's reply to the last key.
 pub type Notice = good(Text) | warning(Text)
 
-// `digits` is a stake that's being typed, and `draft` has the scores of the plot that she's at,
-// even those that have no box.
+// `digits` is a stake that's being typed. Each new prompt drops it, the draft and the notice.
 pub type Form {
   pub readonly sheet: Sheet,
   interval: Interval,
   empty_plots: List<Plot>,
   pub readonly prompt: Prompt,
   pub readonly digits: Text = "",
-  pub readonly draft: List<Score?> = [],
-  pub readonly is_draft_flagged: Bool = false,
-  // Enter has emptied this plot's boxes, since it had too many scores.
-  pub readonly was_draft_refused: Bool = false,
+  pub readonly draft: Draft = Draft.new(),
   // She has erased the target's scores, or begun them, so she has moved past the last entered plot.
   pub readonly has_reached_target: Bool = false,
   // The first stake that she typed at the latest check was from another row.
@@ -64,8 +61,7 @@ pub fn Form.new(take sheet: Sheet, interval: Interval, take empty_plots: List<Pl
 }
 
 fn Form.ask(edit self, prompt: Prompt) {
-  (@prompt, @digits, @draft, @is_draft_flagged, @notice) = (prompt, "", [], false, none)
-  @was_draft_refused = false
+  (@prompt, @digits, @draft, @notice) = (prompt, "", Draft.new(), none)
 }
 
 // Asks for `next`, unless the route has ended.
@@ -95,27 +91,27 @@ pub fn Form.type_digit(edit self, digit: Char) {
 
 pub fn Form.type_score(edit self, score: Score?) {
   // No score that she types is dropped, so Enter knows how many there were.
-  claim @draft == old @draft + [score]
+  claim @draft.scores == (old @draft).scores + [score]
 
-  @draft.push(score)
+  @draft.add(score)
   @has_reached_target = true
   @notice = none
 }
 
 pub fn Form.toggle_draft_flag(edit self) {
-  @is_draft_flagged = not @is_draft_flagged
+  @draft.toggle_flag()
   @has_reached_target = true
   @notice = none
 }
 
 pub fn Form.erase(edit self) {
-  if @is_asking_for_stake() { _ = @digits.pop() } else { _ = @draft.pop() }
+  if @is_asking_for_stake() { _ = @digits.pop() } else { @draft.erase_last() }
 }
 
 pub fn Form.enter(edit self) {
   // A plot is saved only if she has typed exactly as many scores as it asks for.
   claim if old @prompt is :score(_) | :score_due(_) {
-    (old @draft).size == (old self).asked_traits().size or @sheet == old @sheet
+    (old @draft).scores.size == (old self).asked_traits().size or @sheet == old @sheet
   }
 
   if @prompt is :score(_) { return @enter_scores() }
@@ -160,26 +156,17 @@ fn Form.refuse_stake(edit self, stake: Stake?, advice: Str) {
   )
 }
 
-// Returns none unless she has typed one score for each trait that's asked, and no more.
-fn Form.drafted_scores(self) -> Scores? {
-  asked = @asked_traits()
-  if @draft.size != asked.size { return none }
-  var scores = Scores { is_flagged: @is_draft_flagged }
-  for at, which in asked { scores.set(which, @draft[at]) }
-  scores
-}
-
 fn Form.refuse_draft(edit self) {
-  if @draft.size < @asked_traits().size {
+  if @draft.scores.size < @asked_traits().size {
     return @warn("Give every trait a score, or press . to leave it missing.")
   }
 
-  (@draft, @was_draft_refused) = ([], true)
+  @draft.refuse()
   @warn("You typed more scores than there are boxes, so nothing was saved.")
 }
 
 fn Form.enter_scores(edit self) {
-  scores = @drafted_scores() else return @refuse_draft()
+  scores = @draft.scores_for(@asked_traits()) else return @refuse_draft()
   was_rechecking = @sheet.recheck_plan() is not none
   first_in_doubt = @sheet.settled_count()
   @sheet.record(scores)
@@ -321,7 +308,7 @@ fn Form.go_to_due(edit self, from: Size) {
 }
 
 fn Form.enter_second_look(edit self, plot: Size) {
-  scores = @drafted_scores() else return @refuse_draft()
+  scores = @draft.scores_for(@asked_traits()) else return @refuse_draft()
   @sheet.look_again(plot, scores)  // allow(slow-guard): it runs once for each plot that she enters.
   @go_to_due(plot + 1)
 }

@@ -1,5 +1,6 @@
 import ./field { Field }
 import ./helpers { final_ratings, flat, keys_for, one_row }
+import ./scores { Scores }
 
 // Each word is typed, and followed by Enter.
 fn Form.answer(edit self, words: Str) {
@@ -35,10 +36,10 @@ test "rating begins once she's at the first stake" {
 }
 
 test "a plot takes exactly three scores, and zero isn't one" {
-  expect after("101 75").draft == [7, 5] and after("101 705").draft == [7, 5]
+  expect after("101 75").draft.scores == [7, 5] and after("101 705").draft.scores == [7, 5]
   expect after("101 7.59").sheet.target() == 0
   var form = after("101 7.59 7.50")
-  expect form.sheet.target() == 1 and form.draft.is_empty()
+  expect form.sheet.target() == 1 and form.draft.scores.is_empty()
   form.finish()
   expect final_ratings(form.sheet)[0].scores == Scores { color: 7, disease: 5 }
 }
@@ -94,7 +95,7 @@ test "in a recheck, she can't score until she's at the right plot" {
 test "stepping back drops what she had typed for the plot ahead" {
   var form = after("101 111 75")
   form.take_back()
-  expect form.draft.is_empty() and form.sheet.target() == 0
+  expect form.draft.scores.is_empty() and form.sheet.target() == 0
 }
 
 test "stepping back stops at the last stake" {

@@ -258,7 +258,7 @@ fn score_panel(state: Form, approach: Approach, is_recheck: Bool, notes: [Text])
 const score_again = "Score this plot again. If you walked on without Enter, go back to it."
 
 fn ask_for_scores(state: Form, instruction: Str, note: Str) {
-  ui.label(if state.was_draft_refused { score_again } else { instruction }, strong)
+  ui.label(if state.draft.stage is :refused { score_again } else { instruction }, strong)
   note_line(note)
   score_boxes(state)
 }
@@ -270,8 +270,9 @@ fn note_line(note: Str) {
 
 fn score_boxes(state: Form) {
   asked = state.asked_traits()
+  typed = state.draft.scores
   for index, which in asked {
-    entry = match state.draft.get(index) {
+    entry = match typed.get(index) {
       some(some(score)) => "{score}"
       some(none) => "."
       none => " "
@@ -280,7 +281,7 @@ fn score_boxes(state: Form) {
     ui.styled_text(
       runs: [
         Run { text: which.title.pad_end(9) },
-        Run { text: "[{entry}]", style: Style { bold: true, reverse: index == state.draft.size } },
+        Run { text: "[{entry}]", style: Style { bold: true, reverse: index == typed.size } },
         Run { text: "  1 {which.low_end} … 9 {which.high_end}", style: faint },
       ],
       wraps: false,
@@ -289,10 +290,10 @@ fn score_boxes(state: Form) {
 
   ui.styled_text([
     Run {
-      text: if state.is_draft_flagged { "Flagged for a second look. " } else { "" },
+      text: if state.draft.is_flagged { "Flagged for a second look. " } else { "" },
       style: flag_style,
     },
-    draft_hint(state.draft.size, asked.size),
+    draft_hint(typed.size, asked.size),
   ])
 }
 

@@ -52,7 +52,7 @@ fn choose_move(form: Form, slips: [Int], usual: [Scores], edit rng: random.Rng) 
     return :keys(stray)
   }
 
-  if form.draft.size > form.asked_traits().size { return :keys(" ") }
+  if form.draft.scores.size > form.asked_traits().size { return :keys(" ") }
   sheet = form.sheet
   if sheet.recheck_plan() is not none and rng.below(20) == 0 { return :keys("r") }
   erase = "\x7f".repeat(form.digits.size)
