@@ -230,6 +230,9 @@ fn Form.carry_on(edit self, occasion: Occasion) {
   }
 }
 
+// The wrong stake was no typo, so the recheck that it began goes ahead.
+pub fn Form.decline_retyping(edit self) { @ask(:find_plot) }
+
 // There's no telling where she left the route, as when she doesn't know which plot she scored last.
 pub fn Form.give_up_place(edit self) {
   _ = @sheet.check_stake(none)  // allow(slow-guard): it runs once for each key.
@@ -241,16 +244,14 @@ pub fn Form.redo_all(edit self) {
   @ask(:find_plot)
 }
 
-// Goes on without a stake, as when one is missing. In a second look, that passes over the plot.
+// Goes on from a check without a stake, as when one is missing.
 pub fn Form.skip_stake(edit self) {
-  match @prompt {
-    :check_stake(:doubting) if @has_reached_target => @ask(:score(:abandoned))
-    :check_stake(:walking | :doubting) if @is_about_to_turn() => @ask(:confirm_row_end)
-    :check_stake(occasion) => if occasion is not :resuming { @carry_on(occasion) }
-    :retype_stake(_) => @ask(:find_plot)
-    :flag_plot => @ask(:confirm_finish)
-    :find_due(plot) | :score_due(plot) => @go_to_due(plot + 1)
-    :find_plot | :score(_) | :confirm_row_end | :confirm_finish | :finished => {}
+  :check_stake(occasion) = @prompt else return
+  match occasion {
+    :resuming => {}  // She has to give the stake, or redo the scores.
+    :doubting if @has_reached_target => @ask(:score(:abandoned))
+    :walking | :doubting if @is_about_to_turn() => @ask(:confirm_row_end)
+    :walking | :doubting | :quitting | :finishing => @carry_on(occasion)
   }
 }
 
@@ -288,6 +289,8 @@ pub fn Form.keep_rating(edit self) {
 
 pub fn Form.ask_to_flag(edit self) { @ask(:flag_plot) }
 
+pub fn Form.cancel_flag(edit self) { @ask(:confirm_finish) }
+
 fn Form.flag(edit self, stake: Stake?) {
   found = @sheet.route.find_where(plot => stake == plot.stake)
   if found is some(at) and @sheet.status(at).is_scored() {
@@ -300,6 +303,9 @@ fn Form.flag(edit self, stake: Stake?) {
 }
 
 pub fn Form.begin_second_look(edit self) { @go_to_due(0) }
+
+// Leaves this plot as it is, and still due.
+pub fn Form.pass_over(edit self, plot: Size) { @go_to_due(plot + 1) }
 
 // Sends her to the first plot that's due, from this one on.
 fn Form.go_to_due(edit self, from: Size) {

@@ -85,7 +85,9 @@ fn handle_keys(edit state: Form, plan: Plan?, due: [Bool]) {
 
       if occasion is :walking | :doubting and is_typed('b', "step back") { state.take_back() }
     }
-    :retype_stake(_) => if ui.is_pressed(:escape, help: "it was no typo") { state.skip_stake() }
+    :retype_stake(_) => if ui.is_pressed(:escape, help: "it was no typo") {
+      state.decline_retyping()
+    }
     :confirm_row_end => {
       if is_typed('t', "turn") { state.confirm_row_end() }
       if is_typed('?', "I'm lost") { state.give_up_place() }
@@ -99,12 +101,12 @@ fn handle_keys(edit state: Form, plan: Plan?, due: [Bool]) {
         if is_typed('x', "flag") { state.ask_to_flag() }
       }
     }
-    :find_due(_) | :score_due(_) => {
+    :find_due(at) | :score_due(at) => {
       if state.prompt is :score_due(_) and is_typed('.', "missing") { state.type_score(none) }
-      if ui.is_pressed(:escape, help: "pass over") { state.skip_stake() }
+      if ui.is_pressed(:escape, help: "pass over") { state.pass_over(at) }
       if is_typed('f', "finish") { state.ask_to_finish() }
     }
-    :flag_plot => if ui.is_pressed(:escape, help: "cancel") { state.skip_stake() }
+    :flag_plot => if ui.is_pressed(:escape, help: "cancel") { state.cancel_flag() }
     :finished => {}
   }
 
