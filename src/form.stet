@@ -2,7 +2,7 @@
 import ./draft { Draft }
 import ./field { Plot, Stake }
 import ./scores { Score, Status, Trait }
-import ./sheet { Sheet }
+import ./sheet { Bearing, Sheet }
 
 // The most plots that she scores before the form asks for a stake.
 pub type Interval = Int where it >= 1
@@ -10,9 +10,9 @@ pub type Interval = Int where it >= 1
 pub type Prompt =
   | find_plot  // Go to the target, and type its stake.
   | score(Approach)
-  | check_stake(Occasion)  // Type the stake of the plot that was scored last.
-  | retype_stake(Occasion)
-  | confirm_row_end  // She has no stake to give before a turn.
+  | check_stake(Occasion)            // Type the stake of the plot that was scored last.
+  | retype_stake(Occasion, Bearing)  // The first one was wrong, and had this bearing.
+  | confirm_row_end                  // She has no stake to give before a turn.
   | confirm_finish
   | flag_plot       // Type the stake of a plot to flag or unflag.
   | find_due(Size)  // Go to this plot for a second look, and type its stake.
@@ -38,8 +38,6 @@ pub type Form {
   pub readonly draft: Draft = Draft.new(),
   // She has erased the target's scores, or begun them, so she has moved past the last entered plot.
   pub readonly has_reached_target: Bool = false,
-  // The first stake that she typed at the latest check was from another row.
-  has_strayed: Bool = false,
   pub readonly notice: Notice? = none,
   pub readonly has_quit: Bool = false,
 }
@@ -72,7 +70,7 @@ fn Form.walk_on(edit self, next: Prompt) {
 fn Form.warn(edit self, text: Str) { @notice = :warning(text) }
 
 pub fn Form.is_asking_for_stake(self) -> Bool {
-  @prompt is :find_plot | :check_stake(_) | :retype_stake(_) | :flag_plot | :find_due(_)
+  @prompt is :find_plot | :check_stake(_) | :retype_stake(_, _) | :flag_plot | :find_due(_)
 }
 
 // The traits that the draft is for.
@@ -125,13 +123,12 @@ pub fn Form.enter(edit self) {
       target = @sheet.target() else panic("she's only sent to a plot if there's one to score")
       @arrive_at(target, stake, :score(:here))
     }
-    :check_stake(occasion) => {
-      @has_strayed = @is_from_another_row(stake)
-      if not @check(stake, occasion) { @ask(:retype_stake(occasion)) }
+    :check_stake(occasion) => if not @check(stake, occasion) {
+      @ask(:retype_stake(occasion, @sheet.bearing_of(stake, @empty_plots)))
     }
-    :retype_stake(occasion) => if not @check(stake, occasion) {
+    :retype_stake(occasion, first_try) => if not @check(stake, occasion) {
       // Only a match shows that a stake from another row was a typo.
-      if @has_strayed { @give_up_place() } else { @ask(:find_plot) }
+      if first_try is :another_row { @give_up_place() } else { @ask(:find_plot) }
     }
     :flag_plot => @flag(stake)
     :find_due(plot) => @arrive_at(plot, stake, :score_due(plot))
@@ -203,12 +200,6 @@ fn Form.is_check_due(self) -> Bool {
 // its middle would match.
 fn is_beside_turn(route: [Plot], at: Size) -> Bool {
   [at - 1, at + 1].any(neighbor => route.get(neighbor) is some(plot) and plot.row != route[at].row)
-}
-
-// Whether the field has this stake in another row than that of the last unchecked plot.
-fn Form.is_from_another_row(self, stake: Stake?) -> Bool {
-  row = @sheet.route[@sheet.settled_count() + @sheet.unchecked_count() - 1].row
-  (@sheet.route + @empty_plots).any(plot => stake == plot.stake and plot.row != row)
 }
 
 // Returns whether the stake matched, in which case the form has moved on.

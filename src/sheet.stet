@@ -266,6 +266,47 @@ pub fn Sheet.can_check_stake(self) -> Bool {
   }
 }
 
+// The plot that the form gave her last scores to.
+fn Sheet.last_entered(self) -> Size {
+  require @can_check_stake()
+
+  entered = match @recent {
+    :unchecked(unchecked) => unchecked.size
+    :held(doubt) => doubt.held_scores().size
+  }
+
+  @settled.size + entered - 1
+}
+
+// Where a wrong stake is, seen from the last entered plot, and the slip that would explain it.
+pub table Bearing | slip: Slip {
+  next_in_row     | :skipped
+  previous_in_row | :repeated
+  another_row     | :unknown
+  elsewhere       | :unknown
+}
+
+// The route has no empty plots. Without them, their stakes are `elsewhere`, which is the same slip.
+pub fn Sheet.bearing_of(self, stake: Stake?, empty_plots: [Plot] = []) -> Bearing {
+  require @can_check_stake()
+
+  last = @last_entered()
+  row = @route[last].row
+  if @route.get(last + 1) is some(next) and stake == next.stake and next.row == row {
+    return :next_in_row
+  }
+
+  if @route.get(last - 1) is some(previous) and stake == previous.stake and previous.row == row {
+    return :previous_in_row
+  }
+
+  is_in_another_row = [@route[..], empty_plots].any(plots => {
+    plots.any(plot => stake == plot.stake and plot.row != row)
+  })
+
+  if is_in_another_row { :another_row } else { :elsewhere }
+}
+
 // The scores since the last matching stake, in the order that she first entered them.
 spec fn Sheet.entries(self) -> [Scores] {
   match @recent {
@@ -341,27 +382,13 @@ pub fn Sheet.check_stake(edit self, stake: Stake?) -> Bool {
     :held(doubt) => doubt.held_scores()
   }
 
-  expected = @settled.size + entered.size - 1
-  if stake == @route[expected].stake {
+  if stake == @route[@last_entered()].stake {
     @settle(entered.map(scores => Rating { status: :checked, scores }))
     return true
   }
 
-  @recent = :held(Recheck.new(slip_from(@route, expected, stake), entered))
+  @recent = :held(Recheck.new(@bearing_of(stake).slip, entered))
   false
-}
-
-fn slip_from(route: [Plot], expected: Size, stake: Stake?) -> Slip {
-  row = route[expected].row
-  if route.get(expected + 1) is some(next) and stake == next.stake and next.row == row {
-    return :skipped
-  }
-
-  if route.get(expected - 1) is some(previous) and stake == previous.stake and previous.row == row {
-    return :repeated
-  }
-
-  :unknown
 }
 
 // She may go back to a plot only while no score is unchecked or excluded.

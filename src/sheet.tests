@@ -37,11 +37,17 @@ test "a wrong stake, or none, excludes the scores since the last match" {
   expect outcome(sheet)[..3] == [(:checked, 1), (:excluded, none), (:excluded, none)]
 }
 
+// The slip that a stake shows, once she has scored this many plots in a row of five.
+fn slip_after(scored: Size, stake: Stake?) -> Slip {
+  var sheet = Sheet.new(one_row(5))
+  for _ in 0..scored { sheet.record(flat(5)) }
+  sheet.bearing_of(stake).slip
+}
+
 test "the stake tells a skip from a repeat" {
-  route = one_row(5)
-  expect slip_from(route, 2, 104) == :skipped and slip_from(route, 2, 102) == :repeated
-  expect slip_from(route, 2, 105) == :unknown and slip_from(route, 2, 101) == :unknown
-  expect slip_from(route, 0, none) == :unknown and slip_from(route, 4, none) == :unknown
+  expect slip_after(3, 104) == :skipped and slip_after(3, 102) == :repeated
+  expect slip_after(3, 105) == :unknown and slip_after(3, 101) == :unknown
+  expect slip_after(1, none) == :unknown and slip_after(5, none) == :unknown
 }
 
 test "a mistyped stake can be given again, until the recheck begins" {

@@ -38,7 +38,7 @@ pub fn show(edit state: Form, notes: [Text]) {
     :find_plot => find_panel(state, plan)
     :score(approach) => score_panel(state, approach, plan is not none, notes)
     :check_stake(occasion) => check_panel(state, occasion)
-    :retype_stake(_) => retype_panel(state)
+    :retype_stake(_, _) => retype_panel(state)
     :confirm_row_end => row_end_panel(state)
     :confirm_finish => finish_panel(state, due)
     :flag_plot => flag_panel(state)
@@ -85,7 +85,7 @@ fn handle_keys(edit state: Form, plan: Plan?, due: [Bool]) {
 
       if occasion is :walking | :doubting and is_typed('b', "step back") { state.take_back() }
     }
-    :retype_stake(_) => if ui.is_pressed(:escape, help: "it was no typo") {
+    :retype_stake(_, _) => if ui.is_pressed(:escape, help: "it was no typo") {
       state.decline_retyping()
     }
     :confirm_row_end => {

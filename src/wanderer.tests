@@ -64,7 +64,7 @@ fn choose_move(form: Form, slips: [Int], usual: [Scores], edit rng: random.Rng) 
     :find_due(plot) => plot
     :flag_plot => rng.below(sheet.settled_count() + 1)
     :find_plot => sheet.target() else panic("she was sent nowhere")
-    :check_stake(_) | :retype_stake(_) => last_entered(sheet)
+    :check_stake(_) | :retype_stake(_, _) => last_entered(sheet)
   }
 
   is_wrong = rng.below(if form.prompt is :find_plot { 10 } else { 3 }) < 2
