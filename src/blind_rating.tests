@@ -24,7 +24,7 @@ fn expect_same_screens(moves: [Move], has_same_gaps: Bool, rescore: fn(Size, Sco
     }
 
     is_same = first.play(move).runs() == second.play(other).runs()
-    expect is_same or (first.form.prompt is :confirm_finish and not has_same_gaps)
+    expect is_same or (first.form.prompt is :confirm_finish(_) and not has_same_gaps)
   }
 }
 

@@ -10,12 +10,12 @@ pub type Interval = Int where it >= 1
 pub type Prompt =
   | find_plot  // Go to the target, and type its stake.
   | score(Approach)
-  | check_stake(Occasion)            // Type the stake of the plot that was scored last.
+  | check_stake(Occasion, Pause)     // Type the stake of the plot that was scored last.
   | retype_stake(Occasion, Bearing)  // The first one was wrong, and had this bearing.
   | confirm_row_end                  // She has no stake to give before a turn.
-  | confirm_finish
-  | flag_plot       // Type the stake of a plot to flag or unflag.
-  | find_due(Size)  // Go to this plot for a second look, and type its stake.
+  | confirm_finish(Pause)            // If she doesn't finish, her pause goes on to the next check.
+  | flag_plot                        // Type the stake of a plot to flag or unflag.
+  | find_due(Size)                   // Go to this plot for a second look, and type its stake.
   | score_due(Size)
   | finished
 
@@ -24,6 +24,10 @@ pub type Approach = ahead | here | behind | abandoned
 
 // A `walking` check comes straight after a plot's scores. At any other, she may have walked on.
 pub type Occasion = walking | doubting | resuming | quitting | finishing
+
+// Where she broke off from scoring. At `mid_plot`, she had erased the target's scores or begun
+// them, so she has moved past the last entered plot.
+pub type Pause = between_plots | mid_plot
 
 // The form's reply to the last key.
 pub type Notice = good(Text) | warning(Text)
@@ -36,8 +40,6 @@ pub type Form {
   pub readonly prompt: Prompt,
   pub readonly digits: Text = "",
   pub readonly draft: Draft = Draft.new(),
-  // She has erased the target's scores, or begun them, so she has moved past the last entered plot.
-  pub readonly has_reached_target: Bool = false,
   pub readonly notice: Notice? = none,
   pub readonly has_quit: Bool = false,
 }
@@ -48,9 +50,9 @@ pub fn Form.new(take sheet: Sheet, interval: Interval, take empty_plots: List<Pl
   prompt: Prompt = if sheet.is_finished {
     :finished
   } else if sheet.unchecked_count() > 0 {
-    :check_stake(:resuming)
+    :check_stake(:resuming, :between_plots)
   } else if sheet.target() is none {
-    :confirm_finish
+    :confirm_finish(:between_plots)
   } else {
     :find_plot
   }
@@ -64,13 +66,13 @@ fn Form.ask(edit self, prompt: Prompt) {
 
 // Asks for `next`, unless the route has ended.
 fn Form.walk_on(edit self, next: Prompt) {
-  @ask(if @sheet.target() is none { :confirm_finish } else { next })
+  if @sheet.target() is none { @offer_finish() } else { @ask(next) }
 }
 
 fn Form.warn(edit self, text: Str) { @notice = :warning(text) }
 
 pub fn Form.is_asking_for_stake(self) -> Bool {
-  @prompt is :find_plot | :check_stake(_) | :retype_stake(_, _) | :flag_plot | :find_due(_)
+  @prompt is :find_plot | :check_stake(_, _) | :retype_stake(_, _) | :flag_plot | :find_due(_)
 }
 
 // The traits that the draft is for.
@@ -92,13 +94,11 @@ pub fn Form.type_score(edit self, score: Score?) {
   claim @draft.scores == (old @draft).scores + [score]
 
   @draft.add(score)
-  @has_reached_target = true
   @notice = none
 }
 
 pub fn Form.toggle_draft_flag(edit self) {
   @draft.toggle_flag()
-  @has_reached_target = true
   @notice = none
 }
 
@@ -123,7 +123,7 @@ pub fn Form.enter(edit self) {
       target = @sheet.target() else panic("she's only sent to a plot if there's one to score")
       @arrive_at(target, stake, :score(:here))
     }
-    :check_stake(occasion) => if not @check(stake, occasion) {
+    :check_stake(occasion, _) => if not @check(stake, occasion) {
       @ask(:retype_stake(occasion, @sheet.bearing_of(stake, @empty_plots)))
     }
     :retype_stake(occasion, first_try) => if not @check(stake, occasion) {
@@ -132,7 +132,7 @@ pub fn Form.enter(edit self) {
     }
     :flag_plot => @flag(stake)
     :find_due(plot) => @arrive_at(plot, stake, :score_due(plot))
-    :score(_) | :score_due(_) | :confirm_row_end | :confirm_finish | :finished => {}
+    :score(_) | :score_due(_) | :confirm_row_end | :confirm_finish(_) | :finished => {}
   }
 }
 
@@ -167,9 +167,10 @@ fn Form.enter_scores(edit self) {
   was_rechecking = @sheet.recheck_plan() is not none
   first_in_doubt = @sheet.settled_count()
   @sheet.record(scores)
-  @has_reached_target = false
   if not was_rechecking {
-    return @ask(if @is_check_due() { :check_stake(:walking) } else { :score(:ahead) })
+    return @ask(
+      if @is_check_due() { :check_stake(:walking, :between_plots) } else { :score(:ahead) }
+    )
   }
 
   @walk_on(:find_plot)
@@ -206,18 +207,17 @@ fn is_beside_turn(route: [Plot], at: Size) -> Bool {
 fn Form.check(edit self, stake: Stake?, occasion: Occasion) -> Bool {
   // allow(slow-guard): it runs once for each stake that she types.
   if not @sheet.check_stake(stake) { return false }
-  @has_reached_target = false
-  @carry_on(occasion)
+  @carry_on(occasion, :between_plots)  // She has gone back to the last entered plot to read it.
   @notice = :good("The stake matches.")
   true
 }
 
-fn Form.carry_on(edit self, occasion: Occasion) {
+fn Form.carry_on(edit self, occasion: Occasion, pause: Pause) {
   match occasion {
     :walking | :doubting => @walk_on(:score(:ahead))
     :resuming => @walk_on(:find_plot)
     :quitting => @has_quit = true
-    :finishing => @ask(:confirm_finish)
+    :finishing => @ask(:confirm_finish(pause))
   }
 }
 
@@ -237,12 +237,12 @@ pub fn Form.redo_all(edit self) {
 
 // Goes on from a check without a stake, as when one is missing.
 pub fn Form.skip_stake(edit self) {
-  :check_stake(occasion) = @prompt else return
+  :check_stake(occasion, pause) = @prompt else return
   match occasion {
     :resuming => {}  // She has to give the stake, or redo the scores.
-    :doubting if @has_reached_target => @ask(:score(:abandoned))
+    :doubting if pause is :mid_plot => @ask(:score(:abandoned))
     :walking | :doubting if @is_about_to_turn() => @ask(:confirm_row_end)
-    :walking | :doubting | :quitting | :finishing => @carry_on(occasion)
+    :walking | :doubting | :quitting | :finishing => @carry_on(occasion, pause)
   }
 }
 
@@ -254,21 +254,34 @@ fn Form.is_about_to_turn(self) -> Bool {
 // She can see that the row has ended, which shows her place as well as its stake would.
 pub fn Form.confirm_row_end(edit self) { @ask(:score(:ahead)) }
 
+// Asks for a stake out of turn, wherever she has got to.
+fn Form.break_off(edit self, occasion: Occasion) {
+  pause: Pause = match @prompt {
+    :score(:behind | :abandoned) => :mid_plot
+    :score(_) if @draft.stage is not :untouched => :mid_plot
+    :confirm_finish(earlier) => earlier
+    else => :between_plots
+  }
+
+  @ask(:check_stake(occasion, pause))
+}
+
 // She wants to make sure of her place.
 pub fn Form.offer_stake(edit self) {
-  @ask(if @sheet.unchecked_count() > 0 { :check_stake(:doubting) } else { :find_plot })
+  if @sheet.unchecked_count() > 0 { @break_off(:doubting) } else { @ask(:find_plot) }
 }
 
 pub fn Form.take_back(edit self) {
   if @sheet.unchecked_count() == 0 { return @warn("You can't step back past the last stake.") }
   @sheet.take_back()
-  @has_reached_target = true
   @ask(:score(:behind))
 }
 
 pub fn Form.ask_to_finish(edit self) {
-  @ask(if @sheet.unchecked_count() > 0 { :check_stake(:finishing) } else { :confirm_finish })
+  if @sheet.unchecked_count() > 0 { @break_off(:finishing) } else { @offer_finish() }
 }
+
+fn Form.offer_finish(edit self) { @ask(:confirm_finish(:between_plots)) }
 
 pub fn Form.can_keep_rating(self) -> Bool {
   @sheet.target() is not none or @sheet.unchecked_count() > 0
@@ -280,13 +293,13 @@ pub fn Form.keep_rating(edit self) {
 
 pub fn Form.ask_to_flag(edit self) { @ask(:flag_plot) }
 
-pub fn Form.cancel_flag(edit self) { @ask(:confirm_finish) }
+pub fn Form.cancel_flag(edit self) { @offer_finish() }
 
 fn Form.flag(edit self, stake: Stake?) {
   found = @sheet.route.find_where(plot => stake == plot.stake)
   if found is some(at) and @sheet.status(at).is_scored() {
     state = if @sheet.toggle_flag(at) { "now flagged" } else { "no longer flagged" }
-    @ask(:confirm_finish)
+    @offer_finish()
     @notice = :good("The plot at stake {@sheet.route[at].stake} is {state}.")
   } else {
     @refuse_stake(stake, "It's unrated, so it can't be flagged.")
@@ -300,7 +313,7 @@ pub fn Form.pass_over(edit self, plot: Size) { @go_to_due(plot + 1) }
 
 // Sends her to the first plot that's due, from this one on.
 fn Form.go_to_due(edit self, from: Size) {
-  ahead = @sheet.due_marks()[from..].find(true) else return @ask(:confirm_finish)
+  ahead = @sheet.due_marks()[from..].find(true) else return @offer_finish()
   @ask(:find_due(from + ahead))
 }
 
@@ -317,6 +330,6 @@ pub fn Form.finish(edit self) {
 
 // It asks for a stake first, since she won't remember the plot when she comes back.
 pub fn Form.quit(edit self) {
-  if @prompt is :score(_) and @sheet.unchecked_count() > 0 { return @ask(:check_stake(:quitting)) }
+  if @prompt is :score(_) and @sheet.unchecked_count() > 0 { return @break_off(:quitting) }
   @has_quit = true
 }

@@ -46,13 +46,13 @@ test "a plot takes exactly three scores, and zero isn't one" {
 
 test "a stake is asked for at each interval, and at the end" {
   expect after("101 111 222").prompt == :score(:ahead)
-  expect after("101 111 222 333").prompt == :check_stake(:walking)
+  expect after("101 111 222 333").prompt == :check_stake(:walking, :between_plots)
   var form = after("101 111")
   form.offer_stake()
   form.answer("101 222 333 444 104 555 666")
-  expect form.prompt == :check_stake(:walking)
+  expect form.prompt == :check_stake(:walking, :between_plots)
   form.answer("106")
-  expect form.prompt == :confirm_finish and not form.can_keep_rating()
+  expect form.prompt == :confirm_finish(:between_plots) and not form.can_keep_rating()
 }
 
 test "a stake is asked for on both sides of a turn, until one is given" {
@@ -62,12 +62,12 @@ test "a stake is asked for on both sides of a turn, until one is given" {
 
   var form = Form.new(Sheet.new(route), 10)
   form.answer("11 111 222")
-  expect form.prompt == :check_stake(:walking)
+  expect form.prompt == :check_stake(:walking, :between_plots)
   form.answer("12 333")
-  expect form.prompt == :check_stake(:walking)
+  expect form.prompt == :check_stake(:walking, :between_plots)
   form.skip_stake()
   form.answer("444")
-  expect form.prompt == :check_stake(:walking) and form.sheet.unchecked_count() == 2
+  expect form.prompt == :check_stake(:walking, :between_plots) and form.sheet.unchecked_count() == 2
 }
 
 test "a wrong stake excludes the scores at once, and can be retyped once" {
@@ -110,16 +110,16 @@ test "quitting and finishing ask for a stake if there are unchecked scores" {
   var leaving = after("101 111"), finishing = after("101 111")
   leaving.quit()
   finishing.ask_to_finish()
-  expect not leaving.has_quit and finishing.prompt == :check_stake(:finishing)
+  expect not leaving.has_quit and finishing.prompt == :check_stake(:finishing, :between_plots)
   leaving.answer("101")
   finishing.answer("101")
-  expect leaving.has_quit and finishing.prompt == :confirm_finish
+  expect leaving.has_quit and finishing.prompt == :confirm_finish(:between_plots)
 }
 
 test "a resumed walk can't go on until its unchecked scores are accounted for" {
   var form = Form.new(after("101 111 222").sheet, 3)
   form.skip_stake()
-  expect form.prompt == :check_stake(:resuming)
+  expect form.prompt == :check_stake(:resuming, :between_plots)
   form.give_up_place()
   expect form.statuses() == "excluded excluded unrated unrated unrated unrated"
 }
@@ -191,7 +191,7 @@ test "a walker who loses her place ends up with every plot's own scores" (
 
   var form = Form.new(Sheet.new(route), interval % 12 + 1), steps = plots.map(plot => plot.1)
   var at = 0, has_slipped = false, answers = 0
-  while form.prompt is not :confirm_finish {
+  while form.prompt is not :confirm_finish(_) {
     answers += 1
     expect answers <= 50 * plots.size
     match form.prompt {

@@ -3,7 +3,7 @@ import extra/term_ui as ui
 import extra/tui { Color, Run, Style }
 import ./field { Plot }
 import ./field_map { Tile }
-import ./form { Approach, Form, Occasion }
+import ./form { Approach, Form, Occasion, Pause }
 import ./recheck { Plan }
 import ./scores { Status, Trait }
 
@@ -30,17 +30,22 @@ pub fn show(edit state: Form, notes: [Text]) {
   require notes.size == state.sheet.route.size
 
   // Finishing drops what a recheck has found so far, so the map mustn't promise it.
-  plan = if state.prompt is :confirm_finish | :finished { none } else { state.sheet.recheck_plan() }
-  marks_due = state.prompt is :confirm_finish | :flag_plot | :find_due(_) | :score_due(_)
+  plan = if state.prompt is :confirm_finish(_) | :finished {
+    none
+  } else {
+    state.sheet.recheck_plan()
+  }
+
+  marks_due = state.prompt is :confirm_finish(_) | :flag_plot | :find_due(_) | :score_due(_)
   due: List<Bool> = if marks_due { state.sheet.due_marks() } else { [] }
   field_panel(state, plan, due)
   match state.prompt {
     :find_plot => find_panel(state, plan)
     :score(approach) => score_panel(state, approach, plan is not none, notes)
-    :check_stake(occasion) => check_panel(state, occasion)
+    :check_stake(occasion, pause) => check_panel(state, occasion, pause)
     :retype_stake(_, _) => retype_panel(state)
     :confirm_row_end => row_end_panel(state)
-    :confirm_finish => finish_panel(state, due)
+    :confirm_finish(_) => finish_panel(state, due)
     :flag_plot => flag_panel(state)
     :find_due(at) | :score_due(at) => second_look_panel(state, at, due, notes)
     :finished => ui.text("The varieties will be shown once the record is saved.")
@@ -77,7 +82,7 @@ fn handle_keys(edit state: Form, plan: Plan?, due: [Bool]) {
       if is_typed('b', "step back") { state.take_back() }
       if is_typed('f', "finish") { state.ask_to_finish() }
     }
-    :check_stake(occasion) => {
+    :check_stake(occasion, _) => {
       if is_typed('?', "I'm lost") { state.give_up_place() }
       if occasion is not :resuming and ui.is_pressed(:escape, help: "no stake") {
         state.skip_stake()
@@ -93,7 +98,7 @@ fn handle_keys(edit state: Form, plan: Plan?, due: [Bool]) {
       if is_typed('?', "I'm lost") { state.give_up_place() }
       if is_typed('s', "check stake") { state.offer_stake() }
     }
-    :confirm_finish => {
+    :confirm_finish(_) => {
       if is_typed('y', "finish and reveal") { state.finish() }
       if state.can_keep_rating() and is_typed('n', "keep rating") { state.keep_rating() }
       if state.sheet.can_go_back() {
@@ -325,12 +330,12 @@ table reason_to_check(occasion: Occasion) -> Str {
   :finishing => "Before you finish, type the stake of the plot that you scored last."
 }
 
-fn check_panel(state: Form, occasion: Occasion) {
+fn check_panel(state: Form, occasion: Occasion, pause: Pause) {
   prompt_panel("Stake check", :yellow, () => {
     ui.text(reason_to_check(occasion), strong)
 
     // The record doesn't say what she was doing when the program stopped.
-    if state.has_reached_target or occasion is :resuming {
+    if pause is :mid_plot or occasion is :resuming {
       ui.text("If you just erased a plot, or left one without Enter, it doesn't count.", strong)
       ui.text("In that case, go back to the plot before it.", strong)
     } else if occasion is not :walking {

@@ -106,7 +106,7 @@ test "she's never sent to a stake with unchecked scores, or shown her place at a
   for move in wander(seed, [-1, 1, 50], goes_back) {
     screen = tablet.play(move).text()
     expect tablet.form.sheet.unchecked_count() == 0 or not screen.contains("Go to stake")
-    if tablet.form.prompt is :check_stake(_) | :retype_stake(_, _) {
+    if tablet.form.prompt is :check_stake(_, _) | :retype_stake(_, _) {
       expect ["[→]", "[←]", "[↓]", "[@]"].all(pointer => not screen.contains(pointer))
     }
   }

@@ -29,8 +29,8 @@ fn choose_to_go_back(form: Form, edit rng: random.Rng) -> Move? {
   if form.has_quit or rng.below(3) > 0 { return none }
   match form.prompt {
     :score(_) | :find_plot => :keys(if rng.below(2) == 0 { "x" } else { "f" })
-    :check_stake(:finishing) => :keys("\x1b")
-    :confirm_finish => :keys(if rng.below(3) == 0 { "x" } else { "g" })
+    :check_stake(:finishing, _) => :keys("\x1b")
+    :confirm_finish(_) => :keys(if rng.below(3) == 0 { "x" } else { "g" })
     else => none
   }
 }
@@ -60,11 +60,11 @@ fn choose_move(form: Form, slips: [Int], usual: [Scores], edit rng: random.Rng) 
     :score(_) | :score_due(_) =>
       return :enter(usual.get(rng.below(usual.size + 1)) else any_scores(edit rng))
     :confirm_row_end => return :keys("t")
-    :confirm_finish | :finished => return :keys("n")
+    :confirm_finish(_) | :finished => return :keys("n")
     :find_due(plot) => plot
     :flag_plot => rng.below(sheet.settled_count() + 1)
     :find_plot => sheet.target() else panic("she was sent nowhere")
-    :check_stake(_) | :retype_stake(_, _) => last_entered(sheet)
+    :check_stake(_, _) | :retype_stake(_, _) => last_entered(sheet)
   }
 
   is_wrong = rng.below(if form.prompt is :find_plot { 10 } else { 3 }) < 2
