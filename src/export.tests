@@ -31,16 +31,16 @@ fn rate(lines: [Line]) -> List<Variety> {
   }
 
   trial = Field.parse(file)
-  var record = Sheet.new(trial.route)
-  while record.target() is some(at) {
+  var sheet = Sheet.new(trial.route)
+  while sheet.target() is some(at) {
     stake = trial.route[at].stake
     line = lines.first_where(line => line.stake() == stake) else panic("it isn't in the file")
-    record.record(line.scores)
-    expect record.check_stake(stake)
+    sheet.enter(line.scores)
+    expect sheet.check_stake(stake)
   }
 
-  record.finish()
-  results.reveal_varieties(trial, record) else panic("it's finished")
+  sheet.finish()
+  results.reveal_varieties(trial, sheet) else panic("it's finished")
 }
 
 fn figures(given: [Score]) -> Text {

@@ -166,7 +166,7 @@ fn Form.enter_scores(edit self) {
   scores = @draft.scores_for(@asked_traits()) else return @refuse_draft()
   was_rechecking = @sheet.recheck_plan() is not none
   first_in_doubt = @sheet.settled_count()
-  @sheet.record(scores)
+  @sheet.enter(scores)
   if not was_rechecking {
     return @ask(
       if @is_check_due() { :check_stake(:walking, :between_plots) } else { :score(:ahead) }

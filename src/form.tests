@@ -150,7 +150,7 @@ test "if either try is a stake from another row, no old score counts unless the 
   if first == expected.stake { return }
 
   var sheet = Sheet.new(trial.route)
-  for scores in looks[..last + 1] { sheet.record(scores) }
+  for scores in looks[..last + 1] { sheet.enter(scores) }
   var form = Form.new(sheet, 10, trial.empty_plots)
   form.answer("{first} {second}")
   if second == expected.stake {

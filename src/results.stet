@@ -19,14 +19,14 @@ pub fn RatedPlot.second_look(self) -> Str {
 // Its plots are in the order of their stakes.
 pub data Variety { name: Text, plots: List<RatedPlot> }
 
-// Returns the varieties in the order of their names, or none if she hasn't finished or the record
+// Returns the varieties in the order of their names, or none if she hasn't finished or the sheet
 // is another trial's.
-pub fn reveal_varieties(trial: Field, record: Sheet) -> List<Variety>? {
-  claim (result is not none) == (record.is_finished and record.fits(trial))
+pub fn reveal_varieties(trial: Field, sheet: Sheet) -> List<Variety>? {
+  claim (result is not none) == (sheet.is_finished and sheet.fits(trial))
 
   // Her scores never come out under other varieties than their record's.
   claim if result is not none {
-    record.route == trial.route and if record.varieties is some(own) { own == trial.fingerprint() }
+    sheet.route == trial.route and if sheet.varieties is some(own) { own == trial.fingerprint() }
   }
 
   // No variety is listed twice, or with no plots.
@@ -36,36 +36,36 @@ pub fn reveal_varieties(trial: Field, record: Sheet) -> List<Variety>? {
   }
 
   // Each plot is under its own variety, with its own rating and its own mark.
-  claim if result is some(varieties) and record.reveal_ratings() is some(revealed) {
+  claim if result is some(varieties) and sheet.reveal_ratings() is some(revealed) {
     every at, plot in trial.route {
       any variety in varieties {
         name_key(variety.name) == name_key(trial.variety(at)) and variety.plots.has(RatedPlot {
           plot,
           rating: revealed[at],
-          is_due: record.due_marks()[at],
+          is_due: sheet.due_marks()[at],
         })
       }
     }
   }
 
   // A variety has no other plots, and none of them twice.
-  claim if result is some(varieties) and record.reveal_ratings() is some(revealed) {
+  claim if result is some(varieties) and sheet.reveal_ratings() is some(revealed) {
     every variety in varieties {
       variety.plots.all_distinct(rated => rated.plot.stake) and every rated in variety.plots {
         any at in 0..trial.route.size {
           rated == RatedPlot {
             plot: trial.route[at],
             rating: revealed[at],
-            is_due: record.due_marks()[at],
+            is_due: sheet.due_marks()[at],
           } and name_key(variety.name) == name_key(trial.variety(at))
         }
       }
     }
   }
 
-  ratings = try record.reveal_ratings()
-  if not record.fits(trial) { return none }
-  due = record.due_marks()
+  ratings = try sheet.reveal_ratings()
+  if not sheet.fits(trial) { return none }
+  due = sheet.due_marks()
   var by_name = Map<Text, Variety>()
   for at, plot in trial.route {
     invariant every key, group in by_name { name_key(group.name) == key and group.plots.size > 0 }

@@ -8,31 +8,31 @@ fn trial() -> Field { Field.parse(field_file) }
 
 // The last two plots, which are Award's, are excluded and unrated.
 fn walked() -> Sheet {
-  var record = Sheet.new(trial().route)
+  var sheet = Sheet.new(trial().route)
   for scores in [Scores { color: 4, density: 8 }, flat(6), Scores { color: 7 }] {
-    record.record(scores)
+    sheet.enter(scores)
   }
 
-  expect record.check_stake(2)
-  record.record(flat(9))
-  expect not record.check_stake(none)
-  record
+  expect sheet.check_stake(2)
+  sheet.enter(flat(9))
+  expect not sheet.check_stake(none)
+  sheet
 }
 
 fn revealed() -> List<Variety> {
-  var record = walked()
-  record.finish()
-  reveal_varieties(trial(), record) else panic("it's finished")
+  var sheet = walked()
+  sheet.finish()
+  reveal_varieties(trial(), sheet) else panic("it's finished")
 }
 
 test "nothing is revealed before the finish" { expect reveal_varieties(trial(), walked()) is none }
 
 test "nothing is revealed with another trial's field" {
-  var record = walked().with_varieties_of(trial())
-  record.finish()
+  var sheet = walked().with_varieties_of(trial())
+  sheet.finish()
   other = each(field_file.replace("Cello", "Award"), field_file.replace(",31,", ",32,"))
-  expect reveal_varieties(Field.parse(other), record) is none
-  expect reveal_varieties(trial(), record) is not none
+  expect reveal_varieties(Field.parse(other), sheet) is none
+  expect reveal_varieties(trial(), sheet) is not none
 }
 
 test "a variety's plots are gathered, however its name is capitalized" {

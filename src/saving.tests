@@ -29,9 +29,9 @@ fn rate_through_faults(replay: Str) {
       return
     }
 
-    record = json.decode_saved<Sheet>(text)
-    expect record.is_finished or not has_seen_names
-    ratings = ratings_if_finished_now(record)
+    sheet = json.decode_saved<Sheet>(text)
+    expect sheet.is_finished or not has_seen_names
+    ratings = ratings_if_finished_now(sheet)
     for at, keys in ["123", "456"].first_items(accepted) {
       expect keys_for(ratings[at].scores) == keys
     }

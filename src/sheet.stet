@@ -1,4 +1,5 @@
-// The record of one walk. Its scores are private, and it gives none out until it's finished.
+// The scores of one walk, which its folder keeps as the record. They're private, and the sheet
+// gives none out until it's finished.
 //
 // A plot is named here by its position on the route.
 part sheet_laws
@@ -52,7 +53,7 @@ pub fn Sheet.fits(self, trial: Field) -> Bool {
   @route == trial.route and (@varieties is none or @varieties == trial.fingerprint())
 }
 
-// The same record, as one of this field's varieties. package.stet lets only main call this.
+// The same sheet, as one of this field's varieties. package.stet lets only main call this.
 pub fn Sheet.with_varieties_of(self, trial: Field) -> Sheet {
   claim result.varieties == trial.fingerprint()
 
@@ -136,7 +137,7 @@ pub fn Sheet.reveal_ratings(self) -> List<Rating>? {
 }
 
 // Gives these scores to the target.
-pub fn Sheet.record(edit self, scores: Scores) {
+pub fn Sheet.enter(edit self, scores: Scores) {
   require @target() is not none
 
   claim (old self).target() is some(plot) and @rating(plot).scores == scores
@@ -355,7 +356,7 @@ pub fn Sheet.check_stake(edit self, stake: Stake?) -> Bool {
   }
 
   // She may have been in another row for any number of plots, so its stake explains no score. A
-  // recheck of that kind ends only when every plot is redone (see `record`). A Field's route never
+  // recheck of that kind ends only when every plot is redone (see `enter`). A Field's route never
   // has a stake twice.
   claim if @recent is :held(doubt) and @route.all_distinct(plot => plot.stake) {
     every plot in @route {

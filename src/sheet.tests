@@ -4,10 +4,10 @@ import ./scores { Score }
 // Five plots, of which the first is checked and the next two are scored.
 fn under_way() -> Sheet {
   var sheet = Sheet.new(one_row(5))
-  sheet.record(flat(1))
+  sheet.enter(flat(1))
   expect sheet.check_stake(101)
-  sheet.record(flat(2))
-  sheet.record(flat(3))
+  sheet.enter(flat(2))
+  sheet.enter(flat(3))
   sheet
 }
 
@@ -40,7 +40,7 @@ test "a wrong stake, or none, excludes the scores since the last match" {
 // The slip that a stake shows, once she has scored this many plots in a row of five.
 fn slip_after(scored: Size, stake: Stake?) -> Slip {
   var sheet = Sheet.new(one_row(5))
-  for _ in 0..scored { sheet.record(flat(5)) }
+  for _ in 0..scored { sheet.enter(flat(5)) }
   sheet.bearing_of(stake).slip
 }
 
@@ -54,7 +54,7 @@ test "a mistyped stake can be given again, until the recheck begins" {
   var sheet = under_way()
   expect not sheet.check_stake(120)
   var begun = copy sheet
-  begun.record(flat(9))
+  begun.enter(flat(9))
   expect not begun.can_check_stake()
   expect sheet.check_stake(103) and outcome(sheet)[2] == (:checked, 3)
 }
@@ -69,9 +69,9 @@ test "a stake can't be given again once she has chosen to redo all" {
 test "redone scores replace the excluded ones, and then the walk goes on" {
   var sheet = under_way()
   expect not sheet.check_stake(none) and sheet.target() == 1
-  sheet.record(flat(8))
+  sheet.enter(flat(8))
   expect outcome(sheet)[1..3] == [(:redone, 8), (:excluded, none)]
-  sheet.record(Scores {})
+  sheet.enter(Scores {})
   expect outcome(sheet)[1..3] == [(:redone, 8), (:redone, none)] and sheet.target() == 3
 }
 
@@ -79,7 +79,7 @@ test "a plot that's taken back is scored again" {
   var sheet = under_way()
   sheet.take_back()
   expect sheet.target() == 2
-  sheet.record(flat(7))
+  sheet.enter(flat(7))
   expect outcome(sheet)[1..4] == [(:unchecked, 2), (:unchecked, 7), (:unrated, none)]
 }
 
@@ -101,9 +101,9 @@ test "a skip or a repeat after a checked plot is repaired in the record" {
   )
   looks = [1, 5, 9, 3, 7, 2, 6, 9].map(score => flat(score))
   var sheet = Sheet.new(one_row(8))
-  sheet.record(looks[0])
+  sheet.enter(looks[0])
   expect sheet.check_stake(101)
-  for score in entered { sheet.record(flat(score)) }
+  for score in entered { sheet.enter(flat(score)) }
   repair_a_detour(edit sheet, detour, standing_at, looks)
   expect sheet.settled.map(rating => rating.status.name).join(" ") == expected
   expect sheet.settled.map(rating => rating.scores) == looks[..sheet.settled.size]
@@ -112,7 +112,7 @@ test "a skip or a repeat after a checked plot is repaired in the record" {
 // A row with these scores, which a stake has vouched for.
 fn checked(entered: [Scores]) -> Sheet {
   var sheet = Sheet.new(one_row(entered.size))
-  for scores in entered { sheet.record(scores) }
+  for scores in entered { sheet.enter(scores) }
   expect sheet.check_stake(100 + entered.size)
   sheet
 }

@@ -77,6 +77,6 @@ pub fn repair_a_detour(edit sheet: Sheet, detour: Detour, standing_at: Size, loo
     }
 
     target = sheet.target() else panic("a recheck has a plot to score")
-    sheet.record(looks[target])
+    sheet.enter(looks[target])
   }
 }

@@ -22,7 +22,7 @@ fn finished_old_record() -> Text {
   old_record.replace(`"is_finished":false`, `"is_finished":true`)
 }
 
-fn saved_record() -> Sheet {
+fn saved_sheet() -> Sheet {
   json.decode_saved<Sheet>(read_file("june/record.json") else panic("it wasn't saved"))
 }
 
@@ -180,13 +180,13 @@ test "new names are saved at once, change nothing else, and stay hidden" with sc
   with_field(() => {
     keys = each("101 888 444 q102 ", "101 888 qq", "101 888 444 s103 103 102 111 q")
     close(open_with(bluegrass), keys, 0)
-    before = saved_record()
+    before = saved_sheet()
     secrets = row_of(["Secret", "Secret", "Secret 2", "Secret 2"])
     form = open_with(secrets, "--new-names")
     press(form, "", "Stake:")
     power_loss()
     expect_no_secret(form)
-    expect saved_record() == before.with_varieties_of(Field.parse(secrets))
+    expect saved_sheet() == before.with_varieties_of(Field.parse(secrets))
     expect_other_varieties(bluegrass)
   })
 }
