@@ -11,13 +11,14 @@ import terminal
 import extra/term_ui as ui
 import extra/tui { Style }
 import ./export
+import ./failure { Failure }
 import ./field { BadField, Field }
 import ./form { Form, Interval }
 import ./results { Variety }
 import ./results_view { Browser }
 import ./sheet { Sheet }
 import ./view
-import ./walk_folder { OwnRecords, Record, WalkFolder }
+import ./walk_folder { OwnRecords, Record, ResultFile, WalkFolder }
 
 // Rates turf plots blind. Run it again with the same FOLDER to carry on.
 data Options {
@@ -34,11 +35,6 @@ Options is cli.Cli {
 // How long the program has to finish after a signal such as SIGTERM.
 const time_to_stop = 5s
 pub const retry_interval = 1s
-
-const plots_file = "plot-scores.csv"
-const varieties_file = "variety-summary.csv"
-
-type Failure { message: LogLine }
 
 // `saved` is the sheet that the folder holds.
 data State {
@@ -59,37 +55,6 @@ fn read_field(path: Path) -> Field {
 
     fail Failure { message: "can't read the field: {reason}" }
   }
-}
-
-fn open_folder(path: Path) -> WalkFolder {
-  WalkFolder.open(path) catch e {
-    if e.reason is :busy {
-      fail Failure { message: "another form is open in that folder" }
-    }
-
-    fail Failure { message: "can't use the folder: {e}" }
-  }
-}
-
-// Refuses results that have lost their record, since a new walk's would replace them. A file of
-// such a name may instead be the field file, and then this returns the name.
-fn check_result_files(folder: WalkFolder, field_path: Path) -> Text? {
-  var field_name: Text? = none
-  for name in [plots_file, varieties_file] {
-    {
-      if folder.is_at(name, field_path) {
-        field_name = name
-      } else if folder.has(name) and not folder.has("record.json") {
-        fail Failure {
-          message: "that folder has another walk's {name}, so move it or use a new folder",
-        }
-      }
-    } catch io.Error(e) {
-      fail Failure { message: "can't use the folder: {e}" }
-    }
-  }
-
-  field_name
 }
 
 fn load(record: Record?, trial: Field, allows_new_names: Bool) -> Sheet {
@@ -178,28 +143,20 @@ fn run_on_screen(edit state: State, trial: Field, folder: WalkFolder) -> ui.Endi
   ending
 }
 
-fn write_results(folder: WalkFolder, own: OwnRecords, varieties: [Variety], field_name: Text?) {
-  for (name, text) in [
-    (plots_file, export.plots_csv(varieties)),
-    (varieties_file, export.varieties_csv(varieties)),
+fn write_results(folder: WalkFolder, own: OwnRecords, varieties: [Variety]) {
+  for (file, text) in [
+    (ResultFile.plots, export.plots_csv(varieties)),
+    (ResultFile.varieties, export.varieties_csv(varieties)),
   ] {
-    if field_name == name {
-      fail Failure { message: "the results would overwrite the field file, so rename it" }
-    }
-
     // Excel needs the byte-order mark to read accented names.
-    folder.save_beside_record(own, name, "\u{feff}{text}") catch e {
-      fail Failure { message: "can't write the results: {e}" }
-    }
-
-    Console.print("Wrote {folder.describe(name)}")
+    folder.save_result(own, file, "\u{feff}{text}")
+    Console.print("Wrote {folder.describe(file)}")
   }
 }
 
 fn run(options: Options) -> ui.Ending {
   trial = read_field(options.field.path())
-  folder = open_folder(options.folder.path())
-  field_name = check_result_files(folder, options.field.path())
+  folder = WalkFolder.open(options.folder.path(), options.field.path())
   record = folder.read_record() catch e { fail Failure { message: "can't read the record: {e}" } }
   saved = load(record, trial, options.new_names)
 
@@ -219,7 +176,7 @@ fn run(options: Options) -> ui.Ending {
   }
 
   if results.reveal_varieties(trial, state.saved) is some(varieties) {
-    write_results(folder, state.own_records, varieties, field_name)
+    write_results(folder, state.own_records, varieties)
   }
 
   ending
@@ -240,7 +197,7 @@ fn main() -> u8 {
     files.read,
     WalkFolder.open,
     WalkFolder.save_record,
-    WalkFolder.save_beside_record,
+    WalkFolder.save_result,
   ]
 
   options = cli.read<Options>("turfrate") catch e { return cli.report(e) }

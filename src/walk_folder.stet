@@ -2,11 +2,13 @@
 // form still saves there, and not in a folder that has taken its name.
 import file_details
 import io
+import system { Stat }
+import ./failure { Failure }
 
 pub type OtherWalk {}
 
 pub OtherWalk is Shown {
-  fn text(self) -> LogLine { "record.json was replaced while this form was open" }
+  fn text(self) -> LogLine { "{record_file} was replaced while this form was open" }
 }
 
 // The bytes of record.json. They're frozen because each key copies the view's state.
@@ -16,17 +18,57 @@ pub type Record = Frozen<List<u8>>
 // last tried to save. A save that fails may leave either.
 pub data OwnRecords { found: Record?, tried: Record? = none }
 
-// `record_name` is record.json, or the file in the folder that it's a link to.
-pub type WalkFolder { path: Path, folder: io.Folder, _lock: io.Lock, record_name: Text }
+const record_file = "record.json"
 
-// Fails with :busy if another form has the folder, since they would overwrite each other's scores.
-pub fn WalkFolder.open(path: Path) -> WalkFolder {
+pub table ResultFile | file_name: Str {
+  plots              | "plot-scores.csv"
+  varieties          | "variety-summary.csv"
+}
+
+pub type WalkFolder {
+  path: Path,
+  folder: io.Folder,
+  _lock: io.Lock,
+  record_name: Text,        // record.json, or the file in the folder that it's a link to
+  field_file: ResultFile?,  // the result whose name she has given to the field file, if any
+}
+
+// Only one form may have the folder, since two would overwrite each other's scores.
+pub fn WalkFolder.open(path: Path, field_path: Path) -> WalkFolder {
   claim if succeeds { io.Folder.lock(result.folder, _, _) returned _ }
 
-  folder = io.Folder.open_or_create(path)
-  lock = folder.lock(0s)
-  record_name = file_details.resolve_inside_text(path, "record.json", :follow)
-  WalkFolder { path, folder, _lock: lock, record_name }
+  {
+    folder = io.Folder.open_or_create(path)
+    lock = folder.lock(0s)
+    record_name = file_details.resolve_inside_text(path, record_file, :follow)
+    field_files = ResultFile.all.filter(file => leads_to(field_path, folder.stat(file.file_name)))
+    refuse_stray_results(folder, field_files)
+    WalkFolder { path, folder, _lock: lock, record_name, field_file: field_files.last() }
+  } catch io.Error(e) {
+    if e.reason is :busy {
+      fail Failure { message: "another form is open in that folder" }
+    }
+
+    fail Failure { message: "can't use the folder: {e}" }
+  }
+}
+
+fn leads_to(path: Path, file: Stat?) -> Bool {
+  own = file else return false
+  io.stat(path) is some(other) and own.is_same_file(other)
+}
+
+// Refuses results that have lost their record, since a new walk's would replace them.
+fn refuse_stray_results(folder: io.Folder, field_files: [ResultFile]) {
+  for file in ResultFile.all {
+    if not field_files.has(file)
+        and folder.exists(file.file_name)
+        and not folder.exists(record_file) {
+      fail Failure {
+        message: "that folder has another walk's {file.file_name}, so move it or use a new folder",
+      }
+    }
+  }
 }
 
 pub fn WalkFolder.read_record(self) -> Record? {
@@ -46,26 +88,26 @@ pub fn WalkFolder.save_record(self, edit own: OwnRecords, record: [u8]) {
   @folder.save(@record_name, record)
 }
 
-pub fn WalkFolder.save_beside_record(self, own: OwnRecords, name: Str, contents: [u8]) {
-  _ = @read_own_record(own)
-  @folder.save(name, contents)
-}
+pub fn WalkFolder.save_result(self, own: OwnRecords, file: ResultFile, contents: [u8]) {
+  if @field_file == file {
+    fail Failure { message: "the results would overwrite the field file, so rename it" }
+  }
 
-pub fn WalkFolder.has(self, name: Str) -> Bool { @folder.exists(name) }
-
-// Whether the path leads to this file of the folder, or to the folder itself if `name` is empty.
-pub fn WalkFolder.is_at(self, name: Str, path: Path) -> Bool {
-  own = @folder.stat(name) else return false
-  io.stat(path) is some(other) and own.is_same_file(other)
+  {
+    _ = @read_own_record(own)
+    @folder.save(file.file_name, contents)
+  } catch e {
+    fail Failure { message: "can't write the results: {e}" }
+  }
 }
 
 // Where she'll find one of its files.
-pub fn WalkFolder.describe(self, name: Str) -> Text {
+pub fn WalkFolder.describe(self, file: ResultFile) -> Text {
   // If the path can't be followed now, it's no use to her either.
-  has_moved = not (@is_at("", @path) catch _ { false })
+  has_moved = not (leads_to(@path, @folder.stat()) catch _ { false })
   if has_moved {
-    "{name} in the folder that used to be {@path.display()}"
+    "{file.file_name} in the folder that used to be {@path.display()}"
   } else {
-    @folder.name_of(name)
+    @folder.name_of(file.file_name)
   }
 }
