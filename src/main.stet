@@ -18,7 +18,7 @@ import ./results { Variety }
 import ./results_view { Browser }
 import ./sheet { Sheet }
 import ./view
-import ./walk_folder { OwnRecords, Record, ResultFile, WalkFolder }
+import ./walk_folder { ResultFile, SavedSheet, WalkFolder, record_file }
 
 // Rates turf plots blind. Run it again with the same FOLDER to carry on.
 data Options {
@@ -36,14 +36,7 @@ Options is cli.Cli {
 const time_to_stop = 5s
 pub const retry_interval = 1s
 
-// `saved` is the sheet that the folder holds.
-data State {
-  form: Form,
-  saved: Sheet,
-  own_records: OwnRecords,
-  save_error: Text? = none,
-  browser: Browser? = none,
-}
+data State { form: Form, saved: SavedSheet, save_error: Text? = none, browser: Browser? = none }
 
 fn read_field(path: Path) -> Field {
   Field.parse(io.read_text(path)) catch e {
@@ -57,32 +50,25 @@ fn read_field(path: Path) -> Field {
   }
 }
 
-fn load(record: Record?, trial: Field, allows_new_names: Bool) -> Sheet {
+fn load(folder: WalkFolder, trial: Field, allows_new_names: Bool) -> SavedSheet {
   // A record never opens with other plots or stakes, nor with other varieties unless she asks.
-  claim if succeeds { result.route == trial.route }
-  claim if succeeds and result.varieties is some(own) {
+  claim if succeeds { result.sheet.route == trial.route }
+  claim if succeeds and result.sheet.varieties is some(own) {
     own == trial.fingerprint() or allows_new_names
   }
 
   // If the folder has a record, it's returned as it was saved.
   claim if succeeds {
-    json.decode_saved<Sheet>(_) never called or json.decode_saved<Sheet>(_) returned result
+    json.decode_saved<Sheet>(_) never called or json.decode_saved<Sheet>(_) returned result.sheet
   }
 
-  bytes = record else return Sheet.new(trial.route).with_varieties_of(trial)
-  saved = json.decode_saved<Sheet>(bytes) catch e {
-    fail Failure { message: "record.json is damaged: {e}" }
-  }
-
-  if saved.has_damaged_recheck() {
-    fail Failure { message: "record.json is damaged: its recheck's next plot isn't in doubt" }
-  }
-
-  if saved.route != trial.route {
+  saved = folder.load()
+    else return SavedSheet.of_new_walk(Sheet.new(trial.route).with_varieties_of(trial))
+  if saved.sheet.route != trial.route {
     fail Failure { message: "that folder's record is of a field with other plots or stakes" }
   }
 
-  if not allows_new_names and not saved.fits(trial) {
+  if not allows_new_names and not saved.sheet.fits(trial) {
     fail Failure {
       message: "the field's varieties differ from those of that folder's record. If you have corrected a name, add --new-names",
     }
@@ -93,9 +79,9 @@ fn load(record: Record?, trial: Field, allows_new_names: Bool) -> Sheet {
 
 fn save_changes(folder: WalkFolder, edit state: State) {
   // After a failed save, the folder may hold either sheet.
-  if state.form.sheet == state.saved and state.save_error is none { return }
-  folder.save_record(edit state.own_records, json.encode(state.form.sheet))
-  (state.saved, state.save_error) = (state.form.sheet, none)
+  if state.form.sheet == state.saved.sheet and state.save_error is none { return }
+  folder.save(edit state.saved, state.form.sheet)
+  state.save_error = none
 }
 
 // She can go on rating while the disk fails, and the save is tried again.
@@ -119,7 +105,8 @@ fn show(edit state: State, trial: Field, notes: [Text], folder: WalkFolder) {
   autosave(folder, edit state)
 
   // This goes by the saved sheet, or she could see the names and then resume an unfinished record.
-  if state.browser is none and results.reveal_varieties(trial, state.saved) is some(varieties) {
+  if state.browser is none
+      and results.reveal_varieties(trial, state.saved.sheet) is some(varieties) {
     state.browser = Browser { varieties }
   }
 }
@@ -143,13 +130,13 @@ fn run_on_screen(edit state: State, trial: Field, folder: WalkFolder) -> ui.Endi
   ending
 }
 
-fn write_results(folder: WalkFolder, own: OwnRecords, varieties: [Variety]) {
+fn write_results(folder: WalkFolder, saved: SavedSheet, varieties: [Variety]) {
   for (file, text) in [
     (ResultFile.plots, export.plots_csv(varieties)),
     (ResultFile.varieties, export.varieties_csv(varieties)),
   ] {
     // Excel needs the byte-order mark to read accented names.
-    folder.save_result(own, file, "\u{feff}{text}")
+    folder.save_result(saved, file, "\u{feff}{text}")
     Console.print("Wrote {folder.describe(file)}")
   }
 }
@@ -157,26 +144,24 @@ fn write_results(folder: WalkFolder, own: OwnRecords, varieties: [Variety]) {
 fn run(options: Options) -> ui.Ending {
   trial = read_field(options.field.path())
   folder = WalkFolder.open(options.folder.path(), options.field.path())
-  record = folder.read_record() catch e { fail Failure { message: "can't read the record: {e}" } }
-  saved = load(record, trial, options.new_names)
+  saved = load(folder, trial, options.new_names)
 
   // If this changes the record's varieties, the form saves that as it opens.
   var state = State {
-    form: Form.new(saved.with_varieties_of(trial), options.interval, trial.empty_plots),
+    form: Form.new(saved.sheet.with_varieties_of(trial), options.interval, trial.empty_plots),
     saved,
-    own_records: OwnRecords { found: record },
   }
 
   ending = run_on_screen(edit state, trial, folder)
   save_changes(folder, edit state) catch e {
     Console.print(json.encode(state.form.sheet))
     fail Failure {
-      message: "can't save, so copy the text above into record.json in a new folder: {e}",
+      message: "can't save, so copy the text above into {record_file} in a new folder: {e}",
     }
   }
 
-  if results.reveal_varieties(trial, state.saved) is some(varieties) {
-    write_results(folder, state.own_records, varieties)
+  if results.reveal_varieties(trial, state.saved.sheet) is some(varieties) {
+    write_results(folder, state.saved, varieties)
   }
 
   ending
@@ -196,7 +181,7 @@ fn main() -> u8 {
   claim never uses files except [
     files.read,
     WalkFolder.open,
-    WalkFolder.save_record,
+    WalkFolder.save,
     WalkFolder.save_result,
   ]
 

@@ -2,8 +2,12 @@
 // form still saves there, and not in a folder that has taken its name.
 import file_details
 import io
+import json
 import system { Stat }
 import ./failure { Failure }
+import ./sheet { Sheet }
+
+pub const record_file = "record.json"
 
 pub type OtherWalk {}
 
@@ -11,19 +15,25 @@ pub OtherWalk is Shown {
   fn text(self) -> LogLine { "{record_file} was replaced while this form was open" }
 }
 
-// The bytes of record.json. They're frozen because each key copies the view's state.
-pub type Record = Frozen<List<u8>>
-
-// What record.json may hold if it's still this walk's: what was last found there, and what the form
-// last tried to save. A save that fails may leave either.
-pub data OwnRecords { found: Record?, tried: Record? = none }
-
-const record_file = "record.json"
-
 pub table ResultFile | file_name: Str {
   plots              | "plot-scores.csv"
   varieties          | "variety-summary.csv"
 }
+
+// The bytes of record.json. They're frozen because each key copies the view's state.
+type RecordBytes = Frozen<List<u8>>
+
+// The sheet that the folder holds. A save that fails may leave the bytes that were `found` before
+// it, or those that it `tried` to write, so either is this walk's. This is apart from WalkFolder
+// because a save changes it, and the view can only change its own state, which has to be copyable.
+pub type SavedSheet {
+  pub readonly sheet: Sheet,
+  found: RecordBytes? = none,
+  tried: RecordBytes? = none,
+}
+
+// A folder that has no record yet is taken to hold a blank sheet.
+pub fn SavedSheet.of_new_walk(take blank: Sheet) -> SavedSheet { SavedSheet { sheet: blank } }
 
 pub type WalkFolder {
   path: Path,
@@ -71,30 +81,47 @@ fn refuse_stray_results(folder: io.Folder, field_files: [ResultFile]) {
   }
 }
 
-pub fn WalkFolder.read_record(self) -> Record? {
+fn WalkFolder.read_record(self) -> RecordBytes? {
   bytes = @folder.read(@record_name) catch io.Error { reason: :missing, .. } { return none }
   Frozen.of(bytes)
 }
 
+// Returns none if the folder has no record.
+pub fn WalkFolder.load(self) -> SavedSheet? {
+  found = @read_record() catch e { fail Failure { message: "can't read the record: {e}" } }
+  bytes = try found
+  sheet = json.decode_saved<Sheet>(bytes) catch e {
+    fail Failure { message: "{record_file} is damaged: {e}" }
+  }
+
+  if sheet.has_damaged_recheck() {
+    fail Failure { message: "{record_file} is damaged: its recheck's next plot isn't in doubt" }
+  }
+
+  SavedSheet { sheet, found }
+}
+
 // The lock only keeps out other forms, and she may have copied another walk's files in.
-fn WalkFolder.read_own_record(self, own: OwnRecords) -> Record? {
-  record = @read_record()
-  if record is not none and record != own.found and record != own.tried { fail OtherWalk {} }
-  record
+fn WalkFolder.read_own_record(self, saved: SavedSheet) -> RecordBytes? {
+  bytes = @read_record()
+  if bytes is not none and bytes != saved.found and bytes != saved.tried { fail OtherWalk {} }
+  bytes
 }
 
-pub fn WalkFolder.save_record(self, edit own: OwnRecords, record: [u8]) {
-  own = OwnRecords { found: @read_own_record(own), tried: Frozen.of(copy record) }
-  @folder.save(@record_name, record)
+pub fn WalkFolder.save(self, edit saved: SavedSheet, sheet: Sheet) {
+  text = json.encode(sheet)
+  (saved.found, saved.tried) = (@read_own_record(saved), Frozen.of(copy text.bytes))
+  @folder.save(@record_name, text)
+  saved.sheet = sheet
 }
 
-pub fn WalkFolder.save_result(self, own: OwnRecords, file: ResultFile, contents: [u8]) {
+pub fn WalkFolder.save_result(self, saved: SavedSheet, file: ResultFile, contents: [u8]) {
   if @field_file == file {
     fail Failure { message: "the results would overwrite the field file, so rename it" }
   }
 
   {
-    _ = @read_own_record(own)
+    _ = @read_own_record(saved)
     @folder.save(file.file_name, contents)
   } catch e {
     fail Failure { message: "can't write the results: {e}" }
