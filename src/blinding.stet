@@ -4,28 +4,77 @@ import unicode
 const placeholder = "[variety]"
 const zero_width_space: Char = '\u{200b}'
 
-// A name is looked for in both of these ways.
-type Reading =
-  | as_written  // Its marks are hidden with it, and it needn't have any letter or digit.
-  | by_runs     // Only its runs of letters and of digits count.
+// A way to split text into tokens, and to compare them with a name. A name is found where the keys
+// of some tokens in a row make up its key.
+trait Reading {
+  kind_of(self, char: Char) -> CharKind
+  token_key(self, token: Str) -> Text
+  name_key(self, name: Str) -> Text
+}
+
+type CharKind =
+  | letter
+  | digit
+  | single     // It's a token by itself.
+  | separator  // It ends a run, and is in no token.
+  | invisible  // It doesn't even end a run.
+
+// Every character counts, so a name's marks are hidden with it, and it needn't have any letter.
+type AsWritten {}
+
+AsWritten is Reading {
+  fn kind_of(self, char: Char) -> CharKind {
+    if unicode.is_lower(char) or unicode.is_upper(char) { return :letter }
+    if char.is_digit() { :digit } else { :single }
+  }
+
+  fn token_key(self, token: Str) -> Text { folded(token) }
+
+  // The tokens' keys leave nothing out and add nothing, so a name needn't be split into tokens. It
+  // only has to be single-spaced, as a note is.
+  fn name_key(self, name: Str) -> Text { unicode.words(name).map(word => folded(word)).join(" ") }
+}
+
+// Only the runs of letters and of digits count, whatever is between or around them.
+type ByRuns {}
+
+ByRuns is Reading {
+  // Only scripts with capitals have runs of letters, since many others put no spaces between words.
+  fn kind_of(self, char: Char) -> CharKind {
+    if unicode.is_default_ignorable(char) and char != zero_width_space { return :invisible }
+    match unicode.category(char) {
+      :uppercase_letter | :lowercase_letter | :titlecase_letter | :letter_number => :letter
+      :decimal_number => :digit
+      :other_letter => :single
+      else => :separator
+    }
+  }
+
+  // A space ends each run's key, so that 4-17 isn't found in "417".
+  fn token_key(self, token: Str) -> Text { folded(token) + " " }
+
+  // A name is split just as a note is, to drop its marks and find where its runs end.
+  fn name_key(self, name: Str) -> Text { keys_of(name, tokens_of(name, self), self).join("") }
+}
 
 // `keys` is sorted, so that a search can stop as soon as no name begins with what it has read.
-type Index { reading: Reading, keys: List<Text> }
+type Index<R: Reading> { reading: R, keys: List<Text> }
   claim @keys.is_sorted()
 
-pub type Names { as_written: Index, by_runs: Index }
+// A name is looked for in both ways.
+pub type Names { as_written: Index<AsWritten>, by_runs: Index<ByRuns> }
 
 // A part of a text, in bytes.
 data Span { start: Int, end: Int }
 
 pub fn Names.new(varieties: [Text]) -> Names {
   names = Set.of(varieties)
-  written = names.map(name => unicode.words(name).map(word => key_of(word)).join(" "))
-  runs = names.map(name => keys_of(name, tokens_of(name, :by_runs), :by_runs).join(""))
-  Names {
-    as_written: Index { reading: :as_written, keys: written.sorted() },
-    by_runs: Index { reading: :by_runs, keys: runs.sorted() },
-  }
+  Names { as_written: index_of(names, AsWritten {}), by_runs: index_of(names, ByRuns {}) }
+}
+
+fn index_of<R: Reading>(names: Set<Text>, take reading: R) -> Index<R> {
+  keys = names.map(name => reading.name_key(name))
+  Index { reading, keys: keys.sorted() }
 }
 
 // Replaces each name in a single-spaced note. Names that overlap are replaced together.
@@ -68,36 +117,13 @@ fn Index.longest_name(self, token_keys: [Text]) -> Size? {
   longest
 }
 
-type CharKind =
-  | letter
-  | digit
-  | single     // It's a token by itself.
-  | separator  // It ends a run, and is in no token.
-  | invisible  // It doesn't even end a run.
-
-// Only scripts with capitals have runs of letters, since many others put no spaces between words.
-fn kind_of(char: Char, reading: Reading) -> CharKind {
-  if reading is :as_written {
-    if unicode.is_lower(char) or unicode.is_upper(char) { return :letter }
-    return if char.is_digit() { :digit } else { :single }
-  }
-
-  if unicode.is_default_ignorable(char) and char != zero_width_space { return :invisible }
-  match unicode.category(char) {
-    :uppercase_letter | :lowercase_letter | :titlecase_letter | :letter_number => :letter
-    :decimal_number => :digit
-    :other_letter => :single
-    else => :separator
-  }
-}
-
 // Splits text into runs of letters, runs of digits, and single characters. A name has to match
 // whole tokens, so that Award isn't found in "seaward".
-fn tokens_of(text: Str, reading: Reading) -> List<Span> {
+fn tokens_of<R: Reading>(text: Str, reading: R) -> List<Span> {
   var tokens = List<Span>(), previous = CharKind.separator, end = 0
   for grapheme in unicode.graphemes(text) {
     end += grapheme.size
-    kind = kind_of(grapheme.chars.first() else panic("a grapheme is never empty"), reading)
+    kind = reading.kind_of(grapheme.chars.first() else panic("a grapheme is never empty"))
     match kind {
       :letter | :digit if kind == previous => tokens[tokens.size - 1].end = end
       :letter | :digit | :single => tokens.push(Span { start: end - grapheme.size, end })
@@ -111,14 +137,12 @@ fn tokens_of(text: Str, reading: Reading) -> List<Span> {
   tokens
 }
 
-// A space ends each run's key, so that 4-17 isn't found in "417".
-fn keys_of(text: Str, tokens: [Span], reading: Reading) -> List<Text> {
-  ending = if reading is :by_runs { " " } else { "" }
-  tokens.map(token => key_of(text[token.start..token.end]) + ending)
+fn keys_of<R: Reading>(text: Str, tokens: [Span], reading: R) -> List<Text> {
+  tokens.map(token => reading.token_key(text[token.start..token.end]))
 }
 
 // Capitals make no difference, and neither do characters that she couldn't see.
-fn key_of(text: Str) -> Text {
+fn folded(text: Str) -> Text {
   if text.is_ascii() { return text.lower_ascii() }
   var visible = ""
   for char in text.chars {
