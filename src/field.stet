@@ -45,6 +45,9 @@ pub data BadField { line: Size, problem: Problem }
 
 data Planting { plot: Plot, variety: Text, note: Text }
 
+// The field file's plots, in the order of its lines. `empty_plots` has only those with a stake.
+data Listing { plantings: List<Planting>, empty_plots: List<Plot> }
+
 // Whether she walks the last row toward lower columns. Each change of row turns her around.
 spec fn ends_heading_back(route: [Plot]) -> Bool {
   if route.size < 2 { return false }
@@ -69,7 +72,7 @@ spec fn winds(route: [Plot]) -> Bool {
 
 pub fn Field.parse(text: Str) -> Field {
   // The route has each planted plot that was read, beside its own variety and note, and no other.
-  claim if read_plantings(text) returns (listed, _) {
+  claim if read_listing(text) returns Listing { plantings: listed, .. } {
     succeeds and result.route.size == listed.size and every planting in listed {
       any at in 0..listed.size {
         result.route[at] == planting.plot
@@ -81,22 +84,21 @@ pub fn Field.parse(text: Str) -> Field {
 
   claim if succeeds { winds(result.route) }
 
-  (unordered, empty_plots) = read_plantings(text)
-  plantings = in_walking_order(unordered)
+  listing = read_listing(text)
+  plantings = in_walking_order(listing.plantings)
   Field {
     route: plantings.map(planting => planting.plot),
     varieties: plantings.map(planting => planting.variety),
     notes: plantings.map(planting => planting.note),
-    empty_plots,
+    empty_plots: listing.empty_plots,
   }
 }
 
-// Returns the planted plots, and the empty ones that have a stake.
-fn read_plantings(text: Str) -> (List<Planting>, List<Plot>) {
+fn read_listing(text: Str) -> Listing {
   claim if succeeds {
-    result.0.all_distinct(planting => (planting.plot.row, planting.plot.column))
-      and result.0.all_distinct(planting => planting.plot.stake)
-      and result.0.all(planting => not planting.variety.is_empty())
+    result.plantings.all_distinct(planting => (planting.plot.row, planting.plot.column))
+      and result.plantings.all_distinct(planting => planting.plot.stake)
+      and result.plantings.all(planting => not planting.variety.is_empty())
   }
 
   var reader = read_headings(text, separator_of(text))
@@ -130,7 +132,7 @@ fn read_plantings(text: Str) -> (List<Planting>, List<Plot>) {
   }
 
   if plantings.is_empty() { fail BadField { line: 1, problem: :nothing_planted } }
-  (plantings, empty_plots)
+  Listing { plantings, empty_plots }
 }
 
 fn read_headings(text: Str, separator: csv.Separator) -> csv.Reader {
