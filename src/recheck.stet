@@ -18,7 +18,7 @@ pub type Slip =
 // `held` has the scores in the order that she entered them, and `redone` has a place for each plot
 // in doubt. `target` is the plot to score next.
 pub type Recheck {
-  slip: Slip,
+  pub readonly slip: Slip,
   held: List<Scores>,
   redone: List<Scores?>,
   pub readonly target: Size,
@@ -55,8 +55,6 @@ pub fn Recheck.has_begun(self) -> Bool {
 pub fn Recheck.is_target_open(self) -> Bool { @open_plots().has(@target) }
 
 pub fn Recheck.held_scores(self) -> [Scores] { @held }
-
-pub spec fn Recheck.kind(self) -> Slip { @slip }
 
 pub spec fn Recheck.not_redone_count(self) -> Int { @redone.count(again => again is none) }
 

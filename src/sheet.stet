@@ -171,7 +171,7 @@ pub fn Sheet.enter(edit self, scores: Scores) {
       } else if (old self).rating(plot).status is :redone {
         @rating(plot) == (old self).rating(plot)
       } else {
-        @rating(plot).status is :confirmed | :moved and doubt.kind() is not :unknown
+        @rating(plot).status is :confirmed | :moved and doubt.slip is not :unknown
       }
     }
   }
@@ -352,7 +352,7 @@ pub fn Sheet.check_stake(edit self, stake: Stake?) -> Bool {
     and stake == some(previous.stake)
     and previous.row == row
   claim if @recent is :held(doubt) {
-    doubt.kind() == if is_ahead { Slip.skipped } else if is_behind { :repeated } else { :unknown }
+    doubt.slip == if is_ahead { Slip.skipped } else if is_behind { :repeated } else { :unknown }
   }
 
   // She may have been in another row for any number of plots, so its stake explains no score. A
@@ -361,7 +361,7 @@ pub fn Sheet.check_stake(edit self, stake: Stake?) -> Bool {
   claim if @recent is :held(doubt) and @route.all_distinct(plot => plot.stake) {
     every plot in @route {
       if stake == some(plot.stake) and plot.row != @route[last].row {
-        doubt.kind() is :unknown and doubt.size() == entries.size
+        doubt.slip is :unknown and doubt.size() == entries.size
       }
     }
   }
@@ -440,7 +440,7 @@ pub fn Sheet.look_again(edit self, plot: Size, given: Scores) {
       and every which: Trait { @rating(plot).scores.get(which) == given.get(which) }
   }
 
-  // Any other takes those for its gaps, and keeps the rest and its status.
+  // Any other takes those for its gaps, and keeps the rest and its status, so it loses no score.
   claim if not before.scores.is_flagged {
     @rating(plot).status == before.status and every which: Trait {
       @rating(plot).scores.get(which)
@@ -452,14 +452,7 @@ pub fn Sheet.look_again(edit self, plot: Size, given: Scores) {
     }
   }
 
-  // No score that she gave is lost unless she flagged it.
-  claim every which: Trait {
-    if before.scores.get(which) is some(score) and @rating(plot).scores.get(which) != score {
-      before.scores.is_flagged
-    }
-  }
-
-  // So it's due again only if she flags it.
+  // It's then due again only if she flags it.
   claim @rating(plot).has_second_look and not @rating(plot).scores.is_flagged
 
   @settled[plot] = second_look.revised(@settled[plot], @traits_to_ask(plot), given)

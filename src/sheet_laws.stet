@@ -68,7 +68,7 @@ pub fn repair_a_detour(edit sheet: Sheet, detour: Detour, standing_at: Size, loo
     invariant if sheet.recent is :held(doubt) {
       sheet.settled.size == first
         and doubt.held_scores() == entries
-        and doubt.kind() == (if is_same_row { slip } else { :unknown })
+        and doubt.slip == (if is_same_row { slip } else { :unknown })
     }
 
     invariant if sheet.recent is :held(doubt) and is_same_row { doubt.is_steady(detour.slip_at) }
