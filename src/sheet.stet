@@ -1,8 +1,9 @@
 // The scores of one walk, which its folder keeps as the record. They're private, and the sheet
 // gives none out until it's finished.
 //
-// A plot is named here by its position on the route.
-part sheet_laws
+// A plot is named here by its position on the route. sheet_terms.stet defines the terms that the
+// claims use, and sheet_laws.stet has the rules that span several calls.
+part sheet_terms, sheet_laws
 
 import json { Json }
 import ./field { Field, Fingerprint, Plot, Stake }
@@ -142,11 +143,9 @@ pub fn Sheet.enter(edit self, scores: Scores) {
 
   claim (old self).target() is some(plot) and @rating(plot).scores == scores
 
-  // No other plot's scores change, unless this ends a recheck.
-  claim if old @recent is :unchecked(_) or @recent is :held(_) {
-    every plot in 0..@route.size {
-      (old self).target() == some(plot) or @rating(plot) == (old self).rating(plot)
-    }
+  // No other plot changes, unless this ends a recheck. If she's redoing all, none does even then.
+  claim if old @recent is :unchecked(_) or @recent is :held(_) or (old self).is_redoing_all() {
+    @has_same_ratings_except(old self, (old self).target())
   }
 
   // Each visit brings a recheck nearer to its end.
@@ -155,53 +154,15 @@ pub fn Sheet.enter(edit self, scores: Scores) {
       or after.not_redone_count() < before.not_redone_count()
   }
 
-  // When it ends one, the plots in doubt are settled, and no plot outside them changes.
-  spec first = (old @settled).size
-  claim if old @recent is :held(doubt) and @recent is :unchecked(entered) {
-    entered.is_empty() and @settled.size == first + doubt.size() and every plot in 0..@route.size {
-      first <= plot < @settled.size or @rating(plot) == (old self).rating(plot)
-    }
-  }
-
-  // Each that she redid keeps its new scores, and the others are confirmed or moved.
+  // The visit that ends one repairs the plots in doubt.
   claim if old @recent is :held(doubt) and @recent is :unchecked(_) {
-    every plot in first..@settled.size {
-      if (old self).target() == some(plot) {
-        @rating(plot).status is :redone
-      } else if (old self).rating(plot).status is :redone {
-        @rating(plot) == (old self).rating(plot)
-      } else {
-        @rating(plot).status is :confirmed | :moved and doubt.slip is not :unknown
-      }
-    }
+    @settles_just_the_doubt(old self, doubt)
+      and @keeps_what_was_redone(old self, doubt)
+      and @keeps_only_own_scores_if_steady(old self, doubt, scores)
+      and @keeps_only_whole_entries(old self, doubt)
   }
 
-  // Wherever the slip was, if she has been steady, those others have scores that she gave them.
-  claim if old @recent is :held(doubt) and @recent is :unchecked(_) {
-    every slip_at in 0..=doubt.held_scores().size {
-      if doubt.is_steady(slip_at) and doubt.is_steady_at(slip_at, doubt.target, scores) {
-        every plot in first..@settled.size {
-          @rating(plot).status is :redone
-            or doubt.was_given_at(slip_at, plot - first, @rating(plot).scores)
-        }
-      }
-    }
-  }
-
-  // Steady or not, each has the scores and the flag of one entry.
-  claim if old @recent is :held(doubt) and @recent is :unchecked(_) {
-    every plot in first..@settled.size {
-      @rating(plot).status is :redone or doubt.held_scores().has(@rating(plot).scores)
-    }
-  }
-
-  // If she's redoing all, no old score comes back, even at the end. Until then the choice stands.
-  claim if (old self).is_redoing_all() {
-    every plot in 0..@route.size {
-      (old self).target() == some(plot) or @rating(plot) == (old self).rating(plot)
-    }
-  }
-
+  // The choice to redo all stands until the recheck ends.
   claim @is_redoing_all() == ((old self).is_redoing_all() and @recent is :held(_))
   claim if @is_redoing_all() { @targets_first_excluded() }
 
@@ -219,14 +180,6 @@ fn Sheet.settle(edit self, take ratings: List<Rating>) {
 
   @recent = :unchecked([])
   @settled.append(ratings)
-}
-
-spec fn Sheet.is_redoing_all(self) -> Bool { @recent is :held(doubt) and doubt.is_redoing_all }
-
-spec fn Sheet.targets_first_excluded(self) -> Bool {
-  @target() is some(next)
-    and @rating(next).status is :excluded
-    and every plot in 0..next { @rating(plot).status is not :excluded }
 }
 
 // She would rather redo every plot in doubt than have this recheck keep any old score.
@@ -251,9 +204,7 @@ pub fn Sheet.take_back(edit self) {
     and every plot in last..@route.size { @rating(plot) == Rating { status: :unrated } }
 
   // No other plot changes.
-  claim every plot in 0..@route.size {
-    @target() == some(plot) or @rating(plot) == (old self).rating(plot)
-  }
+  claim @has_same_ratings_except(old self, @target())
 
   if edit @recent is :unchecked(entered) { _ = entered.pop() }
 }
@@ -308,74 +259,33 @@ pub fn Sheet.bearing_of(self, stake: Stake?, empty_plots: [Plot] = []) -> Bearin
   if is_in_another_row { :another_row } else { :elsewhere }
 }
 
-// The scores since the last matching stake, in the order that she first entered them.
-spec fn Sheet.entries(self) -> [Scores] {
-  match @recent {
-    :unchecked(entered) => entered
-    :held(doubt) => doubt.held_scores()
-  }
-}
-
 // Takes the stake of the plot that she scored last, or none if she doesn't know which that was.
 // Returns whether it's the one that the form gave those scores to.
 pub fn Sheet.check_stake(edit self, stake: Stake?) -> Bool {
   require @can_check_stake()
 
-  spec first = (old @settled).size
-  spec entries = (old self).entries()
-  spec last = first + entries.size - 1
+  spec last = (old self).last_entry_plot()
   claim result == (stake == some(@route[last].stake))
-
-  // After a mismatch, no plot since the last matching stake has a score that counts.
-  claim if not result {
-    @recent is :held(_) and every plot in first..@route.size { @rating(plot).scores == Scores {} }
-  }
-
-  // Those scores are excluded but kept aside, and the stake can be given again.
-  claim if not result {
-    every plot in first..=last { @rating(plot).status is :excluded }
-  }
-
-  claim if not result {
-    @settled.size == first and @entries() == entries and @can_check_stake()
-  }
-
-  // No stake is taken while she's redoing all, and each recheck begins as a short one.
-  claim not (old self).is_redoing_all() and not @is_redoing_all()
-
-  // Within a row, the next plot's stake means a skip, and the previous plot's a repeat. No other is
-  // guessed at.
-  spec row = (old @route)[last].row
-  spec is_ahead =
-    (old @route).get(last + 1) is some(next) and stake == some(next.stake) and next.row == row
-  spec is_behind = (old @route).get(last - 1) is some(previous)
-    and stake == some(previous.stake)
-    and previous.row == row
-  claim if @recent is :held(doubt) {
-    doubt.slip == if is_ahead { Slip.skipped } else if is_behind { :repeated } else { :unknown }
-  }
-
-  // She may have been in another row for any number of plots, so its stake explains no score. A
-  // recheck of that kind ends only when every plot is redone (see `enter`). A Field's route never
-  // has a stake twice.
-  claim if @recent is :held(doubt) and @route.all_distinct(plot => plot.stake) {
-    every plot in @route {
-      if stake == some(plot.stake) and plot.row != @route[last].row {
-        doubt.slip is :unknown and doubt.size() == entries.size
-      }
-    }
-  }
-
-  // A match, even a retyped one, gives each plot the scores that were entered for it.
-  claim if result {
-    @settled.size == last + 1 and @recent == :unchecked([]) and every plot in first..=last {
-      @rating(plot).status is :checked and @rating(plot).scores == entries[plot - first]
-    }
-  }
+  claim if result { @has_checked_entries_of(old self) } else { @has_excluded_entries_of(old self) }
 
   // A match keeps each plot's scores.
   claim if result and old @recent is :unchecked(_) {
     every plot in 0..@route.size { @rating(plot).scores == (old self).rating(plot).scores }
+  }
+
+  // No stake is taken while she's redoing all, and each recheck begins as a short one.
+  claim not (old self).is_redoing_all() and not @is_redoing_all()
+  claim if @recent is :held(doubt) { doubt.slip == slip_shown_by(stake, old @route, last) }
+
+  // She may have been in another row for any number of plots, so its stake explains no score. A
+  // recheck of that kind ends only when every plot is redone (see `keeps_what_was_redone`). A
+  // Field's route never has a stake twice.
+  claim if @recent is :held(doubt) and @route.all_distinct(plot => plot.stake) {
+    every plot in @route {
+      if stake == some(plot.stake) and plot.row != @route[last].row {
+        doubt.slip is :unknown and doubt.size() == (old self).entries().size
+      }
+    }
   }
 
   entered: List<Scores> = match @recent {
@@ -400,12 +310,6 @@ pub fn Sheet.can_go_back(self) -> Bool {
   }
 
   not @is_finished and @recent.size() == 0
-}
-
-spec fn Sheet.differs_only_at(self, before: Sheet, changed: Size) -> Bool {
-  @target() == before.target()
-    and @can_go_back()
-    and every plot in 0..@route.size { plot == changed or @rating(plot) == before.rating(plot) }
 }
 
 // Flags a scored plot, or unflags it. Returns whether it's now flagged.
