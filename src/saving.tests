@@ -117,10 +117,10 @@ test "a damaged record, or another field's, is refused and left alone" with scen
     close(open_form(), "11 123 q11 ", 0)
     good = read_file("june/record.json") else panic("it was saved")
     (bad, complaint) = each(
-      (good.replace(`"color":1`, `"color":0`), "damaged"),
-      (good.replace(`"checked"`, `"excluded"`), "damaged"),
-      (good.replace(`"checked"`, `"unchecked"`), "damaged"),
-      (good.replace(`"color"`, `"colour"`), "damaged"),
+      (good.replace(`"color":1`, `"color":0`), "turfrate: record.json is damaged: "),
+      (good.replace(`"checked"`, `"excluded"`), "turfrate: record.json is damaged: "),
+      (good.replace(`"checked"`, `"unchecked"`), "turfrate: record.json is damaged: "),
+      (good.replace(`"color"`, `"colour"`), "turfrate: record.json is damaged: "),
       (good.replace(`"stake":12`, `"stake":13`), "other plots or stakes"),
     )
     write_file("june/record.json", bad)
@@ -134,7 +134,9 @@ test "a record whose recheck has nothing left to redo is refused" with scenarios
   with_field(() => {
     write_recheck("unknown", [flat(1), flat(9)], 0)
     refused = run_command("field.csv june")
-    expect refused.exit_code == 1 and refused.stderr.contains("damaged")
+    expect refused.exit_code == 1
+      and refused.stderr
+        == "turfrate: record.json is damaged: its recheck's next plot isn't in doubt\n"
   })
 }
 

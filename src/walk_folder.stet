@@ -12,7 +12,7 @@ pub const record_file = "record.json"
 pub type OtherWalk {}
 
 pub OtherWalk is Shown {
-  fn text(self) -> LogLine { "{record_file} was replaced while this form was open" }
+  fn text(self) -> LogLine { "record.json was replaced while this form was open" }
 }
 
 pub table ResultFile | file_name: Str {
@@ -91,11 +91,11 @@ pub fn WalkFolder.load(self) -> SavedSheet? {
   found = @read_record() catch e { fail Failure { message: "can't read the record: {e}" } }
   bytes = try found
   sheet = json.decode_saved<Sheet>(bytes) catch e {
-    fail Failure { message: "{record_file} is damaged: {e}" }
+    fail Failure { message: "record.json is damaged: {e}" }
   }
 
   if sheet.has_damaged_recheck() {
-    fail Failure { message: "{record_file} is damaged: its recheck's next plot isn't in doubt" }
+    fail Failure { message: "record.json is damaged: its recheck's next plot isn't in doubt" }
   }
 
   SavedSheet { sheet, found }

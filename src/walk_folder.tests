@@ -119,6 +119,8 @@ test "however and whenever another walk takes its place, a form changes none of 
       return
     }
 
+    expect is_renamed or form.terminal_output().contains("above into record.json in a new folder")
+
     record = if is_renamed { read_file("old/record.json") } else { printed_record(form) }
     expect record is some(text) and first_scores(text) == "111 222 333"
     expect folder_contents("old").all(file => (file is not none) == is_renamed)
@@ -130,7 +132,7 @@ test "a form saves again once the other walk's record is moved away" with scenar
     form = open_with(row_of_eight)
     press(form, "101 111 222 ", "2 of 8")
     take_over(:copied_in, "101 999 q101 ")
-    press(form, "333 ", "NOT SAVED")
+    press(form, "333 ", "NOT SAVED: record.json was replaced while this form was open")
     rename("june/record.json", "theirs.json")
     expect is_accepted(form, "", "3 of 8")
     expect first_scores(read_file("june/record.json") else "") == "111 222 333"
