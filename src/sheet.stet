@@ -238,7 +238,8 @@ pub table Bearing | slip: Slip {
   elsewhere       | :unknown
 }
 
-// The route has no empty plots. Without them, their stakes are `elsewhere`, which is the same slip.
+// The sheet knows only the planted plots. An empty plot's stake is `elsewhere` unless that plot is
+// passed in, and either way it explains no slip.
 pub fn Sheet.bearing_of(self, stake: Stake?, empty_plots: [Plot] = []) -> Bearing {
   require @can_check_stake()
 
